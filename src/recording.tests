@@ -1,0 +1,40 @@
+const conditions = `"lighting": "Dim", "motion": "fast"`
+
+fn parse_fields(fields: Str) -> Recording { parse("Walk-1", "\{{fields}, {conditions}}") }
+
+test "names are read without their case or outer spaces, and other fields are ignored" {
+  expect parse_fields(`"room": " Lab ", "wearer": "ZOË", "take": "t1", "firmware": 7`)
+    == Recording {
+      name: "Walk-1",
+      ties: [:room("lab"), :wearer("zoë"), :original("t1"), :original("walk-1")],
+      lighting: "dim",
+      motion: "fast",
+    }
+}
+
+test "a recording may have several rooms, and may be its own take" {
+  expect parse_fields(`"room": ["lab", "hall", "LAB"], "wearer": "ann", "take": "walk-1"`).ties
+    == [:room("lab"), :room("hall"), :wearer("ann"), :original("walk-1")]
+}
+
+test "a description that could hide a tie is refused" {
+  room = each(
+    `"rooom": "lab"`,
+    `"room": null`,
+    `"room": " "`,
+    `"room": []`,
+    `"room": ["lab", ""]`,
+    `"room": 7`,
+    `"room": "lab", "room": "hall"`,
+  )
+
+  expect parse_fields(`"wearer": "ann", "take": "t1", ` + room) fails json.Error { .. }
+}
+
+test "a damaged description is read or refused, and never panics" (position: u8, new_byte: u8?) {
+  var text = copy `{"room":["a"],"wearer":"b","take":"c","lighting":"d","motion":"e"}`.bytes
+  index = Int(position) % text.size
+  if new_byte is some(byte) { text[index] = byte } else { text.truncate(index) }
+  recording = parse("walk", text) catch _ { return }
+  expect recording.ties.size == 4
+}
