@@ -1,0 +1,69 @@
+// What evaluation should look like. Tuning gets the rest.
+import json { Json }
+import ./recording { Recording, name_of }
+
+type Percent = Int where 0 <= it <= 100
+type EvaluationPercent = Int where 1 <= it <= 99
+
+// For each named condition, the percentage of evaluation that should have it.
+type Mix = Map<Text, Percent>
+  where it.values().sum() <= 100, "can't add up to more than 100",
+    Set.of(it.keys().map(name => name_of(name))).size == it.size, "names a condition twice"
+
+// The contents of targets.json. `evaluation` is its percentage of all the placed recordings.
+pub data Targets { evaluation: EvaluationPercent = 20, lighting: Mix = Map(), motion: Mix = Map() }
+
+Targets is Json
+
+pub fn parse(contents: [u8]) -> Targets { json.decode_strict<Targets>(contents) }
+
+pub type Condition = overall | lighting(Text) | motion(Text)
+
+pub fn conditions_of(recording: Recording) -> [Condition; 3] {
+  [:overall, :lighting(recording.lighting), :motion(recording.motion)]
+}
+
+// Goals are counted in hundredths of a recording, since a share is seldom a whole number of them.
+pub const hundredths = 100
+
+// `total` recordings have the condition, and evaluation should get `wanted` hundredths of one.
+pub data Goal { condition: Condition, total: Int, wanted: Int }
+
+// Returns the goals for the recordings at these indexes. The first is the overall one.
+pub fn Targets.goals(self, recordings: [Recording], placed: [Size]) -> List<Goal> {
+  var lighting = Map<Text, Int>(), motion = Map<Text, Int>()
+  for index in placed {
+    lighting.increment(recordings[index].lighting)
+    motion.increment(recordings[index].motion)
+  }
+
+  wanted = placed.size * @evaluation
+  var goals: List<Goal> = [Goal { condition: :overall, total: placed.size, wanted }]
+  goals += share_out(wanted, @lighting, lighting, name => :lighting(name))
+  goals += share_out(wanted, @motion, motion, name => :motion(name))
+  goals
+}
+
+// Gives each condition in the mix its share of `wanted`. The others divide what's left in
+// proportion to their totals.
+fn share_out(
+  wanted: Int,
+  mix: Mix,
+  totals: Map<Text, Int>,
+  condition_named: fn(Str) -> Condition,
+) -> List<Goal> {
+  percents = Map.of(mix.keys(), name => (name_of(name), mix[name]))
+  percent_left = 100 - mix.values().sum()
+  unnamed_total = totals.keys().filter(name => not percents.has(name)).sum(name => totals[name])
+  names = Set.of(totals.keys() + percents.keys()).keys().sorted()
+  names.map(name => {
+    total = totals.get(name) else 0
+    share = if percents.get(name) is some(percent) {
+      wanted * percent / 100
+    } else {
+      wanted * percent_left * total / (100 * unnamed_total)
+    }
+
+    Goal { condition: condition_named(name), total, wanted: share }
+  })
+}
