@@ -1,0 +1,145 @@
+// Chooses a side for each group, to bring evaluation close to its goals.
+import random
+import ./groups { Group }
+import ./recording { Recording }
+import ./split { Side }
+import ./targets { Condition, Goal, conditions_of, hundredths }
+
+// Up to this many free groups, every split is tried.
+const max_exhaustive_groups = 20
+
+// Beyond that, each attempt starts from a random split and improves it. There are enough attempts
+// to visit about this many groups in all.
+const search_effort = 20_000
+
+// The number of other groups that each one is tried in a pair with.
+const partner_count = 48
+
+// Returns a side for each group. One that's tied to a side stays there. The same input always gets
+// the same answer, so that a build does what its preview showed.
+pub fn choose_sides(recordings: [Recording], groups: [Group], goals: [Goal]) -> List<Side> {
+  var trial = Trial(recordings, groups, goals), free = List<Size>()
+  for index, group in groups {
+    match group.side {
+      none => free.push(index)
+      some(:evaluation) => trial.move(index)
+      some(:tuning) => {}
+    }
+  }
+
+  best = if free.size <= max_exhaustive_groups {
+    try_every_split(trial, free)
+  } else {
+    search(trial, free)
+  }
+
+  best.map(is_evaluated => if is_evaluated { :evaluation } else { :tuning })
+}
+
+// Visits the splits in Gray code order, in which each differs from the last by one move.
+fn try_every_split(take trial: Trial, free: [Size]) -> List<Bool> {
+  var best = copy trial.is_evaluated, best_score = trial.score()
+  for step in 1..1 << free.size {
+    trial.move(free[u64(step).trailing_zeros()])
+    if trial.score() < best_score { (best, best_score) = (trial.is_evaluated, trial.score()) }
+  }
+
+  best
+}
+
+fn search(take trial: Trial, take free: List<Size>) -> List<Bool> {
+  var best = copy trial.is_evaluated, best_score = trial.score(), rng = random.new(1)
+  for _ in 0..search_effort.ceil_div(free.size) {
+    rng.shuffle(edit free)
+    for group in free {
+      if rng.chance(0.5) { trial.move(group) }
+    }
+
+    while improve(edit trial, free) {}
+    if trial.score() < best_score { (best, best_score) = (trial.is_evaluated, trial.score()) }
+  }
+
+  best
+}
+
+// Makes the single moves that help, or if there are none, the pairs. Returns whether any did.
+fn improve(edit trial: Trial, free: [Size]) -> Bool {
+  start = trial.score()
+  for group in free { _ = trial.move_if_below(group, trial.score()) }
+  if trial.score() < start { return true }
+
+  for at, group in free {
+    before = trial.score()
+    trial.move(group)
+    partners = free[at + 1..].first_items(partner_count)
+    if not partners.any(partner => trial.move_if_below(partner, before)) { trial.move(group) }
+  }
+
+  trial.score() < start
+}
+
+// Whether a side is empty, and then the cost. Lower is better.
+type Score = (Bool, i128)
+
+// `excess` is how many hundredths of a recording evaluation has beyond one goal.
+data Gauge { excess: Int, weight: Int }
+
+// An excess is squared, and divided by the number of recordings with its condition, so that a rare
+// condition isn't sacrificed to a common one.
+fn Gauge.cost(self) -> i128 { i128(@excess) * @excess * @weight }
+
+// A split that's being tried. For each group, `loads` lists the gauges that it counts toward, each
+// with a number of recordings.
+type Trial {
+  loads: List<List<(Size, Int)>>,
+  gauges: List<Gauge>,
+  is_evaluated: List<Bool>,
+  evaluated_count: Int,
+  cost: i128,
+}
+
+// Starts with every group in tuning.
+fn Trial.new(recordings: [Recording], groups: [Group], goals: [Goal]) -> Trial {
+  var gauge_of = Map<Condition, Size>(), gauges = List<Gauge>()
+  for goal in goals {
+    // No split changes the count of a condition that no recording has.
+    if goal.total == 0 { continue }
+    gauge_of[goal.condition] = gauges.size
+    gauges.push(Gauge { excess: -goal.wanted, weight: (1 << 40) / goal.total })
+  }
+
+  loads = groups.map(group => {
+    var counts = Map<Size, Int>()
+    for member in group.members {
+      for condition in conditions_of(recordings[member]) { counts.increment(gauge_of[condition]) }
+    }
+
+    counts.map((gauge, count) => (gauge, count))
+  })
+
+  cost = gauges.sum(gauge => gauge.cost())
+  Trial { loads, gauges, is_evaluated: List.filled(groups.size, false), evaluated_count: 0, cost }
+}
+
+fn Trial.score(self) -> Score {
+  (@evaluated_count == 0 or @evaluated_count == @is_evaluated.size, @cost)
+}
+
+// Moves a group to the other side.
+fn Trial.move(edit self, group: Size) {
+  @is_evaluated[group] = not @is_evaluated[group]
+  direction = if @is_evaluated[group] { 1 } else { -1 }
+  @evaluated_count += direction
+  for (index, count) in @loads[group] {
+    @cost -= @gauges[index].cost()
+    @gauges[index].excess += direction * count * hundredths
+    @cost += @gauges[index].cost()
+  }
+}
+
+fn Trial.move_if_below(edit self, group: Size, limit: Score) -> Bool {
+  @move(group)
+  if @score() < limit { return true }
+  @move(group)
+  false
+}

@@ -1,0 +1,93 @@
+import ./samples { sample }
+import ./targets { Targets }
+
+// A group's recordings, each as whether it's dim and whether it's fast, and any side it's tied to.
+data Sketch { takes: List<(Bool, Bool)>, side: Side? = none }
+
+fn sides_for(sketches: [Sketch], targets: Targets = Targets {}) -> List<Side> {
+  var recordings = List<Recording>(), groups = List<Group>()
+  for sketch in sketches {
+    members = List<Size>.filled_by(sketch.takes.size, at => recordings.size + at)
+    groups.push(Group { members, side: sketch.side })
+    for (is_dim, is_fast) in sketch.takes {
+      lighting = if is_dim { "dim" } else { "bright" }
+      recordings.push(sample("a", "lab", "ann", lighting, if is_fast { "fast" } else { "slow" }))
+    }
+  }
+
+  goals = targets.goals(recordings, List.filled_by(recordings.size, index => index))
+  choose_sides(recordings, groups, goals)
+}
+
+fn evaluated(sketches: [Sketch], sides: [Side]) -> List<(Bool, Bool)> {
+  var takes = List<(Bool, Bool)>()
+  for at, sketch in sketches {
+    if sides[at] == :evaluation { takes.extend(sketch.takes) }
+  }
+
+  takes
+}
+
+fn counts(takes: [(Bool, Bool)]) -> [Int; 5] {
+  (dim, fast) = (takes.count(each => each.0), takes.count(each => each.1))
+  [takes.size, dim, takes.size - dim, fast, takes.size - fast]
+}
+
+// A plain measure of how far evaluation is from having a fifth of everything.
+fn distance(sketches: [Sketch], sides: [Side]) -> F64 {
+  if not sides.has(:tuning) or not sides.has(:evaluation) { return 1e9 }
+  totals = counts(sketches.flat_map(sketch => sketch.takes))
+  var sum = 0.0
+  for at, count in counts(evaluated(sketches, sides)) {
+    if totals[at] > 0 {
+      sum += (F64(count) - F64(totals[at]) / 5.0).powi(2) / F64(totals[at])
+    }
+  }
+
+  sum
+}
+
+type FewSketches = List<Sketch> where it.size <= 7
+
+test "with few groups, no other split is closer" (drawn: FewSketches) {
+  sketches = drawn.filter(sketch => not sketch.takes.is_empty())
+  chosen = sides_for(sketches)
+  for at, sketch in sketches { expect sketch.side is none or sketch.side == chosen[at] }
+
+  for bits in 0..1 << sketches.size {
+    other = List<Side>.filled_by(sketches.size, at => {
+      sketches[at].side else if ((bits >> at) & 1) == 1 { :evaluation } else { :tuning }
+    })
+
+    expect distance(sketches, chosen) <= distance(sketches, other) + 1e-6
+  }
+}
+
+test "both sides get a group, even if an empty one would be closer" {
+  sketches = [10, 9].map(size => Sketch { takes: List.filled(size, (false, false)) })
+  expect sides_for(sketches) == [:tuning, :evaluation]
+}
+
+test "a target changes the mix" {
+  sketches = List.filled_by(16, at => Sketch { takes: [(at < 8, false)] })
+  sides = sides_for(sketches, Targets { evaluation: 25, lighting: Map.of_pairs([("dim", 75)]) })
+  expect counts(evaluated(sketches, sides)) == [4, 3, 1, 0, 4]
+}
+
+test "with many groups, the search gets within one recording of a perfect split" {
+  var rng = random.new(each(1, 2, 3)), sketches = List<Sketch>()
+
+  // Five copies of each group make a perfect split possible.
+  for _ in 0..each(5, 40) {
+    takes = List.filled_by(rng.between(1, 30), _ => (rng.chance(0.2), rng.chance(0.5)))
+    sketches.grow_by(5, Sketch { takes })
+  }
+
+  sketches[0].side = :evaluation
+  sketches[1].side = :tuning
+  sides = sides_for(sketches)
+  expect sides[..2] == [:evaluation, :tuning]
+
+  totals = counts(sketches.flat_map(sketch => sketch.takes))
+  for at, count in counts(evaluated(sketches, sides)) { expect (count - totals[at] / 5).abs() <= 1 }
+}
