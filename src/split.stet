@@ -68,6 +68,30 @@ pub fn Split.place(edit self, index: Size, side: Side) {
   @sides[index] = side
 }
 
+// Tries to place each chosen recording that's still on neither side.
+pub fn Split.place_all(edit self, side: Side, is_chosen: [Bool]) {
+  require is_chosen.size == @sides.size
+  claim @recordings == old @recordings, identical(@tuned_ties, old @tuned_ties)
+  claim every i in 0..@sides.size { @sides[i] == (old self).side_after(side, i, is_chosen[i]) }
+
+  for index in 0..is_chosen.size {
+    invariant @recordings == old @recordings, identical(@tuned_ties, old @tuned_ties)
+    invariant every i in 0..index { @sides[i] == (old self).side_after(side, i, is_chosen[i]) }
+    invariant every i in index..@sides.size { @sides[i] == (old @sides)[i] }
+
+    if is_chosen[index] and @sides[index] is none { @place(index, side) }
+  }
+}
+
+// The side that `place_all` leaves a recording on.
+pub spec fn Split.side_after(self, side: Side, index: Int, is_chosen: Bool) -> Side? {
+  require 0 <= index < @sides.size
+
+  is_placed =
+    is_chosen and @sides[index] is none and not @is_tied_to(opposite(side), @recordings[index])
+  if is_placed { side } else { @sides[index] }
+}
+
 // Take any chain of placed recordings in which each shares a tie with the next. Its two ends are on
 // the same side, however long it is.
 pub proof fn chains_never_straddle(split: Split, chain: [Size]) {

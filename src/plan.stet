@@ -1,0 +1,76 @@
+// Decides where every recording goes.
+import ./balance
+import ./groups
+import ./history { History }
+import ./recording { Recording }
+import ./split { Side, Split }
+import ./targets { Targets }
+
+// Whether the recording shares a tie with one that was used for tuning, as it was described then or
+// as it's described now.
+spec fn is_tainted(recording: Recording, recordings: [Recording], history: History) -> Bool {
+  any tie in recording.ties {
+    (any _, ties in history.tuning { ties.has(tie) })
+      or any other in recordings { history.tuning.has(other.name) and other.ties.has(tie) }
+  }
+}
+
+pub fn make(recordings: [Recording], history: History, targets: Targets) -> Split {
+  claim result.recordings == recordings
+
+  // What was used for tuning stays there, and nothing related to it is evaluated.
+  claim every i, recording in recordings {
+    if history.tuning.has(recording.name) { result.sides[i] == :tuning }
+  }
+
+  claim every i, recording in recordings {
+    if is_tainted(recording, recordings, history) { result.sides[i] != :evaluation }
+  }
+
+  // What was in evaluation stays there, unless it's tainted. Then it's on neither side.
+  claim every i, recording in recordings {
+    if history.evaluation.has(recording.name) and not history.tuning.has(recording.name) {
+      if is_tainted(recording, recordings, history) {
+        result.sides[i] is none
+      } else {
+        result.sides[i] == :evaluation
+      }
+    }
+  }
+
+  // A newcomer is held out only if it would join the two sides.
+  claim every i, recording in recordings {
+    if history.is_newcomer(recording.name) and result.sides[i] is none {
+      result.is_tied_to(:tuning, recording) and result.is_tied_to(:evaluation, recording)
+    }
+  }
+
+  var split = Split(recordings, history.tuned_ties())
+  split.place_all(:tuning, recordings.map(each => history.tuning.has(each.name)))
+  split.place_all(:evaluation, recordings.map(each => history.evaluation.has(each.name)))
+
+  is_newcomer = recordings.map(each => history.is_newcomer(each.name))
+  proposed = propose(split, is_newcomer, targets)
+  is_for_tuning = List.filled_by(recordings.size, i => is_newcomer[i] and proposed[i] == :tuning)
+  is_for_evaluation =
+    List.filled_by(recordings.size, i => is_newcomer[i] and proposed[i] == :evaluation)
+  split.place_all(:tuning, is_for_tuning)
+  split.place_all(:evaluation, is_for_evaluation)
+
+  // Whatever was proposed, a newcomer is held out only once both sides have refused it.
+  split.place_all(:evaluation, is_newcomer)
+  split.place_all(:tuning, is_newcomer)
+  split
+}
+
+// Proposes a side for each newcomer. Nothing that's claimed of `make` depends on the answer.
+fn propose(split: Split, is_newcomer: [Bool], targets: Targets) -> List<Side?> {
+  found = groups.find(split, index => is_newcomer[index] or split.sides[index] is not none)
+  goals = targets.goals(split.recordings, found.flat_map(group => group.members))
+  var proposed = List<Side?>.filled(split.recordings.size, none)
+  for at, side in balance.choose_sides(split.recordings, found, goals) {
+    for member in found[at].members { proposed[member] = side }
+  }
+
+  proposed
+}

@@ -1,0 +1,82 @@
+import ./samples { sample }
+
+// Returns the sides of these recordings, and records them as a build does.
+fn build(edit history: History, recordings: [Recording]) -> List<Side?> {
+  split = make(recordings, history, Targets {})
+  history.record(split)
+  split.sides
+}
+
+// The first two go to tuning, and the last to evaluation.
+fn founders() -> List<Recording> {
+  [sample("t1", "lab", "ann"), sample("t2", "lab", "amy"), sample("e1", "hall", "bob")]
+}
+
+fn founded() -> History {
+  var history = History()
+  expect build(edit history, founders()) == [:tuning, :tuning, :evaluation]
+  history
+}
+
+test "a newcomer follows its relatives, and one with relatives on both sides is held out" {
+  var history = founded()
+  newcomers = [sample("a", "lab", "cy"), sample("b", "yard", "bob"), sample("c", "lab", "bob")]
+  expect build(edit history, founders() + newcomers)
+    == [:tuning, :tuning, :evaluation, :tuning, :evaluation, none]
+}
+
+test "a deleted tuning recording still keeps its relatives out of evaluation" {
+  var history = founded()
+  later = [sample("a", "lab", "cy"), sample("b", "yard", "ann"), sample("c", "hall", "amy")]
+  expect build(edit history, later + [sample("e1", "hall", "bob")])
+    == [:tuning, :tuning, none, :evaluation]
+}
+
+test "an evaluation recording is withdrawn while its description ties it to tuning" {
+  var history = founded(), edited = founders()
+  edited[2] = sample("e1", "hall", "ann")
+  expect build(edit history, edited) == [:tuning, :tuning, none]
+  expect build(edit history, founders()) == [:tuning, :tuning, :evaluation]
+}
+
+type Label = Int where 0 <= it < 6
+type Step = describe(name: Label, room: Label, wearer: Label) | delete(name: Label) | build
+
+fn are_related(a: Recording, b: Recording) -> Bool { a.ties.any(tie => b.ties.has(tie)) }
+
+test "the rules hold through any additions, edits and deletions" (steps: List<Step>) {
+  var history = History(), present = Map<Label, Recording>()
+
+  // The test's own memory, apart from the history.
+  var ever_tuned = List<Recording>(), ever_evaluated = Set<Text>()
+  for step in steps + [:build] {
+    match step {
+      :describe(name, room, wearer) => present[name] = sample("{name}", "{room}", "{wearer}")
+      :delete(name) => _ = present.swap_remove(name)
+      :build => {
+        recordings = present.values()
+        sides = build(edit history, recordings)
+        expect build(edit history, recordings) == sides
+
+        var evaluated = List<Recording>()
+        for at, recording in recordings {
+          if ever_tuned.any(tuned => tuned.name == recording.name) { expect sides[at] == :tuning }
+          if ever_evaluated.has(recording.name) { expect sides[at] != :tuning }
+          if sides[at] == :tuning { ever_tuned.push(recording) }
+          if sides[at] == :evaluation { evaluated.push(recording) }
+        }
+
+        for at, recording in recordings {
+          touches_tuning = ever_tuned.any(tuned => are_related(tuned, recording))
+          touches_evaluation = evaluated.any(other => are_related(other, recording))
+          if sides[at] == :evaluation { expect not touches_tuning }
+          if sides[at] is none {
+            expect touches_tuning and (touches_evaluation or ever_evaluated.has(recording.name))
+          }
+        }
+
+        ever_evaluated.extend(evaluated.map(recording => recording.name))
+      }
+    }
+  }
+}
