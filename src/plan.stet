@@ -1,5 +1,6 @@
 // Decides where every recording goes.
 import ./balance
+import ./bridges
 import ./groups
 import ./history { History }
 import ./recording { Recording }
@@ -63,9 +64,14 @@ pub fn make(recordings: [Recording], history: History, targets: Targets) -> Spli
   split
 }
 
-// Proposes a side for each newcomer. Nothing that's claimed of `make` depends on the answer.
+// Proposes a side for each newcomer, or none to hold it out. Nothing that's claimed of `make`
+// depends on the answer.
 fn propose(split: Split, is_newcomer: [Bool], targets: Targets) -> List<Side?> {
-  found = groups.find(split, index => is_newcomer[index] or split.sides[index] is not none)
+  is_bridge = bridges.find(split, is_newcomer)
+  found = groups.find(split, index => {
+    if is_newcomer[index] { not is_bridge[index] } else { split.sides[index] is not none }
+  })
+
   goals = targets.goals(split.recordings, found.flat_map(group => group.members))
   var proposed = List<Side?>.filled(split.recordings.size, none)
   for at, side in balance.choose_sides(split.recordings, found, goals) {

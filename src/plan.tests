@@ -25,6 +25,12 @@ test "a newcomer follows its relatives, and one with relatives on both sides is 
     == [:tuning, :tuning, :evaluation, :tuning, :evaluation, none]
 }
 
+test "of newcomers that join the sides only together, the fewest are held out" {
+  var history = founded()
+  newcomers = [sample("a", "lab", "cy"), sample("b", "hall", "cy"), sample("c", "hall", "cy")]
+  expect build(edit history, founders() + newcomers)[3..] == [none, :evaluation, :evaluation]
+}
+
 test "a deleted tuning recording still keeps its relatives out of evaluation" {
   var history = founded()
   later = [sample("a", "lab", "cy"), sample("b", "yard", "ann"), sample("c", "hall", "amy")]

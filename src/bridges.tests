@@ -1,0 +1,49 @@
+import ./recording { Recording }
+import ./samples { sample }
+
+// Room 0 and wearer 0 are in tuning, and room 1 and wearer 1 are in evaluation.
+fn bridges_among(newcomers: [Recording]) -> List<Bool> {
+  var split = Split(newcomers + [sample("t", "0", "0"), sample("e", "1", "1")], Set())
+  split.place(newcomers.size, :tuning)
+  split.place(newcomers.size + 1, :evaluation)
+  var flags = find(split, split.sides.map(side => side is none))
+  flags.truncate(newcomers.size)
+  flags
+}
+
+test "a new wearer's fewer recordings are held out, whichever side they touch" {
+  (many, few) = each(("0", "1"), ("1", "0"))
+  newcomers = [sample("a", many, "cy"), sample("b", few, "cy"), sample("c", many, "cy")]
+  expect bridges_among(newcomers) == [false, true, false]
+}
+
+test "given an equal choice, the recording that's nearest to tuning is held out" {
+  expect bridges_among([sample("a", "1", "cy"), sample("b", "0", "cy")]) == [false, true]
+}
+
+type Label = Int where 0 <= it < 4
+type FewPairs = List<(Label, Label)> where it.size <= 7
+
+// Spreads tuning through the newcomers that are kept, and sees whether it reaches evaluation.
+fn connects(newcomers: [Recording], is_held: [Bool]) -> Bool {
+  var reached = Set.of([Tie.room("0"), :wearer("0")])
+  for _ in newcomers {
+    for at, newcomer in newcomers {
+      if not is_held[at] and newcomer.ties.any(tie => reached.has(tie)) {
+        reached.extend(newcomer.ties)
+      }
+    }
+  }
+
+  reached.has(:room("1")) or reached.has(:wearer("1"))
+}
+
+test "the bridges part the two sides, and no fewer would" (pairs: FewPairs) {
+  newcomers = List.filled_by(pairs.size, at => sample("{at}", "{pairs[at].0}", "{pairs[at].1}"))
+  held = bridges_among(newcomers)
+  expect not connects(newcomers, held)
+  for bits in 0..1 << newcomers.size {
+    other = List.filled_by(newcomers.size, at => ((bits >> at) & 1) == 1)
+    if other.count(flag => flag) < held.count(flag => flag) { expect connects(newcomers, other) }
+  }
+}
