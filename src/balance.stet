@@ -15,9 +15,14 @@ const search_effort = 20_000
 // The number of other groups that each one is tried in a pair with.
 const partner_count = 48
 
-// Returns a side for each group. One that's tied to a side stays there. The same input always gets
+// Whether a side is empty, and then the cost. Lower is better.
+pub type Score = (Bool, i128)
+
+pub data Choice { sides: List<Side>, score: Score }
+
+// Chooses a side for each group. One that's tied to a side stays there. The same input always gets
 // the same answer, so that a build does what its preview showed.
-pub fn choose_sides(recordings: [Recording], groups: [Group], goals: [Goal]) -> List<Side> {
+pub fn choose_sides(recordings: [Recording], groups: [Group], goals: [Goal]) -> Choice {
   var trial = Trial(recordings, groups, goals), free = List<Size>()
   for index, group in groups {
     match group.side {
@@ -27,28 +32,26 @@ pub fn choose_sides(recordings: [Recording], groups: [Group], goals: [Goal]) -> 
     }
   }
 
-  best = if free.size <= max_exhaustive_groups {
+  if free.size <= max_exhaustive_groups {
     try_every_split(trial, free)
   } else {
     search(trial, free)
   }
-
-  best.map(is_evaluated => if is_evaluated { :evaluation } else { :tuning })
 }
 
 // Visits the splits in Gray code order, in which each differs from the last by one move.
-fn try_every_split(take trial: Trial, free: [Size]) -> List<Bool> {
-  var best = copy trial.is_evaluated, best_score = trial.score()
+fn try_every_split(take trial: Trial, free: [Size]) -> Choice {
+  var best = trial.choice()
   for step in 1..1 << free.size {
     trial.move(free[u64(step).trailing_zeros()])
-    if trial.score() < best_score { (best, best_score) = (trial.is_evaluated, trial.score()) }
+    if trial.score() < best.score { best = trial.choice() }
   }
 
   best
 }
 
-fn search(take trial: Trial, take free: List<Size>) -> List<Bool> {
-  var best = copy trial.is_evaluated, best_score = trial.score(), rng = random.new(1)
+fn search(take trial: Trial, take free: List<Size>) -> Choice {
+  var best = trial.choice(), rng = random.new(1)
   for _ in 0..search_effort.ceil_div(free.size) {
     rng.shuffle(edit free)
     for group in free {
@@ -56,7 +59,7 @@ fn search(take trial: Trial, take free: List<Size>) -> List<Bool> {
     }
 
     while improve(edit trial, free) {}
-    if trial.score() < best_score { (best, best_score) = (trial.is_evaluated, trial.score()) }
+    if trial.score() < best.score { best = trial.choice() }
   }
 
   best
@@ -77,9 +80,6 @@ fn improve(edit trial: Trial, free: [Size]) -> Bool {
 
   trial.score() < start
 }
-
-// Whether a side is empty, and then the cost. Lower is better.
-type Score = (Bool, i128)
 
 // `excess` is how many hundredths of a recording evaluation has beyond one goal.
 data Gauge { excess: Int, weight: Int }
@@ -123,6 +123,12 @@ fn Trial.new(recordings: [Recording], groups: [Group], goals: [Goal]) -> Trial {
 
 fn Trial.score(self) -> Score {
   (@evaluated_count == 0 or @evaluated_count == @is_evaluated.size, @cost)
+}
+
+fn Trial.choice(self) -> Choice {
+  sides: List<Side> =
+    @is_evaluated.map(is_evaluated => if is_evaluated { :evaluation } else { :tuning })
+  Choice { sides, score: @score() }
 }
 
 // Moves a group to the other side.

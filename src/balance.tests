@@ -16,7 +16,7 @@ fn sides_for(sketches: [Sketch], targets: Targets = Targets {}) -> List<Side> {
   }
 
   goals = targets.goals(recordings, List.filled_by(recordings.size, index => index))
-  choose_sides(recordings, groups, goals)
+  choose_sides(recordings, groups, goals).sides
 }
 
 fn evaluated(sketches: [Sketch], sides: [Side]) -> List<(Bool, Bool)> {

@@ -2,10 +2,10 @@
 // wearer records in one tuning room and in ten evaluation rooms. Holding out the one is enough.
 import graph
 import ./recording { Tie }
-import ./split { Split }
+import ./split { Side, Split }
 
-const tuning_node = 0
-const evaluation_node = 1
+const source = 0
+const sink = 1
 
 // Each recording is an edge from its entry to its exit. The ties' nodes come after all of those.
 fn entry_node(index: Size) -> Int { 2 + 2 * index }
@@ -13,8 +13,8 @@ fn exit_node(index: Size) -> Int { 3 + 2 * index }
 
 // Flags the fewest newcomers without which nothing connects the two sides. That's a minimum cut in
 // a network where only a newcomer's own edge can be cut. Of equal cuts it takes the one nearest to
-// tuning, since what's left then goes to evaluation, and tuning can't be undone.
-pub fn find(split: Split, is_newcomer: [Bool]) -> List<Bool> {
+// the side `near`, which leaves the newcomers between those cuts to the other side.
+pub fn find(split: Split, is_newcomer: [Bool], near: Side) -> List<Bool> {
   first_tie_node = entry_node(is_newcomer.size)
   var tie_nodes = Map<Tie, Int>(), edges = List<(Int, Int)>(), capacities = List<u32>()
   for index, recording in split.recordings {
@@ -23,8 +23,7 @@ pub fn find(split: Split, is_newcomer: [Bool]) -> List<Bool> {
     capacities.push(1)
     for tie in recording.ties {
       node = match split.side_of(tie) {
-        some(:tuning) => tuning_node
-        some(:evaluation) => evaluation_node
+        some(side) => if side == near { source } else { sink }
         none => tie_nodes.get_or_insert(tie, first_tie_node + tie_nodes.size)
       }
 
@@ -35,7 +34,7 @@ pub fn find(split: Split, is_newcomer: [Bool]) -> List<Bool> {
 
   network = graph.Network.from_edges(first_tie_node + tie_nodes.size, edges)
     else panic("a collection that fits in memory has fewer than 2^30 ties")
-  is_reached = network.max_flow(tuning_node, evaluation_node, capacities).is_source_side
+  is_reached = network.max_flow(source, sink, capacities).is_source_side
   List.filled_by(is_newcomer.size, index => {
     is_reached[entry_node(index)] and not is_reached[exit_node(index)]
   })

@@ -2,11 +2,11 @@ import ./recording { Recording }
 import ./samples { sample }
 
 // Room 0 and wearer 0 are in tuning, and room 1 and wearer 1 are in evaluation.
-fn bridges_among(newcomers: [Recording]) -> List<Bool> {
+fn bridges_among(newcomers: [Recording], near: Side) -> List<Bool> {
   var split = Split(newcomers + [sample("t", "0", "0"), sample("e", "1", "1")], Set())
   split.place(newcomers.size, :tuning)
   split.place(newcomers.size + 1, :evaluation)
-  var flags = find(split, split.sides.map(side => side is none))
+  var flags = find(split, split.sides.map(side => side is none), near)
   flags.truncate(newcomers.size)
   flags
 }
@@ -14,11 +14,13 @@ fn bridges_among(newcomers: [Recording]) -> List<Bool> {
 test "a new wearer's fewer recordings are held out, whichever side they touch" {
   (many, few) = each(("0", "1"), ("1", "0"))
   newcomers = [sample("a", many, "cy"), sample("b", few, "cy"), sample("c", many, "cy")]
-  expect bridges_among(newcomers) == [false, true, false]
+  expect bridges_among(newcomers, each(Side.all)) == [false, true, false]
 }
 
-test "given an equal choice, the recording that's nearest to tuning is held out" {
-  expect bridges_among([sample("a", "1", "cy"), sample("b", "0", "cy")]) == [false, true]
+test "given an equal choice, the recording that's nearest to the given side is held out" {
+  newcomers = [sample("a", "1", "cy"), sample("b", "0", "cy")]
+  expect bridges_among(newcomers, :tuning) == [false, true]
+  expect bridges_among(newcomers, :evaluation) == [true, false]
 }
 
 type Label = Int where 0 <= it < 4
@@ -38,9 +40,9 @@ fn connects(newcomers: [Recording], is_held: [Bool]) -> Bool {
   reached.has(:room("1")) or reached.has(:wearer("1"))
 }
 
-test "the bridges part the two sides, and no fewer would" (pairs: FewPairs) {
+test "the bridges part the two sides, and no fewer would" (pairs: FewPairs, near: Side) {
   newcomers = List.filled_by(pairs.size, at => sample("{at}", "{pairs[at].0}", "{pairs[at].1}"))
-  held = bridges_among(newcomers)
+  held = bridges_among(newcomers, near)
   expect not connects(newcomers, held)
   for bits in 0..1 << newcomers.size {
     other = List.filled_by(newcomers.size, at => ((bits >> at) & 1) == 1)

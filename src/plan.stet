@@ -51,7 +51,7 @@ pub fn make(recordings: [Recording], history: History, targets: Targets) -> Spli
   split.place_all(:evaluation, recordings.map(each => history.evaluation.has(each.name)))
 
   is_newcomer = recordings.map(each => history.is_newcomer(each.name))
-  proposed = propose(split, is_newcomer, targets)
+  proposed = propose(split, is_newcomer, targets).sides
   is_for_tuning = List.filled_by(recordings.size, i => is_newcomer[i] and proposed[i] == :tuning)
   is_for_evaluation =
     List.filled_by(recordings.size, i => is_newcomer[i] and proposed[i] == :evaluation)
@@ -64,19 +64,37 @@ pub fn make(recordings: [Recording], history: History, targets: Targets) -> Spli
   split
 }
 
-// Proposes a side for each newcomer, or none to hold it out. Nothing that's claimed of `make`
-// depends on the answer.
-fn propose(split: Split, is_newcomer: [Bool], targets: Targets) -> List<Side?> {
-  is_bridge = bridges.find(split, is_newcomer)
+// A side for each recording, or none to hold it out.
+data Proposal { sides: List<Side?>, score: balance.Score }
+
+// Nothing that's claimed of `make` depends on the answer.
+fn propose(split: Split, is_newcomer: [Bool], targets: Targets) -> Proposal {
+  near_tuning = bridges.find(split, is_newcomer, :tuning)
+  near_evaluation = bridges.find(split, is_newcomer, :evaluation)
+  first = propose_without(near_tuning, split, is_newcomer, targets)
+  if near_evaluation == near_tuning { return first }
+
+  // Both hold out equally few, but they send the newcomers between them to different sides.
+  second = propose_without(near_evaluation, split, is_newcomer, targets)
+  if second.score < first.score { second } else { first }
+}
+
+fn propose_without(
+  is_bridge: [Bool],
+  split: Split,
+  is_newcomer: [Bool],
+  targets: Targets,
+) -> Proposal {
   found = groups.find(split, index => {
     if is_newcomer[index] { not is_bridge[index] } else { split.sides[index] is not none }
   })
 
   goals = targets.goals(split.recordings, found.flat_map(group => group.members))
-  var proposed = List<Side?>.filled(split.recordings.size, none)
-  for at, side in balance.choose_sides(split.recordings, found, goals) {
-    for member in found[at].members { proposed[member] = side }
+  choice = balance.choose_sides(split.recordings, found, goals)
+  var sides = List<Side?>.filled(split.recordings.size, none)
+  for at, group in found {
+    for member in group.members { sides[member] = choice.sides[at] }
   }
 
-  proposed
+  Proposal { sides, score: choice.score }
 }

@@ -31,6 +31,15 @@ test "of newcomers that join the sides only together, the fewest are held out" {
   expect build(edit history, founders() + newcomers)[3..] == [none, :evaluation, :evaluation]
 }
 
+test "of equally few newcomers, those that leave the better balance are held out" {
+  newcomers = [sample("a", "lab", "cy"), sample("b", "hall", "cy"), sample("c", "yard", "cy")]
+  recordings = founders() + newcomers
+  expect make(recordings, founded(), Targets { evaluation: 20 }).sides[3..]
+    == [:tuning, none, :tuning]
+  expect make(recordings, founded(), Targets { evaluation: 60 }).sides[3..]
+    == [none, :evaluation, :evaluation]
+}
+
 test "a deleted tuning recording still keeps its relatives out of evaluation" {
   var history = founded()
   later = [sample("a", "lab", "cy"), sample("b", "yard", "ann"), sample("c", "hall", "amy")]
