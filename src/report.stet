@@ -1,0 +1,178 @@
+// Describes a split to the user. What needs attention comes last, where a terminal leaves it in
+// view.
+import printf
+import unicode
+import ./connections { Connections, Hop }
+import ./groups { Group }
+import ./history { History }
+import ./recording { Tie }
+import ./split { Side, Split }
+import ./targets { Condition, Goal, Targets, conditions_of, hundredths }
+
+// The number of ties that are blamed for an oversized group.
+const ties_shown = 3
+
+// `history` is the one that the split was planned from.
+pub fn describe(split: Split, history: History, targets: Targets) -> Text {
+  found = groups.find(split, index => split.sides[index] is not none)
+  goals = targets.goals(split.recordings, found.flat_map(group => group.members))
+  section("New", new_lines(split, history, found))
+    + section("Balance", balance_lines(split, goals, targets))
+    + section("Oversized groups", oversized_lines(split, found, goals[0]))
+    + section("Held out", held_lines(split, history))
+    + summary(split, found)
+}
+
+fn section(title: Str, lines: [Text]) -> Text {
+  if lines.is_empty() { return "" }
+  var text = "{title}\n"
+  for line in lines { text.add("  {printf.replace_control_chars(line)}\n") }
+  text + "\n"
+}
+
+fn summary(split: Split, found: [Group]) -> Text {
+  total = split.sides.size.with_noun("recording", "recordings")
+  tuning = split.sides.count(side => side == :tuning)
+  evaluation = split.sides.count(side => side == :evaluation)
+  held = split.sides.count(side => side is none)
+  "{total}: {tuning} for tuning and {evaluation} for evaluation in "
+    + "{found.size.with_noun("group", "groups")}, and {held} held out.\n"
+}
+
+fn side_of(group: Group) -> Side { group.side else panic("only placed recordings are grouped") }
+
+// Gives each group's newcomers a line.
+fn new_lines(split: Split, history: History, found: [Group]) -> List<Text> {
+  var lines = List<Text>()
+  for group in found.sorted_by(group => Int(side_of(group))) {
+    names = group.members.map(index => copy split.recordings[index].name)
+    newcomers = names.filter(name => history.is_newcomer(name))
+    if not newcomers.is_empty() { lines.push("{side_of(group).name}: {newcomers.join(", ")}") }
+  }
+
+  lines
+}
+
+// The first row's shares are of all the placed recordings, and the others' are of their side.
+fn balance_lines(split: Split, goals: [Goal], targets: Targets) -> List<Text> {
+  (tuning, evaluation) = (counts_on(split, :tuning), counts_on(split, :evaluation))
+  overall = goals[0]
+  var rows: List<List<Text>> = [["", "tuning", "", "evaluation", "", "target"]]
+  for goal in goals {
+    var row: List<Text> = [condition_text(goal.condition)]
+    for counts in [tuning, evaluation] {
+      count = counts.get(goal.condition) else 0
+      whole = if goal.condition is :overall { overall.total } else { counts.get(:overall) else 0 }
+      row.extend(["{count}", percent(count, whole)])
+    }
+
+    row.push(
+      if goal.condition is :overall {
+        "{targets.evaluation}%"
+      } else {
+        percent(goal.wanted, overall.wanted)
+      }
+    )
+    if goal.total == 0 {
+      row.push("no recordings")
+    } else if not tuning.has(goal.condition) {
+      row.push("missing from tuning")
+    } else if not evaluation.has(goal.condition) {
+      row.push("missing from evaluation")
+    }
+
+    rows.push(row)
+  }
+
+  table_text = unicode.format_table(rows, [:left, :right, :right, :right, :right, :right])
+  table_text.lines().map(line => Text(line))
+}
+
+fn counts_on(split: Split, side: Side) -> Map<Condition, Int> {
+  var counts = Map<Condition, Int>()
+  for index, recording in split.recordings {
+    if split.sides[index] != side { continue }
+    for condition in conditions_of(recording) { counts.increment(condition) }
+  }
+
+  counts
+}
+
+fn percent(part: Int, whole: Int) -> Text {
+  if whole == 0 { "-" } else { "{(200 * part + whole) / (2 * whole)}%" }
+}
+
+// A group is oversized if it alone would overfill the smaller side.
+fn oversized_lines(split: Split, found: [Group], overall: Goal) -> List<Text> {
+  room = min(overall.wanted, overall.total * hundredths - overall.wanted).ceil_div(hundredths)
+  var lines = List<Text>()
+  for group in found
+      .filter(group => group.members.size > room)
+      .sorted_by(group => -group.members.size) {
+    first = split.recordings[group.members[0]].name
+    lines.push(
+      "{first} and {group.members.size - 1} more, in {side_of(group).name}. The smaller side has room for {room}."
+    )
+    for (tie, count) in commonest_ties(split, group) {
+      lines.push("  {count} share {tie_text(tie)}")
+    }
+  }
+
+  lines
+}
+
+fn commonest_ties(split: Split, group: Group) -> List<(Tie, Int)> {
+  var counts = Map<Tie, Int>()
+  for member in group.members {
+    for tie in split.recordings[member].ties { counts.increment(tie) }
+  }
+
+  var shared_ties = counts.map((tie, count) => (copy tie, count)).filter(((_, count)) => count > 1)
+  shared_ties.sort_by(((_, count)) => -count)
+  shared_ties.truncate(ties_shown)
+  shared_ties
+}
+
+fn held_lines(split: Split, history: History) -> List<Text> {
+  to_tuning = Connections(split, history, :tuning)
+  to_evaluation = Connections(split, history, :evaluation)
+  var lines = List<Text>()
+  for index, recording in split.recordings {
+    if split.sides[index] is not none { continue }
+    is_newcomer = history.is_newcomer(recording.name)
+    reason = if is_newcomer { "would join the two sides" } else { "is withdrawn from evaluation" }
+    lines.push("{recording.name} {reason}:")
+    lines.push(chain_text(to_tuning.from_recording(recording), :tuning))
+    if is_newcomer {
+      lines.push(chain_text(to_evaluation.from_recording(recording), :evaluation))
+    }
+  }
+
+  lines
+}
+
+fn chain_text(hops: [Hop], side: Side) -> Text {
+  steps = hops.map(hop => {
+    ending = match hop.standing {
+      :newcomer => ""
+      :earlier => ", which is in {side.name}"
+      :former => ", as it was when it was used for tuning"
+    }
+
+    "shares {tie_text(hop.tie)} with {hop.name}{ending}"
+  })
+
+  "  it " + steps.join(", which ")
+}
+
+table tie_text(tie: Tie) -> Text {
+  :room(name)     => "room \"{name}\""
+  :wearer(name)   => "wearer \"{name}\""
+  :original(name) => "take \"{name}\""
+}
+
+table condition_text(condition: Condition) -> Text {
+  :overall        => "all recordings"
+  :lighting(name) => "lighting {name}"
+  :motion(name)   => "motion {name}"
+}
