@@ -1,10 +1,14 @@
-// Reads the folder of recordings.
+// The folder of recordings, which also holds the targets and the history.
 import io
 import json
+import ./history { History }
 import ./recording { Recording }
+import ./targets { Targets }
 
 // Mistakes that the user has to mend, with a message for each.
 pub data Problems { messages: List<Text> }
+
+pub fn problem(take message: Text) -> Problems { Problems { messages: [message] } }
 
 // Returns the recordings in order of name. Each subfolder that isn't hidden is one. If any
 // descriptions can't be read, it fails with a message for each of them.
@@ -23,8 +27,25 @@ pub fn read_recordings(folder: Path) -> List<Recording> {
 
   if not messages.is_empty() { fail Problems { messages } }
   if recordings.is_empty() {
-    fail Problems { messages: ["{folder.display()}: no subfolders with a recording.json"] }
+    fail problem("{folder.display()}: no subfolders with a recording.json")
   }
 
   recordings
+}
+
+pub fn read_targets(folder: Path) -> Targets {
+  path: Path = "{folder}/split-targets.json"
+  contents = io.read(path) catch io.Error { reason: :missing, .. } { return Targets {} }
+  targets.parse(contents) catch e { fail problem("{path.display()}: {e}") }
+}
+
+// The history is kept with the recordings, so that it outlasts the folders of links.
+fn history_path(folder: Path) -> Path { "{folder}/split-history.json" }
+
+pub fn read_history(folder: Path) -> History {
+  path = history_path(folder)
+  contents = io.read(path) catch io.Error { reason: :missing, .. } { return History() }
+  json.decode_saved<History>(contents) catch e {
+    fail problem("{path.display()} is damaged, so restore it from a backup: {e}")
+  }
 }

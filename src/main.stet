@@ -3,6 +3,8 @@ import cli
 import io
 import system
 import ./collection { Problems }
+import ./plan
+import ./report
 
 // Divides headset recordings into tuning and evaluation, keeping related ones on the same side.
 type Command =
@@ -11,8 +13,13 @@ type Command =
 Command is cli.Cli
 
 fn preview(folder: Path) {
+  claim never uses files except [files.read]
+
   recordings = collection.read_recordings(folder)
-  Console.print(recordings.size.with_noun("recording", "recordings"))
+  targets = collection.read_targets(folder)
+  history = collection.read_history(folder)
+  split = plan.make(recordings, history, targets)
+  io.write_stdout(report.describe(split, history, targets))
 }
 
 fn run(command: Command) {

@@ -24,7 +24,7 @@ test "each subfolder that isn't hidden is a recording" with scenarios {
     describe("b", "hall", "bob")
     write_file("in/notes.txt", "")
     write_file("in/.cache/index", "")
-    expect run_command("preview in").stdout.starts_with("2 recordings")
+    expect run_command("preview in").stdout.contains("\n2 recordings:")
   })
 }
 
@@ -46,5 +46,39 @@ test "a folder that's missing or has no recordings is refused" with scenarios {
     write_file("in/notes.txt", "")
     expect run_command("preview in") == refusal("in: no subfolders with a recording.json")
     expect run_command("preview").exit_code == 2
+  })
+}
+
+// The first two go to tuning, and the last to evaluation.
+fn describe_founders() {
+  describe("t1", "lab", "ann")
+  describe("t2", "lab", "amy")
+  describe("e1", "hall", "bob")
+}
+
+test "a preview follows the targets" with scenarios {
+  with_tool(() => {
+    describe_founders()
+    expect run_command("preview in").stdout.starts_with("New\n  tuning: t1, t2\n  evaluation: e1\n")
+    write_file("in/split-targets.json", `{"evaluation": 70}`)
+    expect run_command("preview in").stdout.starts_with("New\n  tuning: e1\n  evaluation: t1, t2\n")
+    write_file("in/split-targets.json", `{"evaluation": 100}`)
+    expect run_command("preview in")
+      == refusal(`in/split-targets.json: "evaluation": must be 1 to 99`)
+  })
+}
+
+test "a preview follows the history, and refuses a damaged one" with scenarios {
+  with_tool(() => {
+    describe_founders()
+    write_file(
+      "in/split-history.json",
+      `{"tuning": {"old": [{"wearer": "bob"}]}, "evaluation": []}`,
+    )
+    expect run_command("preview in").stdout.starts_with("New\n  tuning: e1\n  evaluation: t1, t2\n")
+    write_file("in/split-history.json", `{"tuning": {}}`)
+    expect run_command("preview in") == refusal(
+      `in/split-history.json is damaged, so restore it from a backup: "evaluation": is needed`
+    )
   })
 }

@@ -53,24 +53,18 @@ fn new_lines(split: Split, history: History, found: [Group]) -> List<Text> {
   lines
 }
 
-// The first row's shares are of all the placed recordings, and the others' are of their side.
 fn balance_lines(split: Split, goals: [Goal], targets: Targets) -> List<Text> {
   (tuning, evaluation) = (counts_on(split, :tuning), counts_on(split, :evaluation))
-  overall = goals[0]
   var rows: List<List<Text>> = [["", "tuning", "", "evaluation", "", "target"]]
   for goal in goals {
     var row: List<Text> = [condition_text(goal.condition)]
-    for counts in [tuning, evaluation] {
-      count = counts.get(goal.condition) else 0
-      whole = if goal.condition is :overall { overall.total } else { counts.get(:overall) else 0 }
-      row.extend(["{count}", percent(count, whole)])
-    }
-
+    row += count_cells(tuning, goal)
+    row += count_cells(evaluation, goal)
     row.push(
       if goal.condition is :overall {
         "{targets.evaluation}%"
       } else {
-        percent(goal.wanted, overall.wanted)
+        percent(goal.wanted, goals[0].wanted)
       }
     )
     if goal.total == 0 {
@@ -86,6 +80,13 @@ fn balance_lines(split: Split, goals: [Goal], targets: Targets) -> List<Text> {
 
   table_text = unicode.format_table(rows, [:left, :right, :right, :right, :right, :right])
   table_text.lines().map(line => Text(line))
+}
+
+// The overall share is of all the placed recordings, and a condition's is of its side.
+fn count_cells(counts: Map<Condition, Int>, goal: Goal) -> List<Text> {
+  count = counts.get(goal.condition) else 0
+  whole = if goal.condition is :overall { goal.total } else { counts.get(:overall) else 0 }
+  ["{count}", percent(count, whole)]
 }
 
 fn counts_on(split: Split, side: Side) -> Map<Condition, Int> {
