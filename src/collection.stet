@@ -49,3 +49,7 @@ pub fn read_history(folder: Path) -> History {
     fail problem("{path.display()} is damaged, so restore it from a backup: {e}")
   }
 }
+
+pub fn save_history(folder: Path, history: History) {
+  io.save(history_path(folder), json.pretty(json.encode(history)) + "\n")
+}

@@ -1,7 +1,7 @@
 // What earlier builds have placed. Nothing is ever removed from it.
 import json { Json }
 import ./recording { Tie }
-import ./split { Split }
+import ./split { Side, Split }
 
 // `tuning` has every recording that was ever used for tuning, with every tie that it has had since.
 // `evaluation` names those that were ever placed there.
@@ -10,6 +10,13 @@ pub data History { tuning: Map<Text, Set<Tie>>, evaluation: Set<Text> }
 pub History is Json { is_saved = true }
 
 pub fn History.new() -> History { History { tuning: Map(), evaluation: Set() } }
+
+pub fn History.has_been_on(self, side: Side, name: Str) -> Bool {
+  match side {
+    :tuning => @tuning.has(name)
+    :evaluation => @evaluation.has(name)
+  }
+}
 
 pub fn History.is_newcomer(self, name: Str) -> Bool {
   not @tuning.has(name) and not @evaluation.has(name)

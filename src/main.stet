@@ -2,13 +2,15 @@
 import cli
 import io
 import system
-import ./collection { Problems }
+import ./collection { Problems, problem }
+import ./links
 import ./plan
 import ./report
 
 // Divides headset recordings into tuning and evaluation, keeping related ones on the same side.
 type Command =
-  | preview(recordings: cli.File)  // show the split, and change nothing
+  | preview(recordings: cli.File)               // show the split, and change nothing
+  | build(recordings: cli.File, out: cli.File)  // record the split, and link to it from OUT
 
 Command is cli.Cli
 
@@ -22,9 +24,29 @@ fn preview(folder: Path) {
   io.write_stdout(report.describe(split, history, targets))
 }
 
+fn build(folder: Path, out: Path) {
+  _lock = io.Folder.open_to_edit(folder).lock()
+  if io.is_within(out, folder) {
+    fail problem("the output can't be inside the folder of recordings")
+  }
+
+  recordings = collection.read_recordings(folder)
+  targets = collection.read_targets(folder)
+  var history = collection.read_history(folder)
+  split = plan.make(recordings, history, targets)
+  description = report.describe(split, history, targets)
+
+  links.prepare(out, history)
+  history.record(split)
+  collection.save_history(folder, history)
+  links.update(out, io.real_path(folder), split)
+  io.write_stdout(description)
+}
+
 fn run(command: Command) {
   match command {
     :preview(recordings) => preview(recordings.path())
+    :build(recordings, out) => build(recordings.path(), out.path())
   }
 }
 

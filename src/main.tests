@@ -1,5 +1,6 @@
 // These tests run the real main on a simulated machine.
-import server/scenarios { CommandResult, run_command, write_file }
+import io
+import server/scenarios { CommandResult, read_file, run_command, write_file }
 
 fn with_tool(scene: fn()) { scenarios.run(main, autostart: false, scene) }
 
@@ -80,5 +81,94 @@ test "a preview follows the history, and refuses a damaged one" with scenarios {
     expect run_command("preview in") == refusal(
       `in/split-history.json is damaged, so restore it from a backup: "evaluation": is needed`
     )
+  })
+}
+
+fn linked(side: Str) -> List<Text> {
+  io.list_names("out/{side}") catch io.Error { reason: :missing, .. } { [] }
+}
+
+fn build_founders() {
+  describe_founders()
+  expect run_command("build in out").exit_code == 0
+}
+
+test "a build does what its preview showed, and the links lead to the recordings" with scenarios {
+  with_tool(() => {
+    describe_founders()
+    preview = run_command("preview in")
+    expect io.list_names("in") == ["e1", "t1", "t2"]
+    expect run_command("build in out") == preview
+    expect linked("tuning") == ["t1", "t2"] and linked("evaluation") == ["e1"]
+    expect io.real_path("out/evaluation/e1") == io.real_path("in/e1")
+  })
+}
+
+test "a later build adds newcomers, and unlinks what's deleted or withdrawn" with scenarios {
+  with_tool(() => {
+    build_founders()
+    describe("bridge", "lab", "bob")
+    describe("e2", "hall", "cy")
+    expect run_command("build in out").stdout.contains("bridge would join the two sides")
+    expect linked("tuning") == ["t1", "t2"] and linked("evaluation") == ["e1", "e2"]
+
+    io.remove_tree("in/t2")
+    describe("e2", "hall", "amy")
+    expect run_command("build in out").stdout.contains("e2 is withdrawn from evaluation")
+    expect linked("tuning") == ["t1"] and linked("evaluation") == ["e1"]
+  })
+}
+
+test "tuning is remembered after a rename, with new targets and a new output folder"
+    with scenarios {
+  with_tool(() => {
+    build_founders()
+    io.remove_tree("out")
+    io.remove_tree("in/t1")
+    io.rename("in/t2", "in/renamed")
+    write_file("in/split-targets.json", `{"evaluation": 99}`)
+    expect run_command("build in out").exit_code == 0
+    expect linked("tuning") == ["renamed"] and linked("evaluation") == ["e1"]
+  })
+}
+
+test "links are mended after the recordings move" with scenarios {
+  with_tool(() => {
+    build_founders()
+    io.rename("in", "moved")
+    expect run_command("build moved out").exit_code == 0
+    expect io.real_path("out/tuning/t1") == io.real_path("moved/t1")
+  })
+}
+
+test "a build is refused if the links show that the history was lost" with scenarios {
+  with_tool(() => {
+    build_founders()
+    io.remove("in/split-history.json")
+    result = run_command("build in out")
+    expect result.exit_code == 1
+    expect result.stderr.starts_with("splitter: out/tuning/t1 isn't in the history.")
+    expect read_file("in/split-history.json") is none and linked("tuning") == ["t1", "t2"]
+  })
+}
+
+test "the user's own files in the output are left alone" with scenarios {
+  with_tool(() => {
+    describe_founders()
+    write_file("out/tuning/.DS_Store", "")
+    write_file("out/tuning/t1", "mine")
+    expect run_command("build in out")
+      == refusal("out/tuning/t1 isn't a link, so move it elsewhere")
+    io.rename("out/tuning/t1", "out/t1")
+    expect run_command("build in out").exit_code == 0
+    expect read_file("out/t1") == "mine" and linked("tuning") == [".DS_Store", "t1", "t2"]
+  })
+}
+
+test "the output can't be among the recordings" with scenarios {
+  with_tool(() => {
+    describe_founders()
+    expect run_command("build in " + each("in", "in/out", "in/t1/../t2"))
+      == refusal("the output can't be inside the folder of recordings")
   })
 }

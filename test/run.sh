@@ -13,3 +13,20 @@ describe() {
 describe a1 lab ann
 describe a2 lab amy
 "$PROGRAM" preview in | grep -q '^2 recordings'
+
+# Names may have spaces, and bytes that aren't UTF-8.
+odd=$(printf 'b \377')
+describe "$odd" hall bob
+"$PROGRAM" build in out > report
+[ "$(cat out/tuning/a1/imu.csv)" = a1 ]
+cmp "out/evaluation/$odd/imu.csv" "in/$odd/imu.csv"
+
+describe c1 lab bob
+"$PROGRAM" build in out > report
+grep -q 'c1 would join the two sides' report
+[ "$(ls out/tuning | tr '\n' ' ')" = 'a1 a2 ' ]
+[ "$(ls out/evaluation | wc -l)" -eq 1 ]
+
+# The output may be the folder that holds the recordings' folder.
+"$PROGRAM" build in . > report
+[ "$(cat tuning/a2/imu.csv)" = a2 ]

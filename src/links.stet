@@ -1,0 +1,76 @@
+// The output folder, which has a folder of symbolic links for each side.
+import file_details
+import io
+import system
+import ./collection { Problems }
+import ./history { History }
+import ./split { Side, Split }
+
+// Makes the folders if they're missing. Fails if they hold anything that the history doesn't
+// account for, since that's either the user's own or a sign that the history was lost.
+pub fn prepare(out: Path, history: History) {
+  top = io.Folder.open_or_create(out)
+  var messages = List<Text>()
+  for side in Side.all {
+    top.make_folders(side.name)
+    for entry in visible_entries(top, side) {
+      path = "{out.display()}/{side.name}/{entry.name}"
+      if entry.stat.kind is not :link {
+        messages.push("{path} isn't a link, so move it elsewhere")
+      } else if not history.has_been_on(side, entry.name) {
+        messages.push("{path} isn't in the history. Restore split-history.json, or remove the link")
+      }
+    }
+  }
+
+  if not messages.is_empty() { fail Problems { messages } }
+}
+
+// Makes the links match the split. `source` is the absolute path of the folder of recordings.
+pub fn update(out: Path, source: Str, split: Split) {
+  top = io.Folder.open_to_edit(out)
+
+  // Stale links are gone for good before any is added, so stopping partway can't make a leak.
+  missing = Side.all.map(side => remove_stale(top, side, wanted_links(source, split, side)))
+  for at, side in Side.all {
+    for name, target in missing[at] {
+      // The name came from listing `source`, and the limits keep the target inside it.
+      file_details.make_symlink(system.any_path(target), "{out}/{side.name}/{name}")
+    }
+
+    top.sync(side.name)
+  }
+}
+
+// Returns each link's target, by its name.
+fn wanted_links(source: Str, split: Split, side: Side) -> Map<Text, Text> {
+  var links = Map<Text, Text>()
+  for index, recording in split.recordings {
+    if split.sides[index] == side { links[recording.name] = "{source}/{recording.name}" }
+  }
+
+  links
+}
+
+// Removes the links that aren't wanted or lead elsewhere, and returns the wanted ones that are left
+// to make.
+fn remove_stale(top: io.Folder, side: Side, take wanted: Map<Text, Text>) -> Map<Text, Text> {
+  folder = top.subfolder(side.name)
+  for entry in visible_entries(top, side) {
+    // This fails for anything but a link, so nothing else is ever removed.
+    target = system.decode_file_name(file_details.link_target_in(folder, entry.name))
+    if wanted.get(entry.name) == target {
+      _ = wanted.swap_remove(entry.name)
+    } else {
+      folder.remove(entry.name, durable: false)
+    }
+  }
+
+  folder.sync()
+  wanted
+}
+
+// File managers leave hidden files behind, and no recording has such a name.
+fn visible_entries(top: io.Folder, side: Side) -> List<io.Entry> {
+  top.list(side.name).filter(entry => not entry.name.starts_with("."))
+}
