@@ -1,6 +1,6 @@
 // What earlier builds have placed. Nothing is ever removed from it.
 import json { Json }
-import ./recording { Tie }
+import ./recording { Recording, Tie }
 import ./split { Side, Split }
 
 // `tuning` has every recording that was ever used for tuning, with every tie that it has had since.
@@ -37,29 +37,36 @@ pub fn History.tuned_ties(self) -> Set<Tie> {
   all_ties
 }
 
-pub fn History.record(edit self, split: Split) {
-  // Nothing is forgotten.
-  claim every name, _ in old @tuning { @tuning.has(name) }
-  claim every name, ties in old @tuning {
-    every tie in ties { @remembers(name, tie) }
-  }
+// Whether this history has forgotten nothing of an earlier one.
+pub spec fn History.keeps(self, earlier: History) -> Bool {
+  (every name, ties in earlier.tuning {
+    @tuning.has(name) and every tie in ties { @remembers(name, tie) }
+  }) and every name in earlier.evaluation { @evaluation.has(name) }
+}
 
-  claim every name in old @evaluation { @evaluation.has(name) }
+// Whether this history has every placement in the split.
+pub spec fn History.covers(self, split: Split) -> Bool {
+  every i, recording in split.recordings { @has_placement(recording, split.sides[i]) }
+}
 
-  // Every placement is remembered.
-  claim every i in 0..split.sides.size {
-    recording = split.recordings[i]
-    match split.sides[i] {
-      some(:tuning) => {
-        @tuning.has(recording.name)
-          and every tie in recording.ties { @remembers(recording.name, tie) }
-      }
-      some(:evaluation) => @evaluation.has(recording.name)
-      none => true
+spec fn History.has_placement(self, recording: Recording, side: Side?) -> Bool {
+  match side {
+    some(:tuning) => {
+      @tuning.has(recording.name)
+        and every tie in recording.ties { @remembers(recording.name, tie) }
     }
+    some(:evaluation) => @evaluation.has(recording.name)
+    none => true
   }
+}
+
+pub fn History.record(edit self, split: Split) {
+  claim @keeps(old self), @covers(split)
 
   for index, recording in split.recordings {
+    invariant @keeps(old self)
+    invariant every i in 0..index { @has_placement(split.recordings[i], split.sides[i]) }
+
     match split.sides[index] {
       some(:tuning) => @tuning.get_or_insert(recording.name, Set()).extend(recording.ties)
       some(:evaluation) => { @evaluation.add(recording.name) }

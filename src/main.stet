@@ -14,6 +14,24 @@ type Command =
 
 Command is cli.Cli
 
+// The saved history never forgets anything.
+claim before collection.save_history(_, saved) {
+  last collection.read_history returned earlier and saved.keeps(earlier)
+}
+
+// No split is linked until a history that has all of it is saved.
+claim before links.update(_, _, split) {
+  last collection.save_history(_, saved) returned _ and saved.covers(split)
+}
+
+claim never uses files except [
+  files.read,
+  lock_collection,
+  collection.save_history,
+  links.prepare,
+  links.update,
+]
+
 fn preview(folder: Path) {
   claim never uses files except [files.read]
 
@@ -24,8 +42,11 @@ fn preview(folder: Path) {
   io.write_stdout(report.describe(split, history, targets))
 }
 
+// Builds take turns, or one could save over what another has added to the history.
+fn lock_collection(folder: Path) -> io.Lock { io.Folder.open_to_edit(folder).lock() }
+
 fn build(folder: Path, out: Path) {
-  _lock = io.Folder.open_to_edit(folder).lock()
+  _lock = lock_collection(folder)
   if io.is_within(out, folder) {
     fail problem("the output can't be inside the folder of recordings")
   }

@@ -1,6 +1,8 @@
 // These tests run the real main on a simulated machine.
 import io
-import server/scenarios { CommandResult, read_file, run_command, write_file }
+import server/scenarios {
+  CommandResult, check_all_or_nothing, check_concurrent, read_file, run_command, write_file,
+}
 
 fn with_tool(scene: fn()) { scenarios.run(main, autostart: false, scene) }
 
@@ -170,5 +172,49 @@ test "the output can't be among the recordings" with scenarios {
     describe_founders()
     expect run_command("build in " + each("in", "in/out", "in/t1/../t2"))
       == refusal("the output can't be inside the folder of recordings")
+  })
+}
+
+// After this, the next build has to unlink e1, since it shares a wearer with the newcomer t3.
+fn prepare_withdrawal() {
+  build_founders()
+  describe("t1", "lab", "bob")
+  describe("t3", "lab", "bob")
+  describe("e2", "yard", "cy")
+  io.remove_tree("in/t2")
+}
+
+test "whatever fails, the history is the old one or the new one, and a rerun finishes"
+    with scenarios {
+  with_tool(() => {
+    prepare_withdrawal()
+    check_all_or_nothing("build in out", reads: ["preview in"])
+  })
+}
+
+test "a build that's cut short leaves no leak, and no link that isn't recorded" with scenarios {
+  with_tool(() => {
+    prepare_withdrawal()
+    _ = simulate(() => run_command("build in out"))
+    expect not (linked("tuning").has("t3") and linked("evaluation").has("e1"))
+    history = collection.read_history("in")
+    expect linked("tuning").all(name => history.tuning.has(name))
+
+    expect run_command("build in out").exit_code == 0
+    expect linked("tuning") == ["t1", "t3"] and linked("evaluation") == ["e2"]
+  })
+}
+
+test "two commands at once act as if one ran after the other" with scenarios {
+  with_tool(() => {
+    prepare_withdrawal()
+    (first, second) = each(
+      ("build in out", "build in out"),
+      ("build in out", "build in other"),
+      ("build in out", "preview in"),
+      ("preview in", "build in out"),
+    )
+
+    check_concurrent(first, second)
   })
 }

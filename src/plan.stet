@@ -64,6 +64,30 @@ pub fn make(recordings: [Recording], history: History, targets: Targets) -> Spli
   split
 }
 
+// Once a build has put a recording in tuning, no later build evaluates one that has its name or any
+// of its ties, whatever has happened to the recordings and the targets since.
+pub proof fn tuning_is_forever(
+  first: Split,
+  tuned: Size,
+  saved: History,
+  later: History,
+  recordings: [Recording],
+  targets: Targets,
+  index: Size,
+) {
+  require tuned < first.sides.size and first.sides[tuned] == :tuning
+  require saved.covers(first), later.keeps(saved)
+  require index < recordings.size
+  require recordings[index].name == first.recordings[tuned].name
+    or any tie in recordings[index].ties { first.recordings[tuned].ties.has(tie) }
+  claim if make(recordings, later, targets) returns next { next.sides[index] != :evaluation }
+
+  name = first.recordings[tuned].name
+  prove later.tuning.has(name)
+  prove every tie in first.recordings[tuned].ties { later.remembers(name, tie) }
+  prove recordings[index].name == name or is_tainted(recordings[index], recordings, later)
+}
+
 // A side for each recording, or none to hold it out.
 data Proposal { sides: List<Side?>, score: balance.Score }
 

@@ -8,9 +8,15 @@ type EvaluationPercent = Int where 1 <= it <= 99
 // For each named condition, the percentage of evaluation that should have it.
 type Mix = Map<Text, Percent>
   where it.values().sum() <= 100, "can't add up to more than 100",
-    Set.of(it.keys().map(name => name_of(name))).size == it.size, "names a condition twice"
+    has_distinct_names(it), "names a condition twice"
 
-// The contents of targets.json. `evaluation` is its percentage of all the placed recordings.
+fn has_distinct_names(percents: Map<Text, Percent>) -> Bool {
+  var names = Set<Text>()
+  for name, _ in percents { names.add(name_of(name)) }
+  names.size == percents.size
+}
+
+// The contents of split-targets.json. `evaluation` is its percentage of all the placed recordings.
 pub data Targets { evaluation: EvaluationPercent = 20, lighting: Mix = Map(), motion: Mix = Map() }
 
 Targets is Json
