@@ -49,7 +49,7 @@ pub spec fn History.covers(self, split: Split) -> Bool {
   every i, recording in split.recordings { @has_placement(recording, split.sides[i]) }
 }
 
-spec fn History.has_placement(self, recording: Recording, side: Side?) -> Bool {
+pub spec fn History.has_placement(self, recording: Recording, side: Side?) -> Bool {
   match side {
     some(:tuning) => {
       @tuning.has(recording.name)
@@ -68,9 +68,15 @@ pub fn History.record(edit self, split: Split) {
     invariant every i in 0..index { @has_placement(split.recordings[i], split.sides[i]) }
 
     match split.sides[index] {
-      some(:tuning) => @tuning.get_or_insert(recording.name, Set()).extend(recording.ties)
+      some(:tuning) => @mark_tuned(recording)
       some(:evaluation) => { @evaluation.add(recording.name) }
       none => {}
     }
   }
+}
+
+pub fn History.mark_tuned(edit self, recording: Recording) {
+  claim @keeps(old self), @has_placement(recording, :tuning)
+
+  @tuning.get_or_insert(recording.name, Set()).extend(recording.ties)
 }

@@ -18,7 +18,8 @@ pub fn prepare(out: Path, history: History) {
       if entry.stat.kind is not :link {
         messages.push("{path} isn't a link, so move it elsewhere")
       } else if not history.has_been_on(side, entry.name) {
-        messages.push("{path} isn't in the history. Restore split-history.json, or remove the link")
+        remedy = if side == :tuning { "name it with --tuned" } else { "remove the link" }
+        messages.push("{path} isn't in the history. Restore split-history.json, or {remedy}")
       }
     }
   }

@@ -3,16 +3,25 @@ import cli
 import io
 import system
 import ./collection { Problems, problem }
+import ./history { History }
 import ./links
 import ./plan
+import ./recording { Recording }
 import ./report
+import ./split { Split }
 
 // Divides headset recordings into tuning and evaluation, keeping related ones on the same side.
 type Command =
-  | preview(recordings: cli.File)               // show the split, and change nothing
-  | build(recordings: cli.File, out: cli.File)  // record the split, and link to it from OUT
+  | preview(recordings: cli.File, Options)  // show the split, and change nothing
+  // record the split, and link to it from OUT
+  | build(recordings: cli.File, out: cli.File, Options)
+
+data Options {
+  tuned: List<Text>,  // this recording has been tuned on, so keep it in tuning for good
+}
 
 Command is cli.Cli
+Options is cli.Cli { tuned as "--tuned NAME" }
 
 // The saved history never forgets anything.
 claim before collection.save_history(_, saved) {
@@ -32,42 +41,59 @@ claim never uses files except [
   links.update,
 ]
 
-fn preview(folder: Path) {
-  claim never uses files except [files.read]
+// A split that hasn't been saved, and the history that it was planned from.
+data Draft { split: Split, history: History, report: Text }
 
+fn make_draft(folder: Path, options: Options) -> Draft {
   recordings = collection.read_recordings(folder)
   targets = collection.read_targets(folder)
-  history = collection.read_history(folder)
+  earlier = collection.read_history(folder)
+  history = with_tuned(earlier, recordings, options.tuned)
   split = plan.make(recordings, history, targets)
-  io.write_stdout(report.describe(split, history, targets))
+  Draft { report: report.describe(split, history, targets), split, history }
+}
+
+fn with_tuned(take history: History, recordings: [Recording], names: [Text]) -> History {
+  claim if succeeds { result.keeps(old history) }
+
+  for name in names {
+    invariant history.keeps(old history)
+
+    recording = recordings.first_where(recording => recording.name == name)
+      else fail problem("--tuned {name}: no recording has that name")
+    history.mark_tuned(recording)
+  }
+
+  history
+}
+
+fn preview(folder: Path, options: Options) {
+  claim never uses files except [files.read]
+
+  io.write_stdout(make_draft(folder, options).report)
 }
 
 // Builds take turns, or one could save over what another has added to the history.
 fn lock_collection(folder: Path) -> io.Lock { io.Folder.open_to_edit(folder).lock() }
 
-fn build(folder: Path, out: Path) {
+fn build(folder: Path, out: Path, options: Options) {
   _lock = lock_collection(folder)
   if io.is_within(out, folder) {
     fail problem("the output can't be inside the folder of recordings")
   }
 
-  recordings = collection.read_recordings(folder)
-  targets = collection.read_targets(folder)
-  var history = collection.read_history(folder)
-  split = plan.make(recordings, history, targets)
-  description = report.describe(split, history, targets)
-
-  links.prepare(out, history)
-  history.record(split)
-  collection.save_history(folder, history)
-  links.update(out, io.real_path(folder), split)
-  io.write_stdout(description)
+  var draft = make_draft(folder, options)
+  links.prepare(out, draft.history)
+  draft.history.record(draft.split)
+  collection.save_history(folder, draft.history)
+  links.update(out, io.real_path(folder), draft.split)
+  io.write_stdout(draft.report)
 }
 
 fn run(command: Command) {
   match command {
-    :preview(recordings) => preview(recordings.path())
-    :build(recordings, out) => build(recordings.path(), out.path())
+    :preview(recordings, options) => preview(recordings.path(), options)
+    :build(recordings, out, options) => build(recordings.path(), out.path(), options)
   }
 }
 

@@ -175,7 +175,28 @@ test "the output can't be among the recordings" with scenarios {
   })
 }
 
-// After this, the next build has to unlink e1, since it shares a wearer with the newcomer t3.
+test "a recording that was tuned on before the first build stays in tuning" with scenarios {
+  with_tool(() => {
+    describe_founders()
+    expect run_command("build in out --tuned e1").exit_code == 0
+    expect run_command("build in out").exit_code == 0
+    expect linked("tuning") == ["e1"] and linked("evaluation") == ["t1", "t2"]
+  })
+}
+
+test "tuning on an evaluation recording moves it, and withdraws its relatives" with scenarios {
+  with_tool(() => {
+    build_founders()
+    describe("e2", "hall", "cy")
+    expect run_command("build in out").exit_code == 0
+    expect run_command("build in out --tuned e3")
+      == refusal("--tuned e3: no recording has that name")
+    expect run_command("build in out --tuned e1").stdout.contains("e2 is withdrawn")
+    expect linked("tuning") == ["e1", "t1", "t2"] and linked("evaluation") == []
+  })
+}
+
+// After this, the next build has to unlink e1, whose wearer is now t1's and the newcomer t3's.
 fn prepare_withdrawal() {
   build_founders()
   describe("t1", "lab", "bob")
@@ -211,6 +232,7 @@ test "two commands at once act as if one ran after the other" with scenarios {
     (first, second) = each(
       ("build in out", "build in out"),
       ("build in out", "build in other"),
+      ("build in out", "build in out --tuned e2"),
       ("build in out", "preview in"),
       ("preview in", "build in out"),
     )
