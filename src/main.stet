@@ -8,7 +8,7 @@ import ./links
 import ./plan
 import ./recording { Recording }
 import ./report
-import ./split { Split }
+import ./split { Side, Split }
 
 // Divides headset recordings into tuning and evaluation, keeping related ones on the same side.
 type Command =
@@ -50,7 +50,17 @@ fn make_draft(folder: Path, options: Options) -> Draft {
   earlier = collection.read_history(folder)
   history = with_tuned(earlier, recordings, options.tuned)
   split = plan.make(recordings, history, targets)
-  Draft { report: report.describe(split, history, targets), split, history }
+  description = report.describe(split, history, targets)
+
+  // Going ahead would tie the whole collection to one side for good.
+  if history == History() and not Side.all.all(side => split.sides.has(side)) {
+    io.write_stdout(description)
+    fail problem(
+      "the recordings form one group, so they can't be split. Add unrelated ones, or move out those that join the rest"
+    )
+  }
+
+  Draft { split, history, report: description }
 }
 
 fn with_tuned(take history: History, recordings: [Recording], names: [Text]) -> History {

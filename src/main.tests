@@ -196,6 +196,17 @@ test "tuning on an evaluation recording moves it, and withdraws its relatives" w
   })
 }
 
+test "a first split with an empty side is shown, and refused" with scenarios {
+  with_tool(() => {
+    describe("a", "lab", "ann")
+    describe("b", "lab", "bob")
+    result = run_command(each("preview in", "build in out"))
+    expect result.exit_code == 1 and result.stderr.contains("the recordings form one group")
+    expect result.stdout.contains(`2 share room "lab"`)
+    expect read_file("in/split-history.json") is none and not io.exists("out")
+  })
+}
+
 // After this, the next build has to unlink e1, whose wearer is now t1's and the newcomer t3's.
 fn prepare_withdrawal() {
   build_founders()

@@ -12,7 +12,11 @@ describe() {
 
 describe a1 lab ann
 describe a2 lab amy
-"$PROGRAM" preview in | grep -q '^2 recordings'
+code=0
+"$PROGRAM" preview in > report 2> problem || code=$?
+[ "$code" -eq 1 ]
+grep -q '^2 recordings' report
+grep -q 'one group' problem
 
 # Names may have spaces, and bytes that aren't UTF-8.
 odd=$(printf 'b \377')
