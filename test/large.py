@@ -1,0 +1,64 @@
+#!/usr/bin/env python3
+"""Splits a large collection twice with the built program, and checks the folders that it makes.
+
+The number of recordings can be given as an argument.
+"""
+import json
+import os
+import random
+import subprocess
+import sys
+import time
+
+COUNT = int(sys.argv[1]) if len(sys.argv) > 1 else 20_000
+SITES = COUNT // 20
+CONDITIONS = {"lighting": ["bright", "dim", "dark", "flicker"], "motion": ["still", "walk", "run"]}
+rng = random.Random(1)
+described = {}
+
+
+def describe(name, room, wearer):
+    description = {"room": room, "wearer": wearer, "take": name}
+    for field, values in CONDITIONS.items():
+        description[field] = rng.choices(values, [8, 4, 2, 1][: len(values)])[0]
+    described[name] = description
+    os.makedirs(f"in/{name}")
+    with open(f"in/{name}/recording.json", "w") as file:
+        json.dump(description, file)
+
+
+def ties(names):
+    return {(field, described[name][field]) for name in names for field in ("room", "wearer")}
+
+
+def build():
+    start = time.monotonic()
+    report = subprocess.check_output([os.environ["PROGRAM"], "build", "in", "out"], text=True)
+    print(f"{report.splitlines()[-1]} {time.monotonic() - start:.1f} s")
+    tuning, evaluation = (set(os.listdir(f"out/{side}")) for side in ("tuning", "evaluation"))
+    assert not ties(tuning) & ties(evaluation)
+    return report, tuning, evaluation
+
+
+# Each site has its own rooms and wearers.
+for number in range(COUNT):
+    site = rng.randrange(SITES)
+    describe(f"first-{number}", f"{site}-{rng.randrange(3)}", f"{site}-{rng.randrange(3)}")
+
+_, tuning, evaluation = build()
+assert len(tuning) + len(evaluation) == COUNT
+for field, values in CONDITIONS.items():
+    for value in values:
+        names = {name for name in described if described[name][field] == value}
+        assert abs(len(names & evaluation) - len(names) / 5) <= 2, (field, value)
+
+# Then new wearers travel between the sites.
+for number in range(COUNT // 4):
+    describe(f"later-{number}", f"{rng.randrange(SITES)}-0", f"visitor-{rng.randrange(SITES)}")
+
+report, later_tuning, later_evaluation = build()
+assert tuning <= later_tuning and evaluation <= later_evaluation
+held = described.keys() - later_tuning - later_evaluation
+assert held and report.count("would join the two sides") == len(held)
+for side_ties in (ties(later_tuning), ties(later_evaluation)):
+    assert all(ties([name]) & side_ties for name in held)
