@@ -30,6 +30,7 @@ pub fn read_recordings(folder: Path) -> List<Recording> {
     fail problem("{folder.display()}: no subfolders with a recording.json")
   }
 
+  recording.inherit_takes(edit recordings)
   recordings
 }
 

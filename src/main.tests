@@ -207,6 +207,17 @@ test "a first split with an empty side is shown, and refused" with scenarios {
   })
 }
 
+test "a crop of a held-out crop of a tuning take isn't evaluated" with scenarios {
+  with_tool(() => {
+    build_founders()
+    fields = `{"room": "hall", "wearer": "bob", "lighting": "dim", "motion": "slow", "take": `
+    write_file("in/crop/recording.json", fields + `"t1"}`)
+    write_file("in/recrop/recording.json", fields + `"crop"}`)
+    expect run_command("build in out").stdout.contains("recrop would join the two sides")
+    expect linked("evaluation") == ["e1"]
+  })
+}
+
 // After this, the next build has to unlink e1, whose wearer is now t1's and the newcomer t3's.
 fn prepare_withdrawal() {
   build_founders()

@@ -1,4 +1,5 @@
 // What's known about a recording, and how that's read from its description.
+import graph
 import json
 import unicode
 
@@ -39,4 +40,22 @@ fn read_name(node: json.Node) -> Text {
   name = name_of(node.text())
   if name.is_empty() { fail node.error("can't be blank") }
   name
+}
+
+// Gives a recording that was cut from another all of that one's takes too. Otherwise a crop of a
+// crop would lose its tie to the original whenever the one in between was held out.
+pub fn inherit_takes(edit recordings: List<Recording>) {
+  var takes_by_name = Map<Text, List<Text>>()
+  for recording in recordings {
+    takes_by_name.get_or_insert(name_of(recording.name), []).append(recording.takes())
+  }
+
+  for edit recording in recordings {
+    ancestors = graph.reachable(recording.takes(), name => takes_by_name.get(name) else [])
+    for name in ancestors { _ = recording.ties.push_unique(:original(name)) }
+  }
+}
+
+fn Recording.takes(self) -> List<Text> {
+  @ties.filter_map(tie => if tie is :original(name) { copy name } else { none })
 }

@@ -38,3 +38,15 @@ test "a damaged description is read or refused, and never panics" (position: u8,
   recording = parse("walk", text) catch _ { return }
   expect recording.ties.size == 4
 }
+
+test "takes are inherited from sources and not from crops, even if they form a loop" {
+  var recordings = [("a", "t1"), ("b", "a"), ("c", "b"), ("x", "y"), ("y", "x")].map(
+    ((name, source)) => {
+      parse(name, `{"room": "lab", "wearer": "ann", "take": "` + source + `", ` + conditions + "}")
+    }
+  )
+
+  inherit_takes(edit recordings)
+  expect recordings.map(recording => recording.takes().sorted().join(" "))
+    == ["a t1", "a b t1", "a b c t1", "x y", "x y"]
+}
