@@ -15,7 +15,13 @@ pub fn problem(take message: Text) -> Problems { Problems { messages: [message] 
 pub fn read_recordings(folder: Path) -> List<Recording> {
   var recordings = List<Recording>(), messages = List<Text>()
   for entry in io.list(folder) {
-    if entry.name.starts_with(".") or entry.stat.kind is not :folder | :link { continue }
+    if entry.name.starts_with(".") { continue }
+
+    // A link such as "latest" could be in tuning today, and lead to an evaluation recording
+    // tomorrow.
+    if entry.stat.kind is :link { Log.line("splitter: skipped {entry.name}, which is a link") }
+    if entry.stat.kind is not :folder { continue }
+
     path: Path = "{folder}/{entry.name}/recording.json"
     recordings.push(recording.parse(entry.name, io.read(path))) catch e {
       messages.push(match e {
@@ -45,7 +51,10 @@ fn history_path(folder: Path) -> Path { "{folder}/split-history.json" }
 
 pub fn read_history(folder: Path) -> History {
   path = history_path(folder)
-  contents = io.read(path) catch io.Error { reason: :missing, .. } { return History() }
+
+  // A broken link is a history that's been lost, and not an empty one.
+  if io.stat_no_follow(path) is none { return History() }
+  contents = io.read(path)
   json.decode_saved<History>(contents) catch e {
     fail problem("{path.display()} is damaged, so restore it from a backup: {e}")
   }

@@ -1,4 +1,5 @@
 // These tests run the real main on a simulated machine.
+import file_details
 import io
 import server/scenarios {
   CommandResult, check_all_or_nothing, check_concurrent, read_file, run_command, write_file,
@@ -215,6 +216,25 @@ test "a crop of a held-out crop of a tuning take isn't evaluated" with scenarios
     write_file("in/recrop/recording.json", fields + `"crop"}`)
     expect run_command("build in out").stdout.contains("recrop would join the two sides")
     expect linked("evaluation") == ["e1"]
+  })
+}
+
+test "a link among the recordings is skipped, with a warning" with scenarios {
+  with_tool(() => {
+    describe_founders()
+    file_details.make_symlink("t1", "in/latest")
+    expect run_command("build in out").stderr == "splitter: skipped latest, which is a link\n"
+    expect linked("tuning") == ["t1", "t2"] and linked("evaluation") == ["e1"]
+  })
+}
+
+test "a broken link to the history isn't taken for an empty history" with scenarios {
+  with_tool(() => {
+    describe_founders()
+    file_details.make_symlink("gone", "in/split-history.json")
+    result = run_command("build in out")
+    expect result.exit_code == 1 and not io.exists("out")
+    expect result.stderr.ends_with("in/split-history.json: no such file or folder\n")
   })
 }
 
