@@ -12,7 +12,8 @@ import ./split { Side, Split }
 
 // Divides headset recordings into tuning and evaluation, keeping related ones on the same side.
 type Command =
-  | preview(recordings: cli.File, Options)  // show the split, and change nothing
+  // show the split, and change nothing
+  | preview(recordings: cli.File, Options)
   // record the split, and link to it from OUT
   | build(recordings: cli.File, out: cli.File, Options)
 
@@ -31,6 +32,15 @@ claim before collection.save_history(_, saved) {
 // No split is linked until a history that has all of it is saved.
 claim before links.update(_, _, split) {
   last collection.save_history(_, saved) returned _ and saved.covers(split)
+}
+
+// The split that's linked is the one that was planned from the saved history.
+claim before links.update(_, _, split) {
+  last plan.make returned planned and identical(split, planned)
+}
+
+claim before plan.make(_, history, _) {
+  last collection.read_history returned earlier and history.keeps(earlier)
 }
 
 claim never uses files except [
@@ -55,9 +65,8 @@ fn make_draft(folder: Path, options: Options) -> Draft {
   // Going ahead would tie the whole collection to one side for good.
   if history == History() and not Side.all.all(side => split.sides.has(side)) {
     io.write_stdout(description)
-    fail problem(
-      "the recordings form one group, so they can't be split. Add unrelated ones, or move out those that join the rest"
-    )
+    remedy = "Add unrelated ones, or move out those that join the rest"
+    fail problem("the recordings form one group, so they can't be split. {remedy}")
   }
 
   Draft { split, history, report: description }

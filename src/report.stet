@@ -57,16 +57,16 @@ fn balance_lines(split: Split, goals: [Goal], targets: Targets) -> List<Text> {
   (tuning, evaluation) = (counts_on(split, :tuning), counts_on(split, :evaluation))
   var rows: List<List<Text>> = [["", "tuning", "", "evaluation", "", "target"]]
   for goal in goals {
+    target = if goal.condition is :overall {
+      "{targets.evaluation}%"
+    } else {
+      percent(goal.wanted, goals[0].wanted)
+    }
+
     var row: List<Text> = [condition_text(goal.condition)]
     row += count_cells(tuning, goal)
     row += count_cells(evaluation, goal)
-    row.push(
-      if goal.condition is :overall {
-        "{targets.evaluation}%"
-      } else {
-        percent(goal.wanted, goals[0].wanted)
-      }
-    )
+    row.push(target)
     if goal.total == 0 {
       row.push("no recordings")
     } else if not tuning.has(goal.condition) {
@@ -106,14 +106,11 @@ fn percent(part: Int, whole: Int) -> Text {
 // A group is oversized if it alone would overfill the smaller side.
 fn oversized_lines(split: Split, found: [Group], overall: Goal) -> List<Text> {
   room = min(overall.wanted, overall.total * hundredths - overall.wanted).ceil_div(hundredths)
+  oversized = found.filter(group => group.members.size > room)
   var lines = List<Text>()
-  for group in found
-      .filter(group => group.members.size > room)
-      .sorted_by(group => -group.members.size) {
-    first = split.recordings[group.members[0]].name
-    lines.push(
-      "{first} and {group.members.size - 1} more, in {side_of(group).name}. The smaller side has room for {room}."
-    )
+  for group in oversized.sorted_by(group => -group.members.size) {
+    members = "{split.recordings[group.members[0]].name} and {group.members.size - 1} more"
+    lines.push("{members}, in {side_of(group).name}. The smaller side has room for {room}.")
     for (tie, count) in commonest_ties(split, group) {
       lines.push("  {count} share {tie_text(tie)}")
     }
