@@ -64,7 +64,6 @@ pub fn History.record(edit self, split: Split) {
   claim @keeps(old self), @covers(split)
 
   for index, recording in split.recordings {
-    invariant @keeps(old self)
     invariant every i in 0..index { @has_placement(split.recordings[i], split.sides[i]) }
 
     match split.sides[index] {

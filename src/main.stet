@@ -76,8 +76,6 @@ fn with_tuned(take history: History, recordings: [Recording], names: [Text]) -> 
   claim if succeeds { result.keeps(old history) }
 
   for name in names {
-    invariant history.keeps(old history)
-
     recording = recordings.first_where(recording => recording.name == name)
       else fail problem("--tuned {name}: no recording has that name")
     history.mark_tuned(recording)

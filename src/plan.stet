@@ -84,7 +84,6 @@ pub proof fn tuning_is_forever(
 
   name = first.recordings[tuned].name
   prove later.tuning.has(name)
-  prove every tie in first.recordings[tuned].ties { later.remembers(name, tie) }
   prove recordings[index].name == name or is_tainted(recordings[index], recordings, later)
 }
 

@@ -75,7 +75,6 @@ pub fn Split.place_all(edit self, side: Side, is_chosen: [Bool]) {
   claim every i in 0..@sides.size { @sides[i] == (old self).side_after(side, i, is_chosen[i]) }
 
   for index in 0..is_chosen.size {
-    invariant @recordings == old @recordings, identical(@tuned_ties, old @tuned_ties)
     invariant every i in 0..index { @sides[i] == (old self).side_after(side, i, is_chosen[i]) }
     invariant every i in index..@sides.size { @sides[i] == (old @sides)[i] }
 
