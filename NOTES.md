@@ -15,7 +15,33 @@
 2. A recording once used for tuning never enters evaluation. Nor does one that shares its room,
    wearer or take, even after it's been deleted, renamed or described differently.
 3. A newcomer is held out only if it would join the two sides, and I'm told the connection.
-4. New recordings never push an earlier one off its side.
+4. New recordings never push an earlier one off its side, unless they reveal that it was cut from
+   a take that's in tuning.
 5. A preview changes nothing, and a build does what the preview showed.
-6. A build never touches my recordings, and one that's cut short leaves no leak and no tuning link
-   that the history doesn't know of.
+6. A build never changes my recordings, and one that's cut short adds no leak and no link that the
+   history doesn't know of.
+
+## Other rules
+- Rooms, wearers, takes and conditions match whatever their case and outer spaces, but "lab a" and
+  "lab-a" differ. A recording's folder name counts as one of its takes. Unknown fields are ignored.
+- A recording inherits the takes of the one that it was cut from, as long as that one is present.
+- Loose files and hidden folders among the recordings are ignored. Links are skipped with a warning.
+- One unreadable description stops the command, and every such description is named.
+- The history goes by folder name. A new recording with a tuned one's name counts as tuned.
+- Correcting a tuning recording's description adds to what's remembered, and removes nothing.
+- A deleted or withdrawn evaluation recording reserves nothing, so its relatives may go to tuning.
+  If it comes back untainted, it returns to evaluation. It enters tuning only by `--tuned`.
+- Held-out newcomers aren't remembered, and are considered again on every run. Where several join
+  the sides only together, the fewest are held out. That isn't an error, so the exit code is 0.
+- Changing the targets only affects newcomers. Targets are whole percentages, and conditions that
+  have none divide what's left in proportion to their numbers.
+- The balance counts recordings and not their lengths, and a miss in a rare condition weighs more
+  than one in a common condition. Neither side is left empty if that can be helped.
+- A group is oversized if it's larger than the smaller side's target, rounded up. It's still placed
+  whole.
+- With no history and no `--tuned`, a collection that's all one group is reported and refused.
+- Links are symbolic and absolute, and a build mends them after the recordings move. A build only
+  updates the OUT that it's given, which can't be inside RECORDINGS.
+- A build is refused if OUT/tuning or OUT/evaluation has anything but hidden files and links that
+  the history accounts for. A history that's lost along with those links can't be noticed.
+- A build that's cut short may leave links missing. Running it again finishes the work.
