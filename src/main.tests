@@ -282,3 +282,107 @@ test "two commands at once act as if one ran after the other" with scenarios {
     check_concurrent(first, second)
   })
 }
+
+// A file, a folder or a link, with all that a change to it would show in.
+data Trace { stat: io.Stat, mode: Int?, contents: List<u8> }
+
+// Returns everything on the disk below a folder, by its path there.
+fn snapshot(folder: Path) -> Map<Text, Trace> {
+  Map.of(io.walk(folder, _ => true), entry => {
+    contents = match entry.stat.kind {
+      :file => io.read(entry.path)
+      :link => file_details.link_target(entry.path)
+      else => []
+    }
+
+    mode = file_details.metadata(entry.path, follow: false)?.mode
+    (entry.name, Trace { stat: entry.stat, mode, contents })
+  })
+}
+
+// A save that's cut short may leave its hidden draft of the history behind.
+fn snapshot_of_recordings() -> Map<Text, Trace> {
+  var traces = snapshot("in")
+  traces.retain((name, _) => not name.contains("split-history.json"))
+  traces
+}
+
+// The next build has to keep a link, add some, remove some, and mend one that leads to the wrong
+// recording.
+fn prepare_relinking() {
+  describe("kept", "lab", "al")
+  describe("moved", "lab", "al")
+  prepare_withdrawal()
+  io.remove("out/tuning/moved")
+  file_details.make_symlink("../../in/e1", "out/tuning/moved")
+  for name in ["kept", "moved", "t1", "t3", "e1", "e2"] {
+    write_file("in/{name}/frames/0001.raw", "seen by {name}")
+  }
+
+  write_file("in/split-targets.json", `{"evaluation": 20}`)
+  file_details.make_symlink("t1", "in/latest")
+
+  // Otherwise a simulated power cut could undo the links that were made here.
+  io.sync_all(["in", "out/tuning"])
+}
+
+test "a build leaves the recordings as they were, and a preview the whole disk" with scenarios {
+  with_tool(() => {
+    prepare_relinking()
+    (disk, recordings) = (snapshot("."), snapshot_of_recordings())
+    options = each("", " --tuned e1")
+    expect run_command("preview in" + options).exit_code == 0
+    expect snapshot(".") == disk
+
+    out = each("out", "other", ".")
+    expect run_command("build in {out}{options}").exit_code == 0
+    expect snapshot_of_recordings() == recordings
+  })
+}
+
+test "a build that's cut short leaves the recordings as they were" with scenarios {
+  with_tool(() => {
+    prepare_relinking()
+    recordings = snapshot_of_recordings()
+    _ = simulate(() => run_command("build in out"))
+    expect snapshot_of_recordings() == recordings
+  })
+}
+
+test "an output that leads to the recordings by a link or by .. is refused" with scenarios {
+  with_tool(() => {
+    prepare_relinking()
+    file_details.make_symlink("in/t1", "alias")
+    file_details.make_symlink("in/new", "broken")
+    for side in Side.all {
+      io.make_folders("./{side.name}-linked")
+      file_details.make_symlink("../in/t1", "./{side.name}-linked/{side.name}")
+    }
+
+    recordings = snapshot("in")
+    out = each(
+      "alias",
+      "alias/split",
+      "broken",
+      "out/tuning/t1",
+      "new/../in/t1",
+      "in/new/../../other",
+      "tuning-linked",
+      "evaluation-linked",
+    )
+
+    expect run_command("build in {out}").exit_code == 1
+    expect snapshot("in") == recordings
+  })
+}
+
+test "recordings that are kept where a side's links would go are refused" with scenarios {
+  with_tool(() => {
+    describe_founders()
+    folder: Path = "./{each(Side.all).name}"
+    io.rename("in", folder)
+    recordings = snapshot(folder)
+    expect run_command("build {folder.display()} .").exit_code == 1
+    expect snapshot(folder) == recordings
+  })
+}

@@ -34,3 +34,24 @@ grep -q 'c1 would join the two sides' report
 # The output may be the folder that holds the recordings' folder.
 "$PROGRAM" build in . > report
 [ "$(cat tuning/a2/imu.csv)" = a2 ]
+
+# Lists each of the recordings' files and folders, with its mode, size, time of change and checksum.
+fingerprint() {
+  python3 - <<'END'
+import hashlib, pathlib
+for path in sorted(pathlib.Path("in").rglob("*")):
+    if path.name != "split-history.json":
+        stat = path.lstat()
+        digest = hashlib.sha256(path.read_bytes()).hexdigest() if path.is_file() else ""
+        print(ascii(path), stat.st_mode, stat.st_size, stat.st_ctime_ns, digest)
+END
+}
+
+# Moving a link to the other side leaves the recording behind it alone.
+fingerprint > before
+"$PROGRAM" build in out --tuned "$odd" > report
+cmp "out/tuning/$odd/imu.csv" "in/$odd/imu.csv"
+[ -z "$(ls out/evaluation)" ]
+fingerprint > after
+grep -q imu.csv before
+cmp before after
