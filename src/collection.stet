@@ -61,5 +61,9 @@ pub fn read_history(folder: Path) -> History {
 }
 
 pub fn save_history(folder: Path, history: History) {
+  // It writes the history's file, and no other.
+  claim never uses files except [io.save]
+  claim before io.save(path, _, _) { path == history_path(folder) }
+
   io.save(history_path(folder), json.pretty(json.encode(history)) + "\n")
 }

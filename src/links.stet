@@ -9,6 +9,13 @@ import ./split { Side, Split }
 // Makes the folders if they're missing. Fails if they hold anything that the history doesn't
 // account for, since that's either the user's own or a sign that the history was lost.
 pub fn prepare(out: Path, history: History) {
+  // All that it changes is to make the output folder, and the sides' folders in it.
+  claim never uses files except [files.read, io.Folder.open_or_create, io.Folder.make_folders]
+  claim before io.Folder.open_or_create(path) { path == out }
+  claim before io.Folder.make_folders(parent, name, _, _) {
+    io.Folder.open_or_create returned parent and any side: Side { name == side.name }
+  }
+
   top = io.Folder.open_or_create(out)
   var messages = List<Text>()
   for side in Side.all {
@@ -29,6 +36,26 @@ pub fn prepare(out: Path, history: History) {
 
 // Makes the links match the split. `source` is the absolute path of the folder of recordings.
 pub fn update(out: Path, source: Str, split: Split) {
+  // All that it changes is to remove links from the sides' folders, and to make links there.
+  claim never uses files except [
+    files.read,
+    io.Folder.open_to_edit,
+    io.Folder.remove,
+    io.Folder.sync,
+    file_details.make_symlink,
+  ]
+
+  claim before io.Folder.remove(folder, name, _) {
+    file_details.link_target_in(folder, name) returned _
+      and any side: Side { is_folder_of(side, folder, out) }
+  }
+
+  claim before file_details.make_symlink(_, at) {
+    any side: Side {
+      any name: Text { at == link_path(out, side, name) }
+    }
+  }
+
   top = io.Folder.open_to_edit(out)
 
   // Stale links are gone for good before any is added, so stopping partway can't make a leak.
@@ -36,12 +63,21 @@ pub fn update(out: Path, source: Str, split: Split) {
   for at, side in Side.all {
     for name, target in missing[at] {
       // The name came from listing `source`, and the limits keep the target inside it.
-      file_details.make_symlink(system.any_path(target), "{out}/{side.name}/{name}")
+      file_details.make_symlink(system.any_path(target), link_path(out, side, name))
     }
 
     top.sync(side.name)
   }
 }
+
+// Whether `folder` was opened as this side's folder in `out`.
+spec fn is_folder_of(side: Side, folder: io.Folder, out: Path) -> Bool {
+  any io.Folder.open_to_edit(path) returned top {
+    path == out and io.Folder.subfolder(top, side.name) returned folder
+  }
+}
+
+fn link_path(out: Path, side: Side, name: Str) -> Path { "{out}/{side.name}/{name}" }
 
 // Returns each link's target, by its name.
 fn wanted_links(source: Str, split: Split, side: Side) -> Map<Text, Text> {

@@ -43,6 +43,15 @@ claim before plan.make(_, history, _) {
   last collection.read_history returned earlier and history.keeps(earlier)
 }
 
+// The output is only touched once it's been found to lie outside the folder of recordings.
+claim before links.prepare(out, _) { is_outside_recordings(out) }
+claim before links.update(out, _, _) { is_outside_recordings(out) }
+
+spec fn is_outside_recordings(out: Path) -> Bool {
+  last collection.read_recordings(folder) returned _ and io.is_within(out, folder) returned false
+}
+
+// Nothing else writes, and each of these says what it may change.
 claim never uses files except [
   files.read,
   lock_collection,
@@ -91,7 +100,11 @@ fn preview(folder: Path, options: Options) {
 }
 
 // Builds take turns, or one could save over what another has added to the history.
-fn lock_collection(folder: Path) -> io.Lock { io.Folder.open_to_edit(folder).lock() }
+fn lock_collection(folder: Path) -> io.Lock {
+  claim never uses files except [io.Folder.open_to_edit, io.Folder.lock]
+
+  io.Folder.open_to_edit(folder).lock()
+}
 
 fn build(folder: Path, out: Path, options: Options) {
   _lock = lock_collection(folder)
