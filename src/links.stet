@@ -50,20 +50,27 @@ pub fn update(out: Path, source: Str, split: Split) {
       and any side: Side { is_folder_of(side, folder, out) }
   }
 
-  claim before file_details.make_symlink(_, at) {
-    any side: Side {
-      any name: Text { at == link_path(out, side, name) }
+  // Each link that it makes is on its recording's side, and leads to that recording's own folder.
+  claim before file_details.make_symlink(target, at) {
+    any i, recording in split.recordings {
+      split.sides[i] is some(side)
+        and at == link_path(out, side, recording.name)
+        and any text: Text {
+          text == "{source}/{recording.name}" and target == target_path(text)
+        }
     }
   }
 
-  top = io.Folder.open_to_edit(out)
+  // Both sides' stale links are gone before any is made, so stopping partway can't make a leak.
+  claim before file_details.make_symlink(_, _) {
+    every side: Side { remove_stale(_, side, _) returned _ }
+  }
 
-  // Stale links are gone for good before any is added, so stopping partway can't make a leak.
+  top = io.Folder.open_to_edit(out)
   missing = Side.all.map(side => remove_stale(top, side, wanted_links(source, split, side)))
   for at, side in Side.all {
     for name, target in missing[at] {
-      // The name came from listing `source`, and the limits keep the target inside it.
-      file_details.make_symlink(system.any_path(target), link_path(out, side, name))
+      file_details.make_symlink(target_path(target), link_path(out, side, name))
     }
 
     top.sync(side.name)
@@ -79,8 +86,15 @@ spec fn is_folder_of(side: Side, folder: io.Folder, out: Path) -> Bool {
 
 fn link_path(out: Path, side: Side, name: Str) -> Path { "{out}/{side.name}/{name}" }
 
+// The recording's name came from listing its folder, and the limits keep the target inside that.
+fn target_path(target: Str) -> Path { system.any_path(target) }
+
 // Returns each link's target, by its name.
 fn wanted_links(source: Str, split: Split, side: Side) -> Map<Text, Text> {
+  // They're exactly the recordings that are planned for the side, each leading to its own folder.
+  claim every name: Text { result.has(name) == split.has_named(side, name) }
+  claim every name, target in result { target == "{source}/{name}" }
+
   var links = Map<Text, Text>()
   for index, recording in split.recordings {
     if split.sides[index] == side { links[recording.name] = "{source}/{recording.name}" }
@@ -92,6 +106,10 @@ fn wanted_links(source: Str, split: Split, side: Side) -> Map<Text, Text> {
 // Removes the links that aren't wanted or lead elsewhere, and returns the wanted ones that are left
 // to make.
 fn remove_stale(top: io.Folder, side: Side, take wanted: Map<Text, Text>) -> Map<Text, Text> {
+  claim if succeeds {
+    every name, target in result { (old wanted).get(name) == target }
+  }
+
   folder = top.subfolder(side.name)
   for entry in visible_entries(top, side) {
     // This fails for anything but a link, so nothing else is ever removed.

@@ -33,6 +33,11 @@ pub spec fn Split.is_tied_to(self, side: Side, recording: Recording) -> Bool {
   any tie in recording.ties { @has_tie(side, tie) }
 }
 
+// Whether a recording of this name is on this side.
+pub spec fn Split.has_named(self, side: Side, name: Str) -> Bool {
+  any i, recording in @recordings { recording.name == name and @sides[i] == side }
+}
+
 pub table opposite(side: Side) -> Side {
   :tuning     => :evaluation
   :evaluation => :tuning
