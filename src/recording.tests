@@ -50,3 +50,41 @@ test "takes are inherited from sources and not from crops, even if they form a l
   expect recordings.map(recording => recording.takes().sorted().join(" "))
     == ["a t1", "a b t1", "a b c t1", "x y", "x y"]
 }
+
+// "a" and "A" are different folders with the same name, and "t" is a take that has no folder.
+type Name = a | capital_a | b | c | d | t
+type Sources = List<Name> where 1 <= it.size <= 3
+
+table spelling(name: Name) -> Str {
+  :a         => "a"
+  :capital_a => " A"
+  :b         => "b"
+  :c         => "c"
+  :d         => "d"
+  :t         => "t"
+}
+
+test "a recording has the takes that its sources lead to, and no others" (
+  drawn: Map<Name, Sources>,
+) {
+  var sources_of = drawn
+  _ = sources_of.swap_remove(:t)
+  var recordings = sources_of.map((name, sources) => {
+    takes = json.encode(sources.map(source => Text(spelling(source))))
+    parse(spelling(name), `{"room": "r", "wearer": "w", "take": ` + takes + ", {conditions}}")
+  })
+
+  inherit_takes(edit recordings)
+  for at, name in sources_of.keys() {
+    var reached = Set.of([name])
+    for _ in Name.all {
+      if reached.has(:a) or reached.has(:capital_a) { reached.extend([:a, :capital_a]) }
+      for crop, sources in sources_of {
+        if reached.has(crop) { reached.extend(sources) }
+      }
+    }
+
+    expected = reached.keys().filter(each => each != :capital_a).map(each => Text(each.name))
+    expect recordings[at].takes().sorted() == expected.sorted()
+  }
+}

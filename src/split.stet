@@ -1,6 +1,6 @@
 // The only code that puts a recording on a side. It refuses any placement that would leak, so the
 // code that chooses the sides doesn't have to be trusted.
-import ./recording { Recording, Tie }
+import ./recording { Recording, Tie, are_traced, crops_have_every_take, is_chain_of_cuts }
 
 pub type Side = tuning | evaluation
 
@@ -110,4 +110,23 @@ pub proof fn chains_never_straddle(split: Split, chain: [Size]) {
   claim split.sides[chain[0]] == split.sides[chain[chain.size - 1]]
 
   if chain.size > 1 { chains_never_straddle(split, chain[..chain.size - 1]) }
+}
+
+// Two recordings that were cut from the same take are never on different sides, however many cuts
+// lie between, and even if the recordings in between are held out.
+pub proof fn crops_never_straddle(
+  split: Split,
+  described: [Recording],
+  first: [Size],
+  second: [Size],
+  original: Text,
+) {
+  require are_traced(split.recordings, described)
+  require is_chain_of_cuts(first, described), is_chain_of_cuts(second, described)
+  require described[first[first.size - 1]].ties.has(:original(original))
+  require described[second[second.size - 1]].ties.has(:original(original))
+  claim not (split.sides[first[0]] == :tuning and split.sides[second[0]] == :evaluation)
+
+  crops_have_every_take(split.recordings, described, first, original)
+  crops_have_every_take(split.recordings, described, second, original)
 }
