@@ -10,11 +10,41 @@ pub data Problems { messages: List<Text> }
 
 pub fn problem(take message: Text) -> Problems { Problems { messages: [message] } }
 
-// Returns the recordings in order of name. Each subfolder that isn't hidden is one. If any
-// descriptions can't be read, it fails with a message for each of them.
+// Returns the recordings in order of name, each with the takes of those that it was cut from.
 pub fn read_recordings(folder: Path) -> List<Recording> {
+  claim if succeeds {
+    last read_descriptions(from) returned described
+      and from == folder
+      and recording.are_traced(result, described)
+  }
+
+  var recordings = read_descriptions(folder)
+  recording.inherit_takes(edit recordings)
+  recordings
+}
+
+// If any descriptions can't be read, it fails with a message for each of them.
+fn read_descriptions(folder: Path) -> List<Recording> {
+  // Each subfolder that isn't hidden is a recording, and none is left out.
+  claim if succeeds {
+    last io.list(listed) returned entries
+      and listed == folder
+      and result.map(each => each.name) == entries.filter(is_recording).map(entry => entry.name)
+  }
+
+  // Each has what was parsed from the description in its own folder.
+  claim if succeeds {
+    every described in result { was_read(folder, described) }
+  }
+
   var recordings = List<Recording>(), messages = List<Text>()
-  for entry in io.list(folder) {
+  entries = io.list(folder)
+  for at, entry in entries {
+    invariant every described in recordings { was_read(folder, described) }
+    invariant if messages.is_empty() {
+      recordings.map(each => each.name) == entries[..at].filter(is_recording).map(each => each.name)
+    }
+
     if entry.name.starts_with(".") { continue }
 
     // A link such as "latest" could be in tuning today, and lead to an evaluation recording
@@ -22,7 +52,7 @@ pub fn read_recordings(folder: Path) -> List<Recording> {
     if entry.stat.kind is :link { Log.line("splitter: skipped {entry.name}, which is a link") }
     if entry.stat.kind is not :folder { continue }
 
-    path: Path = "{folder}/{entry.name}/recording.json"
+    path = description_path(folder, entry.name)
     recordings.push(recording.parse(entry.name, io.read(path))) catch e {
       messages.push(match e {
         io.Error(failure) => failure.unquoted()
@@ -36,9 +66,21 @@ pub fn read_recordings(folder: Path) -> List<Recording> {
     fail problem("{folder.display()}: no subfolders with a recording.json")
   }
 
-  recording.inherit_takes(edit recordings)
   recordings
 }
+
+spec fn is_recording(entry: io.Entry) -> Bool {
+  entry.stat.kind is :folder and not entry.name.starts_with(".")
+}
+
+spec fn was_read(folder: Path, described: Recording) -> Bool {
+  any io.read(path, _) returned contents {
+    path == description_path(folder, described.name)
+      and recording.parse(described.name, contents) returned described
+  }
+}
+
+fn description_path(folder: Path, name: Str) -> Path { "{folder}/{name}/recording.json" }
 
 pub fn read_targets(folder: Path) -> Targets {
   path: Path = "{folder}/split-targets.json"

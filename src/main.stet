@@ -24,6 +24,38 @@ data Options {
 Command is cli.Cli
 Options is cli.Cli { tuned as "--tuned NAME" }
 
+spec fn Command.folder(self) -> Path {
+  match self {
+    :preview(recordings, _) | :build(recordings, _, _) => recordings.path()
+  }
+}
+
+spec fn is_named_folder(folder: Path) -> Bool {
+  last cli.read<Command> returned command and folder == command.folder()
+}
+
+// The recordings, targets and history all come from the folder that the command line names.
+claim before collection.read_recordings(folder) { is_named_folder(folder) }
+claim before collection.read_targets(folder) { is_named_folder(folder) }
+claim before collection.read_history(folder) { is_named_folder(folder) }
+claim before collection.save_history(folder, _) { is_named_folder(folder) }
+
+// The recordings and targets that are planned are the ones that were read.
+claim before plan.make(recordings, _, targets) {
+  last collection.read_recordings returned found
+    and recordings == found
+    and last collection.read_targets returned wanted
+    and identical(targets, wanted)
+}
+
+// The links go in the output that the command line names, and lead into the folder that was read.
+claim before links.update(out, source, _) {
+  last cli.read<Command> returned command
+    and command is :build(_, named, _)
+    and out == named.path()
+    and io.real_path(command.folder()) returned source
+}
+
 // The saved history never forgets anything.
 claim before collection.save_history(_, saved) {
   last collection.read_history returned earlier and saved.keeps(earlier)
@@ -130,6 +162,11 @@ fn run(command: Command) {
 fn print_problem(message: Str) { Log.line("splitter: {system.unquoted_line(message)}") }
 
 fn main() -> u8 {
+  // A build only exits with 0 once its links are finished.
+  claim if result == 0 {
+    after cli.read<Command> returned :build(_, _, _) { links.update returned _ }
+  }
+
   command = cli.read<Command>("splitter") catch e { return cli.report(e) }
   run(command) catch e {
     match e {
