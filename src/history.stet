@@ -44,6 +44,13 @@ pub spec fn History.keeps(self, earlier: History) -> Bool {
   }) and every name in earlier.evaluation { @evaluation.has(name) }
 }
 
+// Whether this history names the same recordings as an earlier one, and these too as tuned.
+pub spec fn History.adds_tuned(self, earlier: History, names: [Text]) -> Bool {
+  @evaluation == earlier.evaluation and every name: Text {
+    @tuning.has(name) == (earlier.tuning.has(name) or names.has(name))
+  }
+}
+
 // Whether this history has every placement in the split.
 pub spec fn History.covers(self, split: Split) -> Bool {
   every i, recording in split.recordings { @has_placement(recording, split.sides[i]) }
@@ -76,6 +83,7 @@ pub fn History.record(edit self, split: Split) {
 
 pub fn History.mark_tuned(edit self, recording: Recording) {
   claim @keeps(old self), @has_placement(recording, :tuning)
+  claim @adds_tuned(old self, [recording.name])
 
   @tuning.get_or_insert(recording.name, Set()).extend(recording.ties)
 }

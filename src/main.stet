@@ -30,6 +30,12 @@ spec fn Command.folder(self) -> Path {
   }
 }
 
+spec fn Command.tuned(self) -> [Text] {
+  match self {
+    :preview(_, options) | :build(_, _, options) => options.tuned
+  }
+}
+
 spec fn is_named_folder(folder: Path) -> Bool {
   last cli.read<Command> returned command and folder == command.folder()
 }
@@ -75,6 +81,24 @@ claim before plan.make(_, history, _) {
   last collection.read_history returned earlier and history.keeps(earlier)
 }
 
+// A plan takes a recording to have been tuned on only if the history or --tuned says so.
+claim before plan.make(_, history, _) {
+  last cli.read<Command> returned command
+    and last collection.read_history returned earlier
+    and history.adds_tuned(earlier, command.tuned())
+}
+
+// Each name that's given with --tuned is in the saved history, and is linked in tuning.
+claim before collection.save_history(_, saved) {
+  last cli.read<Command> returned command
+    and every name in command.tuned() { saved.tuning.has(name) }
+}
+
+claim before links.update(_, _, split) {
+  last cli.read<Command> returned command
+    and every name in command.tuned() { split.has_named(:tuning, name) }
+}
+
 // The output is only touched once it's been found to lie outside the folder of recordings.
 claim before links.prepare(out, _) { is_outside_recordings(out) }
 claim before links.update(out, _, _) { is_outside_recordings(out) }
@@ -114,9 +138,18 @@ fn make_draft(folder: Path, options: Options) -> Draft {
 }
 
 fn with_tuned(take history: History, recordings: [Recording], names: [Text]) -> History {
-  claim if succeeds { result.keeps(old history) }
+  claim if succeeds {
+    result.keeps(old history) and result.adds_tuned(old history, names)
+  }
 
-  for name in names {
+  // It fails just when a name isn't a recording's.
+  claim succeeds == every name in names {
+    any recording in recordings { recording.name == name }
+  }
+
+  for at, name in names {
+    invariant history.adds_tuned(old history, names[..at])
+
     recording = recordings.first_where(recording => recording.name == name)
       else fail problem("--tuned {name}: no recording has that name")
     history.mark_tuned(recording)
