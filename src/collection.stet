@@ -92,6 +92,14 @@ pub fn read_targets(folder: Path) -> Targets {
 fn history_path(folder: Path) -> Path { "{folder}/split-history.json" }
 
 pub fn read_history(folder: Path) -> History {
+  // It's what the file says, and is only taken to be empty if nothing has the file's name.
+  claim if succeeds {
+    (io.stat_no_follow(history_path(folder)) returned none and result == History())
+      or any io.read(path, _) returned contents {
+        path == history_path(folder) and json.decode_saved<History>(contents) returned result
+      }
+  }
+
   path = history_path(folder)
 
   // A broken link is a history that's been lost, and not an empty one.
@@ -106,6 +114,13 @@ pub fn save_history(folder: Path, history: History) {
   // It writes the history's file, and no other.
   claim never uses files except [io.save]
   claim before io.save(path, _, _) { path == history_path(folder) }
+
+  // When it returns, that file is safely on the disk, and reads back as this history.
+  claim if succeeds {
+    any io.save(_, contents, durable) returned _ {
+      durable and json.means_as_saved(contents, history)
+    }
+  }
 
   io.save(history_path(folder), json.pretty(json.encode(history)) + "\n")
 }

@@ -51,6 +51,14 @@ pub spec fn History.adds_tuned(self, earlier: History, names: [Text]) -> Bool {
   }
 }
 
+// Whether each name that this history adds to an earlier one is on the same side in the split.
+pub spec fn History.adds_only(self, earlier: History, split: Split) -> Bool {
+  (every name, _ in @tuning { earlier.tuning.has(name) or split.has_named(:tuning, name) })
+    and every name in @evaluation {
+      earlier.evaluation.has(name) or split.has_named(:evaluation, name)
+    }
+}
+
 // Whether this history has every placement in the split.
 pub spec fn History.covers(self, split: Split) -> Bool {
   every i, recording in split.recordings { @has_placement(recording, split.sides[i]) }
@@ -68,10 +76,11 @@ pub spec fn History.has_placement(self, recording: Recording, side: Side?) -> Bo
 }
 
 pub fn History.record(edit self, split: Split) {
-  claim @keeps(old self), @covers(split)
+  claim @keeps(old self), @covers(split), @adds_only(old self, split)
 
   for index, recording in split.recordings {
     invariant every i in 0..index { @has_placement(split.recordings[i], split.sides[i]) }
+    invariant @adds_only(old self, split)
 
     match split.sides[index] {
       some(:tuning) => @mark_tuned(recording)

@@ -67,6 +67,13 @@ claim before collection.save_history(_, saved) {
   last collection.read_history returned earlier and saved.keeps(earlier)
 }
 
+// Nor does it gain a name that the plan didn't place, so a hold-out stays a newcomer.
+claim before collection.save_history(_, saved) {
+  last collection.read_history returned earlier
+    and last plan.make returned planned
+    and saved.adds_only(earlier, planned)
+}
+
 // No split is linked until a history that has all of it is saved.
 claim before links.update(_, _, split) {
   last collection.save_history(_, saved) returned _ and saved.covers(split)
