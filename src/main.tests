@@ -1,9 +1,12 @@
 // These tests run the real main on a simulated machine.
 import file_details
 import io
+import json
+import random
 import server/scenarios {
   CommandResult, check_all_or_nothing, check_concurrent, read_file, run_command, write_file,
 }
+import ./model { Description, Model }
 
 fn with_tool(scene: fn()) { scenarios.run(main, autostart: false, scene) }
 
@@ -87,8 +90,8 @@ test "a preview follows the history, and refuses a damaged one" with scenarios {
   })
 }
 
-fn linked(side: Str) -> List<Text> {
-  io.list_names("out/{side}") catch io.Error { reason: :missing, .. } { [] }
+fn linked(side: Str, out: Str = "out") -> List<Text> {
+  io.list_names("./{out}/{side}") catch io.Error { reason: :missing, .. } { [] }
 }
 
 fn build_founders() {
@@ -384,5 +387,92 @@ test "recordings that are kept where a side's links would go are refused" with s
     recordings = snapshot(folder)
     expect run_command("build {folder.display()} .").exit_code == 1
     expect snapshot(folder) == recordings
+  })
+}
+
+// Drawn lists lean toward the same few values, which would join everything into one group. So a
+// seed draws the steps, from pools that leave some recordings related and others not.
+fn draw_names(edit rng: random.Rng, prefix: Str, pool: Int) -> List<Text> {
+  List.filled_by(if rng.chance(0.2) { 2 } else { 1 }, _ => "{prefix}{rng.below(pool)}")
+}
+
+// Writes names as a person might: alone or in a list, and in either case.
+fn spell(edit rng: random.Rng, names: [Text]) -> Text {
+  written = names.map(name => if rng.chance(0.2) { " {name.upper_ascii()}" } else { copy name })
+  if written.size == 1 and rng.chance(0.8) { json.encode(written[0]) } else { json.encode(written) }
+}
+
+const folder_pool = 10
+
+fn describe_at_random(edit rng: random.Rng, edit model: Model, name: Text) {
+  is_crop = rng.chance(0.35)
+  description = Description {
+    rooms: draw_names(edit rng, "room", 16),
+    wearers: draw_names(edit rng, "wearer", 16),
+    takes: if is_crop {
+      draw_names(edit rng, "r", folder_pool)
+    } else {
+      draw_names(edit rng, "take", 16)
+    },
+  }
+
+  write_file(
+    "in/{name}/recording.json",
+    """
+      \{"room": {spell(edit rng, description.rooms)},
+       "wearer": {spell(edit rng, description.wearers)},
+       "take": {spell(edit rng, description.takes)},
+       "lighting": "{rng.below(3)}", "motion": "{rng.below(2)}"}
+      """,
+  )
+
+  model.present[name] = description
+}
+
+fn check_build(edit model: Model, out: Str, named: [Text]) {
+  options = named.map(name => " --tuned {name}").join("")
+  (disk, recordings) = (snapshot("."), snapshot_of_recordings())
+  preview = run_command("preview in" + options)
+  expect run_command("build in {out}{options}") == preview
+  if model.refuses(named) {
+    expect preview.exit_code == 1 and snapshot(".") == disk
+    return
+  }
+
+  expect preview.exit_code == 0 and snapshot_of_recordings() == recordings
+  model.check_build(named, linked("tuning", out), linked("evaluation", out), preview.stdout)
+  expect collection.read_history("in")
+    == History { tuning: model.tuned, evaluation: model.evaluated }
+  for side in Side.all {
+    for name in linked(side.name, out) {
+      target = file_details.link_target("./{out}/{side.name}/{name}")
+      expect target == io.real_path("in/{name}").bytes
+    }
+  }
+}
+
+test "the command keeps the rules through any crops, edits, renames and uses of --tuned" (seed: u64)
+    with scenarios {
+  with_tool(() => {
+    var rng = random.new(seed), model = Model {}
+    io.make_folders("in")
+    for _ in 0..5 {
+      for _ in 0..rng.below(7) {
+        (name, other) = ("r{rng.below(folder_pool)}", "r{rng.below(folder_pool)}")
+        if not model.present.has(name) or rng.chance(0.5) {
+          describe_at_random(edit rng, edit model, name)
+        } else if model.present.has(other) {
+          io.remove_tree("in/{name}")
+          _ = model.present.swap_remove(name)
+        } else {
+          io.rename("in/{name}", "in/{other}")
+          model.present[other] = model.present.swap_remove(name) else never
+        }
+      }
+
+      write_file("in/split-targets.json", "\{\"evaluation\": {rng.between(20, 80)}}")
+      named = if rng.chance(0.3) { draw_names(edit rng, "r", folder_pool) } else { [] }
+      check_build(edit model, if rng.chance(0.8) { "out" } else { "other" }, named)
+    }
   })
 }

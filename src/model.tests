@@ -1,0 +1,97 @@
+// A slow, plain statement of the rules, to check the whole command against. It keeps its own
+// memory, and calls none of the program's functions.
+import ./recording { Tie }
+
+pub data Description { rooms: List<Text>, wearers: List<Text>, takes: List<Text> }
+
+// `tuned` and `evaluated` are what the history should hold.
+pub data Model {
+  present: Map<Text, Description> = Map(),
+  tuned: Map<Text, Set<Tie>> = Map(),
+  evaluated: Set<Text> = Set(),
+}
+
+// A recording's rooms and wearers, its own name, and every take that it was cut from.
+fn Model.ties_of(self, name: Text) -> Set<Tie> {
+  var takes = Set.of([name])
+  for _ in 0..@present.size {
+    for crop, description in @present {
+      if takes.has(crop) { takes.extend(description.takes) }
+    }
+  }
+
+  var ties = Set.of(takes.map(each => Tie.original(each)))
+  for room in @present[name].rooms { ties.add(:room(room)) }
+  for wearer in @present[name].wearers { ties.add(:wearer(wearer)) }
+  ties
+}
+
+fn Model.is_one_group(self) -> Bool {
+  names = @present.keys()
+  var reached = @ties_of(names[0])
+  for _ in names {
+    for name in names {
+      if reached.has_any(@ties_of(name)) { reached.add_all(@ties_of(name)) }
+    }
+  }
+
+  names.all(name => reached.has_any(@ties_of(name)))
+}
+
+// Whether a command that names these with --tuned should be refused.
+pub fn Model.refuses(self, named: [Text]) -> Bool {
+  is_first = @tuned.is_empty() and @evaluated.is_empty() and named.is_empty()
+  @present.is_empty() or named.any(name => not @present.has(name)) or (is_first and @is_one_group())
+}
+
+fn Model.tune(edit self, name: Text) {
+  ties = @ties_of(name)
+  @tuned.get_or_insert(name, Set()).add_all(ties)
+}
+
+fn Model.touches_tuning(self, name: Text) -> Bool {
+  @tuned.any((_, ties) => ties.has_any(@ties_of(name)))
+}
+
+// Checks the names that a build linked on each side and what it reported, and remembers them.
+pub fn Model.check_build(
+  edit self,
+  named: [Text],
+  tuning: [Text],
+  evaluation: [Text],
+  report: Str,
+) {
+  expect (tuning + evaluation).all(name => @present.has(name))
+
+  // What was ever tuned on is in tuning.
+  for name in @present.keys() {
+    if named.has(name) or @tuned.has(name) {
+      expect tuning.has(name)
+      @tune(name)
+    }
+  }
+
+  // No newcomer's placement pushes an earlier recording out of evaluation.
+  for name in @present.keys() {
+    if @evaluated.has(name) and not @tuned.has(name) {
+      is_withdrawn = @touches_tuning(name)
+      expect evaluation.has(name) != is_withdrawn and not tuning.has(name)
+      expect report.contains("  {name} is withdrawn from evaluation:") == is_withdrawn
+    }
+  }
+
+  // Nothing in evaluation is related to anything that is or was in tuning.
+  for name in tuning { @tune(name) }
+  for name in evaluation { expect not @touches_tuning(name) }
+
+  // A newcomer is held out, and explained, only if it would join the two sides.
+  @evaluated.extend(evaluation)
+  for name in @present.keys() {
+    is_held = not @tuned.has(name) and not @evaluated.has(name)
+    expect report.contains("  {name} would join the two sides:") == is_held
+    if is_held {
+      expect @touches_tuning(name)
+      expect evaluation.any(other => @ties_of(other).has_any(@ties_of(name)))
+    }
+  }
+}
