@@ -106,6 +106,15 @@ claim before links.update(_, _, split) {
     and every name in command.tuned() { split.has_named(:tuning, name) }
 }
 
+// A command makes one plan, and the report that it prints is about that plan.
+claim before plan.make(_, _, _) { plan.make never called }
+
+claim before io.write_stdout(text) {
+  any report.describe(split, history, targets) returned description {
+    text == description.bytes and plan.make(_, history, targets) returned split
+  }
+}
+
 // The output is only touched once it's been found to lie outside the folder of recordings.
 claim before links.prepare(out, _) { is_outside_recordings(out) }
 claim before links.update(out, _, _) { is_outside_recordings(out) }

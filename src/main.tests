@@ -476,3 +476,35 @@ test "the command keeps the rules through any crops, edits, renames and uses of 
     }
   })
 }
+
+// Returns the newcomers that a report announces for a side.
+fn announced(report: Str, side: Side) -> List<Text> {
+  lines = report.lines().filter_map(line => line.strip_prefix("  {side.name}: "))
+  lines.flat_map(line => line.split_text(", ").map(name => Text(name)))
+}
+
+// Up to 20 free groups, every split is tried. Beyond that, the search makes random choices.
+test "a build does what its preview showed when there are many groups" with scenarios {
+  run_as_written()
+  with_tool(() => {
+    var rng = random.new(1)
+    group_count = each(20, 21, 60)
+    for round in 0..2 {
+      for group in round * group_count..(round + 1) * group_count {
+        for member in 0..rng.between(1, 3) {
+          (lighting, motion) = ("{rng.below(3)}", "{rng.below(2)}")
+          describe("r{group}-{member}", "room{group}", "wearer{group}", lighting, motion)
+        }
+      }
+
+      preview = run_command("preview in")
+      expect preview.stdout.contains("in {(round + 1) * group_count} groups, and 0 held out")
+      expected =
+        Side.all.map(side => (linked(side.name) + announced(preview.stdout, side)).sorted())
+
+      scenarios.wait(1h)
+      expect run_command("build in out") == preview
+      expect Side.all.map(side => linked(side.name)) == expected
+    }
+  })
+}

@@ -16,7 +16,8 @@ spec fn is_tainted(recording: Recording, recordings: [Recording], history: Histo
   }
 }
 
-pub fn make(recordings: [Recording], history: History, targets: Targets) -> Split {
+// It uses no clock and no outside randomness, so a build gets the plan that its preview showed.
+pub fn make(recordings: [Recording], history: History, targets: Targets) -> Split uses nothing {
   claim result.recordings == recordings
 
   // What was used for tuning stays there, and nothing related to it is evaluated.

@@ -13,7 +13,7 @@ import ./targets { Condition, Goal, Targets, conditions_of, hundredths }
 const ties_shown = 3
 
 // `history` is the one that the split was planned from.
-pub fn describe(split: Split, history: History, targets: Targets) -> Text {
+pub fn describe(split: Split, history: History, targets: Targets) -> Text uses nothing {
   found = groups.find(split, index => split.sides[index] is not none)
   goals = targets.goals(split.recordings, found.flat_map(group => group.members))
   section("New", new_lines(split, history, found))

@@ -6,6 +6,7 @@ The number of recordings can be given as an argument.
 import json
 import os
 import random
+import re
 import subprocess
 import sys
 import time
@@ -31,12 +32,25 @@ def ties(names):
     return {(field, described[name][field]) for name in names for field in ("room", "wearer")}
 
 
-def build():
+def run(*arguments):
+    return subprocess.check_output([os.environ["PROGRAM"], *arguments], text=True)
+
+
+def announced(report, side):
+    lines = re.findall(f"^  {side}: (.*)", report, re.MULTILINE)
+    return {name for line in lines for name in line.split(", ")}
+
+
+def build(earlier_tuning, earlier_evaluation):
+    preview = run("preview", "in")
     start = time.monotonic()
-    report = subprocess.check_output([os.environ["PROGRAM"], "build", "in", "out"], text=True)
+    report = run("build", "in", "out")
     print(f"{report.splitlines()[-1]} {time.monotonic() - start:.1f} s")
     tuning, evaluation = (set(os.listdir(f"out/{side}")) for side in ("tuning", "evaluation"))
     assert not ties(tuning) & ties(evaluation)
+    assert report == preview
+    assert tuning == earlier_tuning | announced(preview, "tuning")
+    assert evaluation == earlier_evaluation | announced(preview, "evaluation")
     return report, tuning, evaluation
 
 
@@ -45,7 +59,7 @@ for number in range(COUNT):
     site = rng.randrange(SITES)
     describe(f"first-{number}", f"{site}-{rng.randrange(3)}", f"{site}-{rng.randrange(3)}")
 
-_, tuning, evaluation = build()
+_, tuning, evaluation = build(set(), set())
 assert len(tuning) + len(evaluation) == COUNT
 for field, values in CONDITIONS.items():
     for value in values:
@@ -56,7 +70,7 @@ for field, values in CONDITIONS.items():
 for number in range(COUNT // 4):
     describe(f"later-{number}", f"{rng.randrange(SITES)}-0", f"visitor-{rng.randrange(SITES)}")
 
-report, later_tuning, later_evaluation = build()
+report, later_tuning, later_evaluation = build(tuning, evaluation)
 assert tuning <= later_tuning and evaluation <= later_evaluation
 held = described.keys() - later_tuning - later_evaluation
 assert held and report.count("would join the two sides") == len(held)
