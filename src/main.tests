@@ -171,6 +171,45 @@ test "the user's own files in the output are left alone" with scenarios {
   })
 }
 
+test "a link that the history doesn't have on that side is refused" with scenarios {
+  with_tool(() => {
+    build_founders()
+    (side, name, remedy) =
+      each(("tuning", "e1", "name it with --tuned"), ("evaluation", "t1", "remove the link"))
+
+    file_details.make_symlink("../../in", "out/{side}/{name}")
+    disk = snapshot(".")
+    expect run_command("build in out")
+      == refusal("out/{side}/{name} isn't in the history. Restore split-history.json, or {remedy}")
+    expect snapshot(".") == disk
+  })
+}
+
+test "a copy of a recording in place of its link is refused before anything changes"
+    with scenarios {
+  with_tool(() => {
+    build_founders()
+    io.remove("out/evaluation/e1")
+    write_file("out/evaluation/e1/imu.csv", "mine")
+    describe("e2", "hall", "cy")
+    disk = snapshot(".")
+    expect run_command("build in out")
+      == refusal("out/evaluation/e1 isn't a link, so move it elsewhere")
+    expect snapshot(".") == disk
+  })
+}
+
+test "targets that can't be read aren't taken for the default ones" with scenarios {
+  with_tool(() => {
+    describe_founders()
+    io.make_folders("in/.targets")
+    file_details.make_symlink(".targets", "in/split-targets.json")
+    result = run_command("build in out")
+    expect result.exit_code == 1 and not io.exists("out")
+    expect result.stderr.ends_with("in/split-targets.json: it's a folder\n")
+  })
+}
+
 test "the output can't be among the recordings" with scenarios {
   with_tool(() => {
     describe_founders()
