@@ -28,6 +28,12 @@ test "a connection is followed through newcomers to an earlier recording" {
   ]
 }
 
+test "the shortest connection is the one that's given" {
+  newcomers = [sample("a", "yard", "0"), sample("b", "yard", "cy"), sample("c", "0", "cy")]
+  expect hops_to(:tuning, newcomers + founders())
+    == [Hop { tie: :wearer("0"), name: "t", standing: :earlier }]
+}
+
 test "a connection may end at a tuning recording that's gone" {
   expect hops_to(:tuning, [sample("a", "1", "0"), sample("e", "1", "1")])
     == [Hop { tie: :wearer("0"), name: "t", standing: :former }]

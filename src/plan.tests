@@ -54,6 +54,24 @@ test "an evaluation recording is withdrawn while its description ties it to tuni
   expect build(edit history, founders()) == [:tuning, :tuning, :evaluation]
 }
 
+test "a withdrawn recording connects nothing" {
+  recordings = founders()[..2] + [
+    sample("e1", "hall", "ann"),
+    sample("a", "hall", "cy"),
+    sample("b", "yard", "di"),
+    sample("c", "yard", "di"),
+  ]
+
+  expect make(recordings, founded(), Targets {}).sides[2..] == [none, :evaluation, :tuning, :tuning]
+}
+
+test "held-out newcomers don't count toward the targets" {
+  free = List.filled_by(7, at => sample("free {at}", "{at}", "{at}"))
+  held = List.filled_by(10, at => sample("held {at}", "lab", "bob"))
+  sides = make(founders() + free + held, founded(), Targets { evaluation: 20 }).sides
+  expect sides.count(side => side == :tuning) == 8 and sides.count(side => side == :evaluation) == 2
+}
+
 type Label = Int where 0 <= it < 6
 type Step = describe(name: Label, room: Label, wearer: Label) | delete(name: Label) | build
 

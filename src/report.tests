@@ -59,6 +59,54 @@ test "a held-out newcomer's connection to each side is spelled out" {
     """)
 }
 
+test "a connection through a take is named as one" {
+  var history = History(), crop = sample("crop", "hall", "bob")
+  _ = build(edit history, founders())
+  crop.ties.push(:original("t1"))
+  expect build(edit history, founders() + [crop])
+    .contains(`it shares take "t1" with t1, which is in tuning`)
+}
+
+test "the balance leaves out what's held out, and notes a condition that tuning lacks" {
+  var history = History()
+  _ = build(edit history, founders())
+  newcomers = [sample("e2", "hall", "bob", "dark"), sample("held", "lab", "bob", "strobe")]
+  expect build(edit history, founders() + newcomers).contains("""
+    Balance
+                       tuning       evaluation        target
+      all recordings        3  60%           2   40%     20%
+      lighting bright       1  33%           0    0%     20%  missing from evaluation
+      lighting dark         0   0%           1   50%     20%  missing from tuning
+      lighting dim          2  67%           1   50%     60%
+    """)
+}
+
+test "oversized groups come largest first, and are measured against the smaller side" {
+  var history = History()
+  recordings = [
+    sample("a1", "hall", "bob"),
+    sample("a2", "hall", "bea"),
+    sample("b1", "lab", "ann"),
+    sample("b2", "lab", "ann"),
+    sample("b3", "lab", "ann"),
+    sample("b4", "lab", "amy"),
+    sample("b5", "lab", "amy"),
+    sample("c1", "yard", "cy"),
+  ]
+
+  expect build(edit history, recordings, Targets { evaluation: 90 }).contains("""
+    Oversized groups
+      b1 and 4 more, in evaluation. The smaller side has room for 1.
+        5 share room "lab"
+        3 share wearer "ann"
+        2 share wearer "amy"
+      a1 and 1 more, in evaluation. The smaller side has room for 1.
+        2 share room "hall"
+
+    8 recordings
+    """)
+}
+
 test "a withdrawal is explained, even if nothing is left on either side" {
   var history = History()
   _ = build(edit history, founders())
