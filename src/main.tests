@@ -21,6 +21,16 @@ fn describe(name: Str, room: Str, wearer: Str, lighting: Str = "bright", motion:
   )
 }
 
+fn describe_crop(name: Str, room: Str, wearer: Str, source: Str) {
+  write_file(
+    "in/{name}/recording.json",
+    """
+      \{"room": "{room}", "wearer": "{wearer}", "take": "{source}",
+       "lighting": "bright", "motion": "slow"}
+      """,
+  )
+}
+
 fn refusal(message: Str) -> CommandResult {
   CommandResult { exit_code: 1, stderr: "splitter: {message}\n" }
 }
@@ -258,6 +268,22 @@ test "a crop of a held-out crop of a tuning take isn't evaluated" with scenarios
     write_file("in/recrop/recording.json", fields + `"crop"}`)
     expect run_command("build in out").stdout.contains("recrop would join the two sides")
     expect linked("evaluation") == ["e1"]
+  })
+}
+
+test "a newcomer that reveals a take on both sides withdraws the evaluation recording"
+    with scenarios {
+  with_tool(() => {
+    // One side's recording names the original, and the other's names a crop that isn't there yet.
+    (tuned, evaluated) = each(("original", "middle"), ("middle", "original"))
+    describe_crop("t", "lab", "ann", tuned)
+    describe_crop("e", "hall", "bob", evaluated)
+    expect run_command("build in out --tuned t").exit_code == 0
+    expect linked("evaluation") == ["e"]
+
+    describe_crop("middle", "yard", "cy", "original")
+    expect run_command("build in out").stdout.contains(`it shares take "original" with t`)
+    expect linked("tuning") == ["middle", "t"] and linked("evaluation") == []
   })
 }
 
