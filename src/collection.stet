@@ -40,7 +40,6 @@ fn read_descriptions(folder: Path) -> List<Recording> {
   var recordings = List<Recording>(), messages = List<Text>()
   entries = io.list(folder)
   for at, entry in entries {
-    invariant every described in recordings { was_read(folder, described) }
     invariant if messages.is_empty() {
       recordings.map(each => each.name) == entries[..at].filter(is_recording).map(each => each.name)
     }

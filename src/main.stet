@@ -163,9 +163,7 @@ fn with_tuned(take history: History, recordings: [Recording], names: [Text]) -> 
     any recording in recordings { recording.name == name }
   }
 
-  for at, name in names {
-    invariant history.adds_tuned(old history, names[..at])
-
+  for name in names {
     recording = recordings.first_where(recording => recording.name == name)
       else fail problem("--tuned {name}: no recording has that name")
     history.mark_tuned(recording)

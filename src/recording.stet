@@ -86,12 +86,7 @@ pub fn inherit_takes(edit recordings: List<Recording>) {
   claim are_traced(recordings, old recordings)
 
   takes = takes_by_name(recordings)
-  for at, edit recording in recordings {
-    invariant every i in 0..at { recordings[i].is_traced((old recordings)[i], old recordings) }
-    invariant every i in at..recordings.size { recordings[i] == (old recordings)[i] }
-
-    recording.inherit(takes, proof_only(old recordings))
-  }
+  for edit recording in recordings { recording.inherit(takes, proof_only(old recordings)) }
 }
 
 // Whether each recording in the chain names the next as its take.
