@@ -42,7 +42,8 @@ pub fn make(recordings: [Recording], history: History, targets: Targets) -> Spli
 
   // A newcomer is held out only if it would join the two sides.
   claim every i, recording in recordings {
-    if history.is_newcomer(recording.name) and result.sides[i] is none {
+    was_placed = history.tuning.has(recording.name) or history.evaluation.has(recording.name)
+    if not was_placed and result.sides[i] is none {
       result.is_tied_to(:tuning, recording) and result.is_tied_to(:evaluation, recording)
     }
   }

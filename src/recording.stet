@@ -53,6 +53,7 @@ pub spec fn are_traced(traced: [Recording], described: [Recording]) -> Bool {
     and every i, recording in traced { recording.is_traced(described[i], described) }
 }
 
+// Whether this is `own`, with all the takes that it inherits and nothing else added.
 pub spec fn Recording.is_traced(self, own: Recording, described: [Recording]) -> Bool {
   @name == own.name
     and @lighting == own.lighting
