@@ -6,6 +6,12 @@
   and tuning gets the rest. With no targets, both sides get the collection's own mix.
 - **What if an edited description ties an evaluation recording to tuning?** The spec only covers
   newcomers. Such a recording is withdrawn from evaluation, and goes on neither side.
+- **What if a newcomer reveals that the two sides already share a take?** That happens when it's the
+  missing step between a crop on one side and its original on the other. Holding it out would only
+  hide the leak, so it's treated like any other newcomer, and the evaluation recording is withdrawn.
+- **Should a deleted recording still link a crop to its original?** Today it doesn't. If the middle
+  of a chain is deleted from evaluation, its crops and their original may end up on different sides,
+  unless they share a room or a wearer.
 - **Does a held-out recording still connect others?** No. If it did, holding it out would mend
   nothing. Only recordings on a side, and those once used for tuning, form connections.
 

@@ -66,23 +66,59 @@ The preview prints:
     7 recordings: 4 for tuning and 2 for evaluation in 3 groups, and 1 held out.
 
 ## What's proved
-Given the rooms, wearers and takes that were read, for any recordings, history and targets:
-- No chain of related recordings in the split has ends on different sides.
+Each of these holds for any recordings, history, targets and command line.
+
+**Reading**
+- The recordings that are planned are exactly the subfolders of RECORDINGS that aren't hidden, each
+  with what was parsed from its own description.
+- A crop has every take of the recordings that it was cut from, however many cuts away, and gains
+  nothing else. This only follows recordings that are present, so deleting one breaks the chain.
+
+**The plan**
+- No chain of related recordings in the split has ends on different sides. Nor are two crops of one
+  take on different sides, even if the recordings between them are held out.
 - A recording that was used for tuning stays there. No recording that shares a room, wearer or take
   with it, as it was described at any build since, is planned for evaluation.
 - A recording in evaluation stays there, unless it's tuned on or shares one of those with a
-  recording that was. In the second case it goes on neither side.
+  recording that the history has for tuning. In the second case it goes on neither side.
 - A newcomer is held out only if it shares one of those with each side.
-- A build plans from the history that it read, saves a history that forgets nothing and has the
-  whole plan, and only then starts on the links. A preview writes no file.
+- Each name that's given with `--tuned` is in the history that a build saves, and in tuning in the
+  split that it links.
+- A command makes one plan, which uses no clock or outside randomness. The report that it prints
+  is made from that plan, and a build links the same plan.
+
+**The history**
+- A build plans from the history in RECORDINGS, and only takes it to be empty if the file isn't
+  there.
+- It saves a history that forgets nothing, has the whole plan, and gains no name that the plan
+  didn't place. The saved text reads back as that history. Only then does it start on the links.
+
+**The folders**
+- When a build exits with 0, each recording that's planned for a side has had its link made there,
+  or found already there, leading to its own folder. All else that was listed there has been
+  removed, unless it's hidden.
+- Even in a build that's cut short, each link that's made is a planned one, and none is made until
+  the stale links on both sides are removed and synced.
+- A preview writes no file. A build only saves the history, makes OUT and its two folders, and makes
+  and removes links in those two. It only touches OUT after finding that it isn't inside RECORDINGS.
+
+The proofs about files stop at the calls that the program makes. They trust Stet's libraries and
+the disk to do what's asked, and suppose that no other program changes the folders meanwhile.
 
 ## What's only tested
-- Reading descriptions, matching names, following a crop back to its take, and the history file's
-  format.
-- That the links match the plan, that nothing else is touched, and that crashes and simultaneous
-  builds leave no leak.
-- The balance. With up to 20 groups to choose sides for, it tries every split. With more, it
-  searches, and may miss the best.
+- Parsing descriptions and targets, matching names whatever their case, and how the paths of the
+  descriptions, the history and the links are put together.
+- That the recordings' files are the same after a build, even one that's cut short, or whose OUT
+  leads to them by a link, or that finds them in OUT/tuning.
+- That crashes and simultaneous builds leave no leak.
+- That a build prints what its preview did, with up to thousands of groups.
+- That a valid command succeeds, that a build refuses an OUT that the history doesn't account for,
+  and that the history remembers no room, wearer or take beyond those that were tuned on.
+- The balance. With up to 20 groups to choose sides for, it tries every split, which is compared
+  with a plain version for up to 7. With more, it searches, and may miss the best.
 - That the fewest newcomers are held out, and everything that the report says.
+
+One test runs the whole command against a plain model of the rules, through random additions, crops,
+edits, renames, deletions and uses of `--tuned`, and checks the links and the history at each build.
 
 A build of 300,000 recordings takes about 11 seconds.
