@@ -121,5 +121,9 @@ pub fn save_history(folder: Path, history: History) {
     }
   }
 
-  io.save(history_path(folder), json.pretty(json.encode(history)) + "\n")
+  laid_out = json.pretty(json.encode(history))
+
+  // Neither the layout nor the last newline changes what the text means.
+  prove json.means_as_saved(laid_out, history)
+  io.save(history_path(folder), laid_out + "\n")
 }
