@@ -271,6 +271,34 @@ test "a crop of a held-out crop of a tuning take isn't evaluated" with scenarios
   })
 }
 
+test "a crop of a tuning take isn't evaluated once the crop between them is deleted or renamed"
+    with scenarios {
+  with_tool(() => {
+    build_founders()
+    describe_crop("crop", "hall", "bob", "t1")
+    describe_crop("recrop", "hall", "bob", "crop")
+    expect run_command("build in out").exit_code == 0
+
+    if each(true, false) { io.remove_tree("in/crop") } else { io.rename("in/crop", "in/renamed") }
+    expect run_command("build in out").stdout.contains("recrop would join the two sides")
+    expect linked("evaluation") == ["e1"]
+  })
+}
+
+test "a renamed evaluation recording stays on the side of its crop" with scenarios {
+  with_tool(() => {
+    describe("t", "lab", "ann")
+    describe_crop("source", "hall", "bob", "original")
+    describe_crop("crop", "yard", "cy", "source")
+    expect run_command("build in out --tuned t").exit_code == 0
+    expect linked("evaluation") == ["crop", "source"]
+
+    io.rename("in/source", "in/renamed")
+    expect run_command("build in out").exit_code == 0
+    expect linked("evaluation") == ["crop", "renamed"]
+  })
+}
+
 test "a newcomer that reveals a take on both sides withdraws the evaluation recording"
     with scenarios {
   with_tool(() => {
