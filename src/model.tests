@@ -4,18 +4,21 @@ import ./recording { Tie }
 
 pub data Description { rooms: List<Text>, wearers: List<Text>, takes: List<Text> }
 
-// `tuned` and `evaluated` are what the history should hold.
+// `tuned` and `evaluated` are what the history should hold. `seen` has each recording as a build
+// last saw it, since footage is still cut from its source after that one is deleted or renamed.
 pub data Model {
   present: Map<Text, Description> = Map(),
   tuned: Map<Text, Set<Tie>> = Map(),
   evaluated: Set<Text> = Set(),
+  seen: Map<Text, Description> = Map(),
 }
 
 // A recording's rooms and wearers, its own name, and every take that it was cut from.
 fn Model.ties_of(self, name: Text) -> Set<Tie> {
-  var takes = Set.of([name])
-  for _ in 0..@present.size {
-    for crop, description in @present {
+  var known = copy @seen, takes = Set.of([name])
+  for crop, description in @present { known[crop] = description }
+  for _ in 0..known.size {
+    for crop, description in known {
       if takes.has(crop) { takes.extend(description.takes) }
     }
   }
@@ -62,6 +65,7 @@ pub fn Model.check_build(
   report: Str,
 ) {
   expect (tuning + evaluation).all(name => @present.has(name))
+  for name, description in @present { @seen[name] = description }
 
   // What was ever tuned on is in tuning.
   for name in @present.keys() {
