@@ -9,9 +9,6 @@
 - **What if a newcomer reveals that the two sides already share a take?** That happens when it's the
   missing step between a crop on one side and its original on the other. Holding it out would only
   hide the leak, so it's treated like any other newcomer, and the evaluation recording is withdrawn.
-- **Should a deleted recording still link a crop to its original?** Today it doesn't. If the middle
-  of a chain is deleted from evaluation, its crops and their original may end up on different sides,
-  unless they share a room or a wearer.
 - **Does a held-out recording still connect others?** No. If it did, holding it out would mend
   nothing. Only recordings on a side, and those once used for tuning, form connections.
 
@@ -30,14 +27,15 @@
 ## Other rules
 - Rooms, wearers, takes and conditions match whatever their case and outer spaces, but "lab a" and
   "lab-a" differ. A recording's folder name counts as one of its takes. Unknown fields are ignored.
-- A recording inherits the takes of the one that it was cut from, as long as that one is present.
+- A recording inherits the takes of the one that it was cut from. If that one is deleted or renamed,
+  they're the ones that the last build saw, until another recording takes its name.
 - Loose files and hidden folders among the recordings are ignored. Links are skipped with a warning.
 - One unreadable description stops the command, and every such description is named.
 - The history goes by folder name. A new recording with a tuned one's name counts as tuned.
 - Correcting a tuning recording's description adds to what's remembered, and removes nothing.
 - A deleted or withdrawn evaluation recording reserves nothing, so its relatives may go to tuning.
   If it comes back untainted, it returns to evaluation. It enters tuning only by `--tuned`.
-- Held-out newcomers aren't remembered, and are considered again on every run. Where several join
+- Held-out newcomers stay newcomers, and are considered again on every run. Where several join
   the sides only together, the fewest are held out. That isn't an error, so the exit code is 0.
 - Changing the targets only affects newcomers. Targets are whole percentages, and conditions that
   have none divide what's left in proportion to their numbers.

@@ -72,11 +72,12 @@ Each of these holds for any recordings, history, targets and command line.
 - The recordings that are planned are exactly the subfolders of RECORDINGS that aren't hidden, each
   with what was parsed from its own description.
 - A crop has every take of the recordings that it was cut from, however many cuts away, and gains
-  nothing else. This only follows recordings that are present, so deleting one breaks the chain.
+  nothing else. That goes on after one of them is deleted or renamed, if a build has seen it and no
+  other recording takes its name.
 
 **The plan**
 - No chain of related recordings in the split has ends on different sides. Nor are two crops of one
-  take on different sides, even if the recordings between them are held out.
+  take on different sides, even if the recordings between them are held out or deleted.
 - A recording that was used for tuning stays there. No recording that shares a room, wearer or take
   with it, as it was described at any build since, is planned for evaluation.
 - A recording in evaluation stays there, unless it's tuned on or shares one of those with a
@@ -90,8 +91,9 @@ Each of these holds for any recordings, history, targets and command line.
 **The history**
 - A build plans from the history in RECORDINGS, and only takes it to be empty if the file isn't
   there.
-- It saves a history that forgets nothing, has the whole plan, and gains no name that the plan
-  didn't place. The saved text reads back as that history. Only then does it start on the links.
+- It saves a history that has the whole plan and what each recording was cut from, forgets no
+  placement, and puts no name on a side where the plan didn't. The saved text reads back as that
+  history. Only then does it start on the links.
 
 **The folders**
 - When a build exits with 0, each recording that's planned for a side has had its link made there,

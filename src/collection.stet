@@ -10,21 +10,9 @@ pub data Problems { messages: List<Text> }
 
 pub fn problem(take message: Text) -> Problems { Problems { messages: [message] } }
 
-// Returns the recordings in order of name, each with the takes of those that it was cut from.
+// Returns the recordings in order of name, as they're described. If any descriptions can't be read,
+// it fails with a message for each of them.
 pub fn read_recordings(folder: Path) -> List<Recording> {
-  claim if succeeds {
-    last read_descriptions(from) returned described
-      and from == folder
-      and recording.are_traced(result, described)
-  }
-
-  var recordings = read_descriptions(folder)
-  recording.inherit_takes(edit recordings)
-  recordings
-}
-
-// If any descriptions can't be read, it fails with a message for each of them.
-fn read_descriptions(folder: Path) -> List<Recording> {
   // Each subfolder that isn't hidden is a recording, and none is left out.
   claim if succeeds {
     last io.list(listed) returned entries

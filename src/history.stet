@@ -1,15 +1,18 @@
-// What earlier builds have placed. Nothing is ever removed from it.
+// What earlier builds have placed and seen. No placement is ever removed from it.
 import json { Json }
-import ./recording { Recording, Tie }
+import ./recording { Recording, Sources, Tie }
 import ./split { Side, Split }
 
 // `tuning` has every recording that was ever used for tuning, with every tie that it has had since.
-// `evaluation` names those that were ever placed there.
-pub data History { tuning: Map<Text, Set<Tie>>, evaluation: Set<Text> }
+// `evaluation` names those that were ever placed there. `sources` says what each recording was cut
+// from when a build last saw it, even if it was held out.
+pub data History { tuning: Map<Text, Set<Tie>>, evaluation: Set<Text>, sources: Sources = Map() }
 
 pub History is Json { is_saved = true }
 
 pub fn History.new() -> History { History { tuning: Map(), evaluation: Set() } }
+
+pub fn History.has_no_placements(self) -> Bool { @tuning.is_empty() and @evaluation.is_empty() }
 
 pub fn History.has_been_on(self, side: Side, name: Str) -> Bool {
   match side {
@@ -37,7 +40,7 @@ pub fn History.tuned_ties(self) -> Set<Tie> {
   all_ties
 }
 
-// Whether this history has forgotten nothing of an earlier one.
+// Whether this history has forgotten no placement of an earlier one, and no tie that was tuned on.
 pub spec fn History.keeps(self, earlier: History) -> Bool {
   (every name, ties in earlier.tuning {
     @tuning.has(name) and every tie in ties { @remembers(name, tie) }
@@ -77,6 +80,7 @@ pub spec fn History.has_placement(self, recording: Recording, side: Side?) -> Bo
 
 pub fn History.record(edit self, split: Split) {
   claim @keeps(old self), @covers(split), @adds_only(old self, split)
+  claim identical(@sources, old @sources)
 
   for index, recording in split.recordings {
     invariant every i in 0..index { @has_placement(split.recordings[i], split.sides[i]) }
@@ -92,7 +96,7 @@ pub fn History.record(edit self, split: Split) {
 
 pub fn History.mark_tuned(edit self, recording: Recording) {
   claim @keeps(old self), @has_placement(recording, :tuning)
-  claim @adds_tuned(old self, [recording.name])
+  claim @adds_tuned(old self, [recording.name]), identical(@sources, old @sources)
 
   @tuning.get_or_insert(recording.name, Set()).extend(recording.ties)
 }

@@ -6,7 +6,7 @@ import ./collection { Problems, problem }
 import ./history { History }
 import ./links
 import ./plan
-import ./recording { Recording }
+import ./recording { Recording, are_traced, inherit_takes, is_updated, update_sources }
 import ./report
 import ./split { Side, Split }
 
@@ -46,12 +46,23 @@ claim before collection.read_targets(folder) { is_named_folder(folder) }
 claim before collection.read_history(folder) { is_named_folder(folder) }
 claim before collection.save_history(folder, _) { is_named_folder(folder) }
 
-// The recordings and targets that are planned are the ones that were read.
-claim before plan.make(recordings, _, targets) {
-  last collection.read_recordings returned found
-    and recordings == found
+// The recordings and targets that are planned are the ones that were read, and each crop has the
+// takes of its sources.
+claim before plan.make(recordings, history, targets) {
+  last collection.read_recordings returned described
+    and are_traced(recordings, described, history.sources)
     and last collection.read_targets returned wanted
     and identical(targets, wanted)
+}
+
+// What a recording was cut from is still known after it's been deleted or renamed.
+claim before plan.make(_, history, _) { has_every_source(history) }
+claim before collection.save_history(_, saved) { has_every_source(saved) }
+
+spec fn has_every_source(history: History) -> Bool {
+  last collection.read_history returned earlier
+    and last collection.read_recordings returned described
+    and is_updated(history.sources, earlier.sources, described)
 }
 
 // The links go in the output that the command line names, and lead into the folder that was read.
@@ -62,7 +73,7 @@ claim before links.update(out, source, _) {
     and io.real_path(command.folder()) returned source
 }
 
-// The saved history never forgets anything.
+// The saved history never forgets a placement, or what was tuned on.
 claim before collection.save_history(_, saved) {
   last collection.read_history returned earlier and saved.keeps(earlier)
 }
@@ -136,15 +147,17 @@ claim never uses files except [
 data Draft { split: Split, history: History, report: Text }
 
 fn make_draft(folder: Path, options: Options) -> Draft {
-  recordings = collection.read_recordings(folder)
+  var recordings = collection.read_recordings(folder)
   targets = collection.read_targets(folder)
-  earlier = collection.read_history(folder)
-  history = with_tuned(earlier, recordings, options.tuned)
+  var history = collection.read_history(folder)
+  update_sources(edit history.sources, recordings)
+  inherit_takes(edit recordings, history.sources)
+  history = with_tuned(history, recordings, options.tuned)
   split = plan.make(recordings, history, targets)
   description = report.describe(split, history, targets)
 
   // Going ahead would tie the whole collection to one side for good.
-  if history == History() and not Side.all.all(side => split.sides.has(side)) {
+  if history.has_no_placements() and not Side.all.all(side => split.sides.has(side)) {
     io.write_stdout(description)
     remedy = "Add unrelated ones, or move out those that join the rest"
     fail problem("the recordings form one group, so they can't be split. {remedy}")
@@ -155,7 +168,9 @@ fn make_draft(folder: Path, options: Options) -> Draft {
 
 fn with_tuned(take history: History, recordings: [Recording], names: [Text]) -> History {
   claim if succeeds {
-    result.keeps(old history) and result.adds_tuned(old history, names)
+    result.keeps(old history)
+      and result.adds_tuned(old history, names)
+      and identical(result.sources, old history.sources)
   }
 
   // It fails just when a name isn't a recording's.

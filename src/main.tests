@@ -299,6 +299,19 @@ test "a renamed evaluation recording stays on the side of its crop" with scenari
   })
 }
 
+test "correcting a wrong take frees a recording and its crops" with scenarios {
+  with_tool(() => {
+    build_founders()
+    describe_crop("crop", "hall", "bob", "t1")
+    describe_crop("recrop", "hall", "bob", "crop")
+    expect run_command("build in out").stdout.contains("and 2 held out")
+
+    describe_crop("crop", "hall", "bob", "e1")
+    expect run_command("build in out").exit_code == 0
+    expect linked("evaluation") == ["crop", "e1", "recrop"]
+  })
+}
+
 test "a newcomer that reveals a take on both sides withdraws the evaluation recording"
     with scenarios {
   with_tool(() => {
@@ -534,8 +547,10 @@ fn check_build(edit model: Model, out: Str, named: [Text]) {
 
   expect preview.exit_code == 0 and snapshot_of_recordings() == recordings
   model.check_build(named, linked("tuning", out), linked("evaluation", out), preview.stdout)
-  expect collection.read_history("in")
-    == History { tuning: model.tuned, evaluation: model.evaluated }
+  history = collection.read_history("in")
+  expect history.tuning == model.tuned and history.evaluation == model.evaluated
+  expect Map.of_pairs(history.sources.map((name, takes) => (copy name, Set.of(takes))))
+    == Map.of_pairs(model.seen.map((name, seen) => (copy name, Set.of(seen.takes + [name]))))
   for side in Side.all {
     for name in linked(side.name, out) {
       target = file_details.link_target("./{out}/{side.name}/{name}")

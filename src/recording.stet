@@ -47,120 +47,139 @@ fn read_name(node: json.Node) -> Text {
 // The take by which other recordings name this one.
 pub spec fn Recording.as_take(self) -> Tie { :original(name_of(@name)) }
 
+// By a recording's name as a take, the takes that its own description gives it.
+pub type Sources = Map<Text, List<Text>>
+
+pub spec fn is_cut_from(name: Text, original: Text, sources: Sources) -> Bool {
+  sources.get(name) is some(takes) and takes.has(original)
+}
+
+// Whether `sources` has what's described for the recordings that are present, and for every other
+// name, just what it had earlier.
+pub spec fn is_updated(sources: Sources, earlier: Sources, described: [Recording]) -> Bool {
+  every name: Text {
+    every original: Text {
+      is_cut_from(name, original, sources)
+        == if is_present(name, described) {
+          is_described(name, original, described)
+        } else {
+          is_cut_from(name, original, earlier)
+        }
+    }
+  }
+}
+
+spec fn is_present(name: Text, described: [Recording]) -> Bool {
+  any recording in described { name_of(recording.name) == name }
+}
+
+spec fn is_described(name: Text, original: Text, described: [Recording]) -> Bool {
+  any recording in described {
+    name_of(recording.name) == name and recording.ties.has(:original(original))
+  }
+}
+
+// A description replaces what was known of its recording, so that a wrong take can be corrected.
+pub fn update_sources(edit sources: Sources, described: [Recording]) {
+  claim is_updated(sources, old sources, described)
+
+  current = sources_of(described)
+  for name, takes in current {
+    invariant every other: Text {
+      is_replaced = current.has(other) and not _rest.has(other)
+      sources.get(other) == if is_replaced { current.get(other) } else { (old sources).get(other) }
+    }
+
+    sources[name] = takes
+  }
+}
+
+fn sources_of(described: [Recording]) -> Sources {
+  claim every name: Text { result.has(name) == is_present(name, described) }
+  claim is_updated(result, Map(), described)
+
+  var sources: Sources = Map()
+  for at, recording in described {
+    invariant every name: Text { sources.has(name) == is_present(name, described[..at]) }
+    invariant is_updated(sources, Map(), described[..at])
+
+    sources.get_or_insert(name_of(recording.name), []).append(recording.takes())
+  }
+
+  sources
+}
+
 // Whether `traced` is the recordings that were `described`, with their takes followed to the end.
-pub spec fn are_traced(traced: [Recording], described: [Recording]) -> Bool {
+pub spec fn are_traced(traced: [Recording], described: [Recording], sources: Sources) -> Bool {
   traced.size == described.size
-    and every i, recording in traced { recording.is_traced(described[i], described) }
+    and every i, recording in traced { recording.is_traced(described[i], sources) }
 }
 
 // Whether this is `own`, with all the takes that it inherits and nothing else added.
-pub spec fn Recording.is_traced(self, own: Recording, described: [Recording]) -> Bool {
+pub spec fn Recording.is_traced(self, own: Recording, sources: Sources) -> Bool {
   @name == own.name
     and @lighting == own.lighting
     and @motion == own.motion
     and own.ties.is_prefix_of(@ties)
-    and has_takes_of_sources(@ties, described)
-    and every at in own.ties.size..@ties.size { is_inherited(@ties, at, described) }
+    and has_takes_of_sources(@ties, sources)
+    and every at in own.ties.size..@ties.size { is_inherited(@ties, at, sources) }
 }
 
 // Whether the ties have every take of each recording that they name.
-pub spec fn has_takes_of_sources(ties: [Tie], described: [Recording]) -> Bool {
-  every source in described {
-    if ties.has(source.as_take()) {
-      every tie in source.ties {
-        if tie is :original(_) { ties.has(tie) }
+pub spec fn has_takes_of_sources(ties: [Tie], sources: Sources) -> Bool {
+  every name: Text {
+    every original: Text {
+      if ties.has(:original(name)) and is_cut_from(name, original, sources) {
+        ties.has(:original(original))
       }
     }
   }
 }
 
 // Whether the tie at this position is a take of a recording that an earlier tie names.
-pub spec fn is_inherited(ties: [Tie], at: Int, described: [Recording]) -> Bool {
-  0 <= at < ties.size and ties[at] is :original(_) and any source in described {
-    source.ties.has(ties[at]) and any earlier in 0..at { ties[earlier] == source.as_take() }
+pub spec fn is_inherited(ties: [Tie], at: Int, sources: Sources) -> Bool {
+  0 <= at < ties.size and ties[at] is :original(original) and any earlier in 0..at {
+    ties[earlier] is :original(name) and is_cut_from(name, original, sources)
   }
 }
 
 // Gives a recording that was cut from another all of that one's takes too. Otherwise a crop of a
-// crop would lose its tie to the original whenever the one in between was held out.
-pub fn inherit_takes(edit recordings: List<Recording>) {
-  claim are_traced(recordings, old recordings)
+// crop would lose its tie to the original whenever the one in between was held out or deleted.
+pub fn inherit_takes(edit recordings: List<Recording>, sources: Sources) {
+  claim are_traced(recordings, old recordings, sources)
 
-  takes = takes_by_name(recordings)
-  for edit recording in recordings { recording.inherit(takes, proof_only(old recordings)) }
+  for edit recording in recordings { recording.inherit(sources) }
 }
 
-// Whether each recording in the chain names the next as its take.
-pub spec fn is_chain_of_cuts(chain: [Size], described: [Recording]) -> Bool {
+// Whether the chain starts at one of these ties, and each take in it was cut from the next.
+pub spec fn is_chain_of_cuts(chain: [Text], ties: [Tie], sources: Sources) -> Bool {
   chain.size > 0
-    and (every index in chain { index < described.size })
-    and every step in 1..chain.size {
-      described[chain[step - 1]].ties.has(described[chain[step]].as_take())
-    }
+    and ties.has(:original(chain[0]))
+    and every step in 1..chain.size { is_cut_from(chain[step - 1], chain[step], sources) }
 }
 
 // A crop has every take of its sources, however many cuts away they are.
-pub proof fn crops_have_every_take(
-  traced: [Recording],
-  described: [Recording],
-  chain: [Size],
-  original: Text,
-) {
-  require are_traced(traced, described), is_chain_of_cuts(chain, described)
-  require described[chain[chain.size - 1]].ties.has(:original(original))
-  claim traced[chain[0]].ties.has(:original(original))
+pub proof fn crops_have_every_take(ties: [Tie], sources: Sources, chain: [Text]) {
+  require has_takes_of_sources(ties, sources), is_chain_of_cuts(chain, ties, sources)
+  claim ties.has(:original(chain[chain.size - 1]))
 
   if chain.size > 1 {
-    source = described[chain[chain.size - 1]]
-    crops_have_every_take(traced, described, chain[..chain.size - 1], name_of(source.name))
+    crops_have_every_take(ties, sources, chain[..chain.size - 1])
   }
 }
 
-// Whether the map gives each recording's name exactly the takes of the recordings with that name.
-spec fn lists_takes(takes: Map<Text, List<Text>>, described: [Recording]) -> Bool {
-  every name: Text {
-    every taken: Text {
-      (takes.get(name) is some(names) and names.has(taken)) == any source in described {
-        name_of(source.name) == name and source.ties.has(:original(taken))
-      }
-    }
-  }
-}
+fn Recording.inherit(edit self, sources: Sources) {
+  claim @is_traced(old self, sources)
 
-fn takes_by_name(recordings: [Recording]) -> Map<Text, List<Text>> {
-  claim lists_takes(result, recordings)
-
-  var takes = Map<Text, List<Text>>()
-  for at, recording in recordings {
-    invariant lists_takes(takes, recordings[..at])
-
-    takes.get_or_insert(name_of(recording.name), []).append(recording.takes())
-  }
-
-  takes
-}
-
-fn Recording.inherit(
-  edit self,
-  takes: Map<Text, List<Text>>,
-  described: ProofOnly<List<Recording>>,
-) {
-  proved require lists_takes(takes, described)
-  claim @is_traced(old self, described)
-
-  ancestors = graph.reachable(@takes(), name => takes.get(name) else [])
+  ancestors = graph.reachable(@takes(), name => sources.get(name) else [])
   prove every at, name in ancestors.keys() {
-    @ties.has(:original(name)) or any source in described {
-      source.ties.has(:original(name))
-        and any earlier in 0..at { ancestors.keys()[earlier] == name_of(source.name) }
-    }
+    @ties.has(:original(name))
+      or any earlier in 0..at { is_cut_from(ancestors.keys()[earlier], name, sources) }
   }
 
-  prove every source in described {
-    if ancestors.has(name_of(source.name)) {
-      every name: Text {
-        if source.ties.has(:original(name)) { ancestors.has(name) }
-      }
+  prove every name: Text {
+    every original: Text {
+      if ancestors.has(name) and is_cut_from(name, original, sources) { ancestors.has(original) }
     }
   }
 
@@ -172,7 +191,7 @@ fn Recording.inherit(
       if tie is :original(taken) { ancestors.has(taken) }
     }
 
-    invariant every at in (old @ties).size..@ties.size { is_inherited(@ties, at, described) }
+    invariant every at in (old @ties).size..@ties.size { is_inherited(@ties, at, sources) }
 
     _ = @ties.push_unique(:original(name))
   }

@@ -46,14 +46,14 @@ test "takes are inherited from sources and not from crops, even if they form a l
     }
   )
 
-  inherit_takes(edit recordings)
+  inherit_takes(edit recordings, sources_of(recordings))
   expect recordings.map(recording => recording.takes().sorted().join(" "))
     == ["a t1", "a b t1", "a b c t1", "x y", "x y"]
 }
 
 // "a" and "A" are different folders with the same name, and "t" is a take that has no folder.
 type Name = a | capital_a | b | c | d | t
-type Sources = List<Name> where 1 <= it.size <= 3
+type Names = List<Name> where 1 <= it.size <= 3
 
 table spelling(name: Name) -> Str {
   :a         => "a"
@@ -64,22 +64,20 @@ table spelling(name: Name) -> Str {
   :t         => "t"
 }
 
-test "a recording has the takes that its sources lead to, and no others" (
-  drawn: Map<Name, Sources>,
-) {
-  var sources_of = drawn
-  _ = sources_of.swap_remove(:t)
-  var recordings = sources_of.map((name, sources) => {
+test "a recording has the takes that its sources lead to, and no others" (drawn: Map<Name, Names>) {
+  var cuts = drawn
+  _ = cuts.swap_remove(:t)
+  var recordings = cuts.map((name, sources) => {
     takes = json.encode(sources.map(source => Text(spelling(source))))
     parse(spelling(name), `{"room": "r", "wearer": "w", "take": ` + takes + ", {conditions}}")
   })
 
-  inherit_takes(edit recordings)
-  for at, name in sources_of.keys() {
+  inherit_takes(edit recordings, sources_of(recordings))
+  for at, name in cuts.keys() {
     var reached = Set.of([name])
     for _ in Name.all {
       if reached.has(:a) or reached.has(:capital_a) { reached.extend([:a, :capital_a]) }
-      for crop, sources in sources_of {
+      for crop, sources in cuts {
         if reached.has(crop) { reached.extend(sources) }
       }
     }

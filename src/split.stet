@@ -1,6 +1,6 @@
 // The only code that puts a recording on a side. It refuses any placement that would leak, so the
 // code that chooses the sides doesn't have to be trusted.
-import ./recording { Recording, Tie, are_traced, crops_have_every_take, is_chain_of_cuts }
+import ./recording { Recording, Sources, Tie, are_traced, crops_have_every_take, is_chain_of_cuts }
 
 pub type Side = tuning | evaluation
 
@@ -113,20 +113,22 @@ pub proof fn chains_never_straddle(split: Split, chain: [Size]) {
 }
 
 // Two recordings that were cut from the same take are never on different sides, however many cuts
-// lie between, and even if the recordings in between are held out.
+// lie between, and even if the recordings in between are held out or deleted.
 pub proof fn crops_never_straddle(
   split: Split,
   described: [Recording],
-  first: [Size],
-  second: [Size],
-  original: Text,
+  sources: Sources,
+  first: Size,
+  second: Size,
+  first_cuts: [Text],
+  second_cuts: [Text],
 ) {
-  require are_traced(split.recordings, described)
-  require is_chain_of_cuts(first, described), is_chain_of_cuts(second, described)
-  require described[first[first.size - 1]].ties.has(:original(original))
-  require described[second[second.size - 1]].ties.has(:original(original))
-  claim not (split.sides[first[0]] == :tuning and split.sides[second[0]] == :evaluation)
+  require are_traced(split.recordings, described, sources)
+  require first < described.size and is_chain_of_cuts(first_cuts, described[first].ties, sources)
+  require second < described.size and is_chain_of_cuts(second_cuts, described[second].ties, sources)
+  require first_cuts[first_cuts.size - 1] == second_cuts[second_cuts.size - 1]
+  claim not (split.sides[first] == :tuning and split.sides[second] == :evaluation)
 
-  crops_have_every_take(split.recordings, described, first, original)
-  crops_have_every_take(split.recordings, described, second, original)
+  crops_have_every_take(split.recordings[first].ties, sources, first_cuts)
+  crops_have_every_take(split.recordings[second].ties, sources, second_cuts)
 }
