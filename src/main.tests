@@ -328,6 +328,24 @@ test "a newcomer that reveals a take on both sides withdraws the evaluation reco
   })
 }
 
+test "the original of a deleted tuning crop is withdrawn once the crop between them arrives"
+    with scenarios {
+  with_tool(() => {
+    describe_crop("t", "lab", "ann", "middle")
+    describe("original", "hall", "bob")
+    expect run_command("build in out --tuned t").exit_code == 0
+    expect linked("evaluation") == ["original"]
+
+    io.remove_tree("in/t")
+    describe_crop("middle", "hall", "bob", "original")
+    expect run_command("build in out").stdout.contains("""
+        original is withdrawn from evaluation:
+          it shares take "original" with t, as it was when it was used for tuning
+      """)
+    expect linked("tuning") == ["middle"] and linked("evaluation") == []
+  })
+}
+
 test "a link among the recordings is skipped, with a warning" with scenarios {
   with_tool(() => {
     describe_founders()
