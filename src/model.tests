@@ -13,9 +13,9 @@ pub data Model {
   seen: Map<Text, Description> = Map(),
 }
 
-// A recording's rooms and wearers, its own name, and every take that it was cut from.
-fn Model.ties_of(self, name: Text) -> Set<Tie> {
-  var known = copy @seen, takes = Set.of([name])
+// These takes, and every one that they were cut from.
+fn Model.with_sources(self, named: [Text]) -> Set<Tie> {
+  var known = copy @seen, takes = Set.of(named)
   for crop, description in @present { known[crop] = description }
   for _ in 0..known.size {
     for crop, description in known {
@@ -23,7 +23,12 @@ fn Model.ties_of(self, name: Text) -> Set<Tie> {
     }
   }
 
-  var ties = Set.of(takes.map(each => Tie.original(each)))
+  Set.of(takes.map(each => Tie.original(each)))
+}
+
+// A recording's rooms and wearers, its own name, and every take that it was cut from.
+fn Model.ties_of(self, name: Text) -> Set<Tie> {
+  var ties = @with_sources([name])
   for room in @present[name].rooms { ties.add(:room(room)) }
   for wearer in @present[name].wearers { ties.add(:wearer(wearer)) }
   ties
@@ -66,6 +71,13 @@ pub fn Model.check_build(
 ) {
   expect (tuning + evaluation).all(name => @present.has(name))
   for name, description in @present { @seen[name] = description }
+
+  // Tuning on a take is tuning on all that it's cut from, whenever that comes to light.
+  for name in @tuned.keys() {
+    takes = @tuned[name].filter_map(tie => if tie is :original(taken) { copy taken } else { none })
+    traced = @with_sources(takes)
+    @tuned[name].add_all(traced)
+  }
 
   // What was ever tuned on is in tuning.
   for name in @present.keys() {
