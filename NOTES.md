@@ -32,7 +32,8 @@
 - Loose files and hidden folders among the recordings are ignored. Links are skipped with a warning.
 - One unreadable description stops the command, and every such description is named.
 - The history goes by folder name. A new recording with a tuned one's name counts as tuned.
-- Correcting a tuning recording's description adds to what's remembered, and removes nothing.
+- Correcting a tuning recording's description adds to what's remembered, and removes nothing. So
+  does learning what it was cut from, even after it's been deleted.
 - A deleted or withdrawn evaluation recording reserves nothing, so its relatives may go to tuning.
   If it comes back untainted, it returns to evaluation. It enters tuning only by `--tuned`.
 - Held-out newcomers stay newcomers, and are considered again on every run. Where several join

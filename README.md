@@ -79,7 +79,8 @@ Each of these holds for any recordings, history, targets and command line.
 - No chain of related recordings in the split has ends on different sides. Nor are two crops of one
   take on different sides, even if the recordings between them are held out or deleted.
 - A recording that was used for tuning stays there. No recording that shares a room, wearer or take
-  with it, as it was described at any build since, is planned for evaluation.
+  with it, as it was described at any build since, is planned for evaluation. Its takes include all
+  that it turns out to be cut from, even after it's been deleted.
 - A recording in evaluation stays there, unless it's tuned on or shares one of those with a
   recording that the history has for tuning. In the second case it goes on neither side.
 - A newcomer is held out only if it shares one of those with each side.

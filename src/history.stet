@@ -1,6 +1,6 @@
 // What earlier builds have placed and seen. No placement is ever removed from it.
 import json { Json }
-import ./recording { Recording, Sources, Tie }
+import ./recording { Recording, Sources, Tie, has_takes_of_sources, inherit }
 import ./split { Side, Split }
 
 // `tuning` has every recording that was ever used for tuning, with every tie that it has had since.
@@ -99,4 +99,25 @@ pub fn History.mark_tuned(edit self, recording: Recording) {
   claim @adds_tuned(old self, [recording.name]), identical(@sources, old @sources)
 
   @tuning.get_or_insert(recording.name, Set()).extend(recording.ties)
+}
+
+// Whether everything that was tuned on has the takes that it was cut from.
+pub spec fn History.is_tuning_traced(self) -> Bool {
+  every _, ties in @tuning { has_takes_of_sources(ties.keys(), @sources) }
+}
+
+// A source may only arrive after its crop was tuned on, and then deleted or described differently.
+pub fn History.trace_tuning(edit self) {
+  claim @is_tuning_traced()
+  claim @keeps(old self), @adds_tuned(old self, []), identical(@sources, old @sources)
+
+  for _, edit ties in @tuning { trace_ties(edit ties, @sources) }
+}
+
+fn trace_ties(edit ties: Set<Tie>, sources: Sources) {
+  claim has_takes_of_sources(ties.keys(), sources), ties.has_all(old ties)
+
+  var traced = ties.keys()
+  inherit(edit traced, sources)
+  ties = Set.of(traced)
 }

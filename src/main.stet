@@ -65,6 +65,9 @@ spec fn has_every_source(history: History) -> Bool {
     and is_updated(history.sources, earlier.sources, described)
 }
 
+// All that a tuned recording was cut from counts as tuned on, even if that recording is gone.
+claim before plan.make(_, history, _) { history.is_tuning_traced() }
+
 // The links go in the output that the command line names, and lead into the folder that was read.
 claim before links.update(out, source, _) {
   last cli.read<Command> returned command
@@ -150,9 +153,13 @@ fn make_draft(folder: Path, options: Options) -> Draft {
   var recordings = collection.read_recordings(folder)
   targets = collection.read_targets(folder)
   var history = collection.read_history(folder)
+  spec earlier = history
   update_sources(edit history.sources, recordings)
   inherit_takes(edit recordings, history.sources)
   history = with_tuned(history, recordings, options.tuned)
+  history.trace_tuning()
+  prove history.keeps(earlier)
+  prove history.adds_tuned(earlier, options.tuned)
   split = plan.make(recordings, history, targets)
   description = report.describe(split, history, targets)
 

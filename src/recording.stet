@@ -103,7 +103,7 @@ fn sources_of(described: [Recording]) -> Sources {
     invariant every name: Text { sources.has(name) == is_present(name, described[..at]) }
     invariant is_updated(sources, Map(), described[..at])
 
-    sources.get_or_insert(name_of(recording.name), []).append(recording.takes())
+    sources.get_or_insert(name_of(recording.name), []).append(takes_in(recording.ties))
   }
 
   sources
@@ -120,9 +120,13 @@ pub spec fn Recording.is_traced(self, own: Recording, sources: Sources) -> Bool 
   @name == own.name
     and @lighting == own.lighting
     and @motion == own.motion
-    and own.ties.is_prefix_of(@ties)
-    and has_takes_of_sources(@ties, sources)
-    and every at in own.ties.size..@ties.size { is_inherited(@ties, at, sources) }
+    and has_inherited(@ties, own.ties, sources)
+}
+
+pub spec fn has_inherited(ties: [Tie], own: [Tie], sources: Sources) -> Bool {
+  own.is_prefix_of(ties)
+    and has_takes_of_sources(ties, sources)
+    and every at in own.size..ties.size { is_inherited(ties, at, sources) }
 }
 
 // Whether the ties have every take of each recording that they name.
@@ -148,7 +152,7 @@ pub spec fn is_inherited(ties: [Tie], at: Int, sources: Sources) -> Bool {
 pub fn inherit_takes(edit recordings: List<Recording>, sources: Sources) {
   claim are_traced(recordings, old recordings, sources)
 
-  for edit recording in recordings { recording.inherit(sources) }
+  for edit recording in recordings { inherit(edit recording.ties, sources) }
 }
 
 // Whether the chain starts at one of these ties, and each take in it was cut from the next.
@@ -168,12 +172,13 @@ pub proof fn crops_have_every_take(ties: [Tie], sources: Sources, chain: [Text])
   }
 }
 
-fn Recording.inherit(edit self, sources: Sources) {
-  claim @is_traced(old self, sources)
+// Adds every take that these ties' takes were cut from.
+pub fn inherit(edit ties: List<Tie>, sources: Sources) {
+  claim has_inherited(ties, old ties, sources)
 
-  ancestors = graph.reachable(@takes(), name => sources.get(name) else [])
+  ancestors = graph.reachable(takes_in(ties), name => sources.get(name) else [])
   prove every at, name in ancestors.keys() {
-    @ties.has(:original(name))
+    ties.has(:original(name))
       or any earlier in 0..at { is_cut_from(ancestors.keys()[earlier], name, sources) }
   }
 
@@ -185,20 +190,20 @@ fn Recording.inherit(edit self, sources: Sources) {
 
   names = ancestors.keys()
   for done, name in names {
-    invariant (old @ties).is_prefix_of(@ties)
-    invariant every i in 0..done { @ties.has(:original(names[i])) }
-    invariant every tie in @ties {
+    invariant (old ties).is_prefix_of(ties)
+    invariant every i in 0..done { ties.has(:original(names[i])) }
+    invariant every tie in ties {
       if tie is :original(taken) { ancestors.has(taken) }
     }
 
-    invariant every at in (old @ties).size..@ties.size { is_inherited(@ties, at, sources) }
+    invariant every at in (old ties).size..ties.size { is_inherited(ties, at, sources) }
 
-    _ = @ties.push_unique(:original(name))
+    _ = ties.push_unique(:original(name))
   }
 }
 
-fn Recording.takes(self) -> List<Text> {
-  claim every name: Text { result.has(name) == @ties.has(:original(name)) }
+fn takes_in(ties: [Tie]) -> List<Text> {
+  claim every name: Text { result.has(name) == ties.has(:original(name)) }
 
-  @ties.filter_map(tie => if tie is :original(name) { copy name } else { none })
+  ties.filter_map(tie => if tie is :original(name) { copy name } else { none })
 }

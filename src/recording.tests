@@ -47,7 +47,7 @@ test "takes are inherited from sources and not from crops, even if they form a l
   )
 
   inherit_takes(edit recordings, sources_of(recordings))
-  expect recordings.map(recording => recording.takes().sorted().join(" "))
+  expect recordings.map(recording => takes_in(recording.ties).sorted().join(" "))
     == ["a t1", "a b t1", "a b c t1", "x y", "x y"]
 }
 
@@ -83,6 +83,6 @@ test "a recording has the takes that its sources lead to, and no others" (drawn:
     }
 
     expected = reached.keys().filter(each => each != :capital_a).map(each => Text(each.name))
-    expect recordings[at].takes().sorted() == expected.sorted()
+    expect takes_in(recordings[at].ties).sorted() == expected.sorted()
   }
 }
