@@ -91,3 +91,11 @@ test "with many groups, the search gets within one recording of a perfect split"
   totals = counts(sketches.flat_map(sketch => sketch.takes))
   for at, count in counts(evaluated(sketches, sides)) { expect (count - totals[at] / 5).abs() <= 1 }
 }
+
+test "an oversized group doesn't crowd thousands of small ones out of evaluation" {
+  run_as_written()
+  small = List.filled(21_000, Sketch { takes: [(false, false)] })
+  large = Sketch { takes: List.filled(15_750, (false, false)) }
+  sketches = [large, large] + small
+  expect evaluated(sketches, sides_for(sketches)).size == 10_500
+}
