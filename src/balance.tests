@@ -4,7 +4,7 @@ import ./targets { Targets }
 // A group's recordings, each as whether it's dim and whether it's fast, and any side it's tied to.
 data Sketch { takes: List<(Bool, Bool)>, side: Side? = none }
 
-fn sides_for(sketches: [Sketch], targets: Targets = Targets {}) -> List<Side> {
+fn collection_of(sketches: [Sketch]) -> (List<Recording>, List<Group>) {
   var recordings = List<Recording>(), groups = List<Group>()
   for sketch in sketches {
     members = List<Size>.filled_by(sketch.takes.size, at => recordings.size + at)
@@ -15,6 +15,11 @@ fn sides_for(sketches: [Sketch], targets: Targets = Targets {}) -> List<Side> {
     }
   }
 
+  (recordings, groups)
+}
+
+fn sides_for(sketches: [Sketch], targets: Targets = Targets {}) -> List<Side> {
+  (recordings, groups) = collection_of(sketches)
   goals = targets.goals(recordings, List.filled_by(recordings.size, index => index))
   choose_sides(recordings, groups, goals).sides
 }
@@ -98,4 +103,47 @@ test "an oversized group doesn't crowd thousands of small ones out of evaluation
   large = Sketch { takes: List.filled(15_750, (false, false)) }
   sketches = [large, large] + small
   expect evaluated(sketches, sides_for(sketches)).size == 10_500
+}
+
+// Takes whose mix of conditions is their own.
+fn draw_takes(edit rng: random.Rng, size: Int) -> List<(Bool, Bool)> {
+  (dim, fast) = (rng.float(), rng.float())
+  List.filled_by(size, _ => (rng.chance(dim), rng.chance(fast)))
+}
+
+fn draw_side(edit rng: random.Rng, evaluated_share: F64) -> Side {
+  if rng.chance(evaluated_share) { :evaluation } else { :tuning }
+}
+
+test "with large groups among thousands of small ones, the search meets goals that can be met" {
+  run_as_written()
+  var rng = random.new(each(0..12))
+  var sketches = List.filled_by(20_000, _ => Sketch { takes: draw_takes(edit rng, 1) })
+
+  // The goals are taken from a split that's drawn here, so a perfect one exists.
+  small_share = 0.1 + 0.8 * rng.float()
+  var planted = sketches.map(_ => draw_side(edit rng, small_share))
+  for _ in 0..rng.between(1, 8) {
+    size = rng.between(1000, 20_000)
+    sketches.push(Sketch { takes: draw_takes(edit rng, size) })
+    planted.push(draw_side(edit rng, 0.3))
+  }
+
+  totals = counts(sketches.flat_map(sketch => sketch.takes))
+  wanted = counts(evaluated(sketches, planted))
+  conditions: List<Condition> = [
+    :overall,
+    :lighting("dim"),
+    :lighting("bright"),
+    :motion("fast"),
+    :motion("slow"),
+  ]
+  goals = List.filled_by(conditions.size, at => {
+    Goal { condition: conditions[at], total: totals[at], wanted: wanted[at] * hundredths }
+  })
+
+  (recordings, groups) = collection_of(sketches)
+  for at, count in counts(evaluated(sketches, choose_sides(recordings, groups, goals).sides)) {
+    expect (count - wanted[at]).abs() <= 1
+  }
 }
