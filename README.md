@@ -118,7 +118,8 @@ the disk to do what's asked, and suppose that no other program changes the folde
 - That a valid command succeeds, that a build refuses an OUT that the history doesn't account for,
   and that the history remembers no room, wearer or take beyond those that were tuned on.
 - The balance. With up to 20 groups to choose sides for, it tries every split, which is compared
-  with a plain version for up to 7. With more, it searches, and may miss the best.
+  with a plain version for up to 7. With more, it searches, and tries every split of the few
+  that matter most. That may miss the best.
 - That the fewest newcomers are held out, and everything that the report says.
 
 One test runs the whole command against a plain model of the rules, through random additions, crops,

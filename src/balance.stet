@@ -15,6 +15,11 @@ const search_effort = 20_000
 // The number of other groups that each one is tried in a pair with.
 const partner_count = 48
 
+// Last, every split of the heaviest few groups is tried, with the rest fitted around it. There are
+// fewer of them if that would take more than about this many visits to groups.
+const max_heavy_groups = 8
+const heavy_effort = 6_000_000
+
 // Whether a side is empty, and then the cost. Lower is better.
 pub type Score = (Bool, i128)
 
@@ -51,7 +56,7 @@ fn try_every_split(take trial: Trial, free: [Size]) -> Choice {
 }
 
 fn search(take trial: Trial, take free: List<Size>) -> Choice {
-  var best = trial.choice(), rng = random.new(1)
+  var best = copy trial, rng = random.new(1)
   for _ in 0..search_effort.ceil_div(free.size) {
     rng.shuffle(edit free)
     for group in free {
@@ -59,18 +64,43 @@ fn search(take trial: Trial, take free: List<Size>) -> Choice {
     }
 
     while improve(edit trial, free) {}
-    if trial.score() < best.score { best = trial.choice() }
+    if trial.score() < best.score() { best = copy trial }
+  }
+
+  best = try_heavy_splits(best, free)
+  while improve(edit best, free) {}
+  best.choice()
+}
+
+// Moving a heavy group may only help once many light ones have made up for it, which `improve`
+// never finds. The lightest go first, or a heavier one would take their place.
+fn try_heavy_splits(take trial: Trial, free: [Size]) -> Trial {
+  var heavy_count = max_heavy_groups
+  while heavy_count > 1 and (free.size << heavy_count) > heavy_effort { heavy_count -= 1 }
+
+  var best = copy trial, light = free.sorted_by(group => (trial.weight_of(group), group))
+  heavy = light.split_off(light.size - heavy_count)
+  for step in 1..1 << heavy.size {
+    trial.move(heavy[u64(step).trailing_zeros()])
+    while move_singly(edit trial, light) {}
+    if trial.score() < best.score() { best = copy trial }
   }
 
   best
 }
 
-// Makes the single moves that help, or if there are none, the pairs. Returns whether any did.
-fn improve(edit trial: Trial, free: [Size]) -> Bool {
+// Makes the single moves that help, and returns whether any did.
+fn move_singly(edit trial: Trial, free: [Size]) -> Bool {
   start = trial.score()
   for group in free { _ = trial.move_if_below(group, trial.score()) }
-  if trial.score() < start { return true }
+  trial.score() < start
+}
 
+// Makes the single moves that help, or if there are none, the pairs. Returns whether any did.
+fn improve(edit trial: Trial, free: [Size]) -> Bool {
+  if move_singly(edit trial, free) { return true }
+
+  start = trial.score()
   for at, group in free {
     before = trial.score()
     trial.move(group)
@@ -123,6 +153,11 @@ fn Trial.new(recordings: [Recording], groups: [Group], goals: [Goal]) -> Trial {
 
 fn Trial.score(self) -> Score {
   (@evaluated_count == 0 or @evaluated_count == @is_evaluated.size, @cost)
+}
+
+// How far moving this group would upset a perfect split.
+fn Trial.weight_of(self, group: Size) -> i128 {
+  @loads[group].sum(((index, count)) => Gauge { ..@gauges[index], excess: count }.cost())
 }
 
 fn Trial.choice(self) -> Choice {

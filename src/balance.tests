@@ -117,6 +117,7 @@ fn draw_side(edit rng: random.Rng, evaluated_share: F64) -> Side {
 
 test "with large groups among thousands of small ones, the search meets goals that can be met" {
   run_as_written()
+  set_time_limit(120s)
   var rng = random.new(each(0..12))
   var sketches = List.filled_by(20_000, _ => Sketch { takes: draw_takes(edit rng, 1) })
 
