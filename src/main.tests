@@ -220,6 +220,27 @@ test "targets that can't be read aren't taken for the default ones" with scenari
   })
 }
 
+test "a broken link to the targets isn't taken for the default ones" with scenarios {
+  with_tool(() => {
+    describe_founders()
+    file_details.make_symlink("gone", "in/split-targets.json")
+    expect run_command("build in out") == refusal("in/split-targets.json: no such file or folder")
+    expect not io.exists("out") and not io.exists("in/split-history.json")
+  })
+}
+
+test "links to the targets and the history are followed, and not called skipped" with scenarios {
+  with_tool(() => {
+    describe_founders()
+    write_file("in/.targets", `{"evaluation": 70}`)
+    write_file("in/.history", `{"tuning": {}, "evaluation": []}`)
+    file_details.make_symlink(".targets", "in/split-targets.json")
+    file_details.make_symlink(".history", "in/split-history.json")
+    expect run_command("build in out").stderr == ""
+    expect linked("evaluation") == ["t1", "t2"]
+  })
+}
+
 test "the output can't be among the recordings" with scenarios {
   with_tool(() => {
     describe_founders()
