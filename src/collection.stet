@@ -69,8 +69,18 @@ spec fn was_read(folder: Path, described: Recording) -> Bool {
 
 fn description_path(folder: Path, name: Str) -> Path { "{folder}/{name}/recording.json" }
 
+fn targets_path(folder: Path) -> Path { "{folder}/split-targets.json" }
+
 pub fn read_targets(folder: Path) -> Targets {
-  path: Path = "{folder}/split-targets.json"
+  // They're what the file says, and are only the default ones if nothing has the file's name.
+  claim if succeeds {
+    (io.stat_no_follow(targets_path(folder)) returned none and identical(result, Targets {}))
+      or any io.read(path, _) returned contents {
+        path == targets_path(folder) and targets.parse(contents) returned result
+      }
+  }
+
+  path = targets_path(folder)
   contents = io.read(path) catch io.Error { reason: :missing, .. } { return Targets {} }
   targets.parse(contents) catch e { fail problem("{path.display()}: {e}") }
 }
