@@ -30,6 +30,8 @@
 - A recording inherits the takes of the one that it was cut from. If that one is deleted or renamed,
   they're the ones that the last build saw, until another recording takes its name.
 - Loose files and hidden folders among the recordings are ignored. Links are skipped with a warning.
+- The targets, the history and a description may be links, but not to outside RECORDINGS. A broken
+  one stops the command.
 - One unreadable description stops the command, and every such description is named.
 - The history goes by folder name. A new recording with a tuned one's name counts as tuned.
 - Correcting a tuning recording's description adds to what's remembered, and removes nothing. So

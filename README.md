@@ -90,8 +90,8 @@ Each of these holds for any recordings, history, targets and command line.
   is made from that plan, and a build links the same plan.
 
 **The history**
-- A build plans from the history in RECORDINGS, and only takes it to be empty if the file isn't
-  there.
+- A build plans from the history and the targets in RECORDINGS, and only does without one if its
+  file isn't there.
 - It saves a history that has the whole plan and what each recording was cut from, forgets no
   placement, and puts no name on a side where the plan didn't. The saved text reads back as that
   history. Only then does it start on the links.

@@ -36,7 +36,10 @@ pub fn read_recordings(folder: Path) -> List<Recording> {
 
     // A link such as "latest" could be in tuning today, and lead to an evaluation recording
     // tomorrow.
-    if entry.stat.kind is :link { Log.line("splitter: skipped {entry.name}, which is a link") }
+    if entry.stat.kind is :link and not is_own_file(entry.name) {
+      Log.line("splitter: skipped {entry.name}, which is a link")
+    }
+
     if entry.stat.kind is not :folder { continue }
 
     path = description_path(folder, entry.name)
@@ -55,6 +58,8 @@ pub fn read_recordings(folder: Path) -> List<Recording> {
 
   recordings
 }
+
+fn is_own_file(name: Str) -> Bool { name is "split-targets.json" | "split-history.json" }
 
 spec fn is_recording(entry: io.Entry) -> Bool {
   entry.stat.kind is :folder and not entry.name.starts_with(".")
@@ -81,7 +86,8 @@ pub fn read_targets(folder: Path) -> Targets {
   }
 
   path = targets_path(folder)
-  contents = io.read(path) catch io.Error { reason: :missing, .. } { return Targets {} }
+  if io.stat_no_follow(path) is none { return Targets {} }
+  contents = io.read(path)
   targets.parse(contents) catch e { fail problem("{path.display()}: {e}") }
 }
 

@@ -214,9 +214,8 @@ test "targets that can't be read aren't taken for the default ones" with scenari
     describe_founders()
     io.make_folders("in/.targets")
     file_details.make_symlink(".targets", "in/split-targets.json")
-    result = run_command("build in out")
-    expect result.exit_code == 1 and not io.exists("out")
-    expect result.stderr.ends_with("in/split-targets.json: it's a folder\n")
+    expect run_command("build in out") == refusal("in/split-targets.json: it's a folder")
+    expect not io.exists("out")
   })
 }
 
@@ -380,9 +379,8 @@ test "a broken link to the history isn't taken for an empty history" with scenar
   with_tool(() => {
     describe_founders()
     file_details.make_symlink("gone", "in/split-history.json")
-    result = run_command("build in out")
-    expect result.exit_code == 1 and not io.exists("out")
-    expect result.stderr.ends_with("in/split-history.json: no such file or folder\n")
+    expect run_command("build in out") == refusal("in/split-history.json: no such file or folder")
+    expect not io.exists("out")
   })
 }
 
