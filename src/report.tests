@@ -125,3 +125,12 @@ test "a name can't add a line or move the cursor" {
   text = build(edit history, [sample("a\nb\u{1b}[2J", "lab", "ann")])
   expect text.contains("a\u{fffd}b\u{fffd}[2J")
 }
+
+test "a target is shown as it was written, even for a few recordings" {
+  var history = History()
+  targets = Targets { evaluation: 10, lighting: Map.of_pairs([("dim", 34)]) }
+  expect build(edit history, founders(), targets).contains("""
+      lighting bright       1  33%           0    0%     66%  missing from evaluation
+      lighting dim          2  67%           1  100%     34%
+    """)
+}
