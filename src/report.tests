@@ -134,3 +134,19 @@ test "a target is shown as it was written, even for a few recordings" {
       lighting dim          2  67%           1  100%     34%
     """)
 }
+
+type Share = Int where 1 <= it <= 99
+
+test "any targets are shown as they were written" (evaluation: Share, dim: Share, fast: Share) {
+  var history = History()
+  targets = Targets {
+    evaluation,
+    lighting: Map.of_pairs([("dim", dim)]),
+    motion: Map.of_pairs([("fast", fast)]),
+  }
+
+  report = build(edit history, founders(), targets)
+  rows = report.lines().filter(line => line.contains("%"))
+  expect rows.map(row => Text(row.words().list()[6]))
+    == [evaluation, 100 - dim, dim, fast, 100 - fast].map(share => "{share}%")
+}
