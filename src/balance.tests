@@ -1,5 +1,5 @@
 import ./samples { sample }
-import ./targets { Targets }
+import ./targets { Targets, nearest_percent }
 
 // A group's recordings, each as whether it's dim and whether it's fast, and any side it's tied to.
 data Sketch { takes: List<(Bool, Bool)>, side: Side? = none }
@@ -140,7 +140,8 @@ test "with large groups among thousands of small ones, the search meets goals th
     :motion("slow"),
   ]
   goals = List.filled_by(conditions.size, at => {
-    Goal { condition: conditions[at], total: totals[at], wanted: wanted[at] * hundredths }
+    percent = nearest_percent(wanted[at], if at == 0 { totals[0] } else { wanted[0] })
+    Goal { condition: conditions[at], total: totals[at], wanted: wanted[at] * hundredths, percent }
   })
 
   (recordings, groups) = collection_of(sketches)

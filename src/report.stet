@@ -7,7 +7,7 @@ import ./groups { Group }
 import ./history { History }
 import ./recording { Tie }
 import ./split { Side, Split }
-import ./targets { Condition, Goal, Targets, conditions_of, hundredths }
+import ./targets { Condition, Goal, Targets, conditions_of, hundredths, nearest_percent }
 
 // The number of ties that are blamed for an oversized group.
 const ties_shown = 3
@@ -17,7 +17,7 @@ pub fn describe(split: Split, history: History, targets: Targets) -> Text uses n
   found = groups.find(split, index => split.sides[index] is not none)
   goals = targets.goals(split.recordings, found.flat_map(group => group.members))
   section("New", new_lines(split, history, found))
-    + section("Balance", balance_lines(split, goals, targets))
+    + section("Balance", balance_lines(split, goals))
     + section("Oversized groups", oversized_lines(split, found, goals[0]))
     + section("Held out", held_lines(split, history))
     + summary(split, found)
@@ -53,20 +53,14 @@ fn new_lines(split: Split, history: History, found: [Group]) -> List<Text> {
   lines
 }
 
-fn balance_lines(split: Split, goals: [Goal], targets: Targets) -> List<Text> {
+fn balance_lines(split: Split, goals: [Goal]) -> List<Text> {
   (tuning, evaluation) = (counts_on(split, :tuning), counts_on(split, :evaluation))
   var rows: List<List<Text>> = [["", "tuning", "", "evaluation", "", "target"]]
   for goal in goals {
-    target = if goal.condition is :overall {
-      "{targets.evaluation}%"
-    } else {
-      percent(goal.wanted, goals[0].wanted)
-    }
-
     var row: List<Text> = [condition_text(goal.condition)]
     row += count_cells(tuning, goal)
     row += count_cells(evaluation, goal)
-    row.push(target)
+    row.push("{goal.percent}%")
     if goal.total == 0 {
       row.push("no recordings")
     } else if not tuning.has(goal.condition) {
@@ -100,7 +94,7 @@ fn counts_on(split: Split, side: Side) -> Map<Condition, Int> {
 }
 
 fn percent(part: Int, whole: Int) -> Text {
-  if whole == 0 { "-" } else { "{(200 * part + whole) / (2 * whole)}%" }
+  if whole == 0 { "-" } else { "{nearest_percent(part, whole)}%" }
 }
 
 // A group is oversized if it alone would overfill the smaller side.

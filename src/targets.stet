@@ -33,7 +33,10 @@ pub fn conditions_of(recording: Recording) -> [Condition; 3] {
 pub const hundredths = 100
 
 // `total` recordings have the condition, and evaluation should get `wanted` hundredths of one.
-pub data Goal { condition: Condition, total: Int, wanted: Int }
+// `percent` is the share that was asked for, which can't be worked back from so coarse a number.
+pub data Goal { condition: Condition, total: Int, wanted: Int, percent: Int }
+
+pub fn nearest_percent(part: Int, whole: Int) -> Int { (200 * part + whole) / (2 * whole) }
 
 // Returns the goals for the recordings at these indexes. The first is the overall one.
 pub fn Targets.goals(self, recordings: [Recording], placed: [Size]) -> List<Goal> {
@@ -44,7 +47,9 @@ pub fn Targets.goals(self, recordings: [Recording], placed: [Size]) -> List<Goal
   }
 
   wanted = placed.size * @evaluation
-  var goals: List<Goal> = [Goal { condition: :overall, total: placed.size, wanted }]
+  var goals: List<Goal> = [
+    Goal { condition: :overall, total: placed.size, wanted, percent: @evaluation },
+  ]
   goals += share_out(wanted, @lighting, lighting, name => :lighting(name))
   goals += share_out(wanted, @motion, motion, name => :motion(name))
   goals
@@ -64,12 +69,17 @@ fn share_out(
   names = Set.of(totals.keys() + percents.keys()).keys().sorted()
   names.map(name => {
     total = totals.get(name) else 0
-    share = if percents.get(name) is some(percent) {
-      wanted * percent / 100
+    (part, whole) = if percents.get(name) is some(percent) {
+      (Int(percent), 100)
     } else {
-      wanted * percent_left * total / (100 * unnamed_total)
+      (percent_left * total, 100 * unnamed_total)
     }
 
-    Goal { condition: condition_named(name), total, wanted: share }
+    Goal {
+      condition: condition_named(name),
+      total,
+      wanted: wanted * part / whole,
+      percent: nearest_percent(part, whole),
+    }
   })
 }
