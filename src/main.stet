@@ -76,6 +76,14 @@ claim before links.update(out, source, _) {
     and io.real_path(command.folder()) returned source
 }
 
+// Only a build saves a history or makes folders, and those are the ones of the output that it
+// names.
+claim before collection.save_history(_, _) { last cli.read<Command> returned :build(_, _, _) }
+
+claim before links.prepare(out, _) {
+  last cli.read<Command> returned command and command is :build(_, named, _) and out == named.path()
+}
+
 // The saved history never forgets a placement, or what was tuned on.
 claim before collection.save_history(_, saved) {
   last collection.read_history returned earlier and saved.keeps(earlier)
