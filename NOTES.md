@@ -10,7 +10,27 @@
   missing step between a crop on one side and its original on the other. Holding it out would only
   hide the leak, so it's treated like any other newcomer, and the evaluation recording is withdrawn.
 - **Does a held-out recording still connect others?** No. If it did, holding it out would mend
-  nothing. Only recordings on a side, and those once used for tuning, form connections.
+  nothing. Only recordings on a side, and those once used for tuning, form connections. So two new
+  wearers who only appear together in a held-out recording may go to different sides.
+- **Should a build be refused if a take names no known recording?** It isn't, since that's how an
+  original take is named. So a crop loses its tie to the original if its take is misspelled, or if
+  its source is deleted before any build has seen it, even though a preview has. To close this,
+  descriptions would have to say which takes are recordings.
+- **Is a new recording with a deleted tuning one's name a newcomer?** It counts as that recording,
+  corrected. So it isn't held out, and the evaluation recordings that share its room or wearer are
+  withdrawn for good. Renumbering folders does the same, and a folder whose name differs from a
+  tuning one's only in case adds its takes to that one's. The preview shows it. Telling them apart
+  needs an id in each description.
+- **Should a first build have to be asked for?** It needn't be. So if the history is lost and OUT is
+  new or empty, a build starts afresh, and may evaluate what was tuned on.
+- **Should a build update the OUTs of earlier builds?** It only updates the one that it's given, so
+  another may still have an evaluation link to what's since been tuned on. The history would have
+  to remember them.
+- **Should names that look alike match?** A name with an invisible character, such as a zero-width
+  space, is a different room or wearer, and may go to the other side. Such names could be refused.
+- **Should targets that no split can meet be refused?** They're only shown in the report. If they
+  name a condition that no recording has, or name them all and add up to less than 100, evaluation
+  comes out smaller than was asked.
 
 ## Rules that must always hold
 1. No room, wearer or original take is on both sides, so related recordings never straddle the
@@ -33,7 +53,7 @@
 - The targets, the history and a description may be links, but not to outside RECORDINGS. A broken
   one stops the command.
 - One unreadable description stops the command, and every such description is named.
-- The history goes by folder name. A new recording with a tuned one's name counts as tuned.
+- The history goes by folder name, so a renamed recording is a newcomer.
 - Correcting a tuning recording's description adds to what's remembered, and removes nothing. So
   does learning what it was cut from, even after it's been deleted.
 - A deleted or withdrawn evaluation recording reserves nothing, so its relatives may go to tuning.
@@ -47,8 +67,8 @@
 - A group is oversized if it's larger than the smaller side's target, rounded up. It's still placed
   whole.
 - With no history and no `--tuned`, a collection that's all one group is reported and refused.
-- Links are symbolic and absolute, and a build mends them after the recordings move. A build only
-  updates the OUT that it's given, which can't be inside RECORDINGS.
+- Links are symbolic and absolute, and a build mends them after the recordings move. OUT can't be
+  inside RECORDINGS.
 - A build is refused if OUT/tuning or OUT/evaluation has anything but hidden files and links that
-  the history accounts for. A history that's lost along with those links can't be noticed.
+  the history accounts for.
 - A build that's cut short may leave links missing. Running it again finishes the work.

@@ -25,10 +25,10 @@ two fifths fast:
 
     {"evaluation": 30, "lighting": {"dim": 50}, "motion": {"fast": 40}}
 
-Builds remember what they've placed in `RECORDINGS/split-history.json`. **Back it up with the
-recordings,** since it's the only record of what was tuned on. If you've tuned on a recording that
-no build put in tuning, say so once, with `splitter build RECORDINGS OUT --tuned NAME`. Tuning can't
-be undone, so preview first.
+`RECORDINGS/split-history.json` is where builds remember what they've placed, and what each
+recording was cut from. **Back it up with the recordings,** since it's the only record of what was
+tuned on. If you've tuned on a recording that no build put in tuning, say so once, with
+`splitter build RECORDINGS OUT --tuned NAME`. Tuning can't be undone, so preview first.
 
 ## An example
     add() {
@@ -125,4 +125,4 @@ the disk to do what's asked, and suppose that no other program changes the folde
 One test runs the whole command against a plain model of the rules, through random additions, crops,
 edits, renames, deletions and uses of `--tuned`, and checks the links and the history at each build.
 
-A build of 300,000 recordings takes about 11 seconds.
+A build of 300,000 recordings takes about 15 seconds.
