@@ -7,6 +7,8 @@ import server/scenarios {
   CommandResult, check_all_or_nothing, check_concurrent, read_file, run_command, write_file,
 }
 import ./model { Description, Model }
+import ./recording { Tie }
+import ./spellings { disguise }
 
 fn with_tool(scene: fn()) { scenarios.run(main, autostart: false, scene) }
 
@@ -473,7 +475,7 @@ test "a folder's name is plain as a take, and is otherwise kept as it is" with s
     describe("e1", "hall", "bob")
     expect run_command("build in out").stdout.starts_with("New\n  tuning: {odd}, crop\n")
     expect linked("tuning") == [odd, "crop"]
-    expect collection.read_history("in").tuning.keys() == [odd, "crop"]
+    expect saved_history().tuning.keys() == [odd, "crop"]
   })
 }
 
@@ -650,9 +652,9 @@ fn draw_names(edit rng: random.Rng, prefix: Str, pool: Int) -> List<Text> {
   List.filled_by(if rng.chance(0.2) { 2 } else { 1 }, _ => "{prefix}{rng.below(pool)}")
 }
 
-// Writes names as a person might: alone or in a list, and in either case.
+// Writes names as a person might: alone or in a list, and in any spelling.
 fn spell(edit rng: random.Rng, names: [Text]) -> Text {
-  written = names.map(name => if rng.chance(0.2) { " {name.upper_ascii()}" } else { copy name })
+  written = names.map(name => disguise(edit rng, name))
   if written.size == 1 and rng.chance(0.8) { json.encode(written[0]) } else { json.encode(written) }
 }
 
@@ -661,12 +663,12 @@ const folder_pool = 10
 fn describe_at_random(edit rng: random.Rng, edit model: Model, name: Text) {
   is_crop = rng.chance(0.35)
   description = Description {
-    rooms: draw_names(edit rng, "room", 16),
-    wearers: draw_names(edit rng, "wearer", 16),
+    rooms: draw_names(edit rng, "room ", 16),
+    wearers: draw_names(edit rng, "wearer ", 16),
     takes: if is_crop {
       draw_names(edit rng, "r", folder_pool)
     } else {
-      draw_names(edit rng, "take", 16)
+      draw_names(edit rng, "take ", 16)
     },
   }
 
@@ -683,6 +685,29 @@ fn describe_at_random(edit rng: random.Rng, edit model: Model, name: Text) {
   model.present[name] = description
 }
 
+fn saved_history() -> History { json.decode_saved<History>(io.read("in/split-history.json")) }
+
+// An older build kept odd spaces and invisible characters, so one name could have several entries.
+fn disguise_history(edit rng: random.Rng) {
+  saved = saved_history()
+  var older = History { tuning: Map(), evaluation: saved.evaluation }
+  for name, ties in saved.tuning {
+    older.tuning[name] = Set.of(ties.map(tie => match tie {
+      :room(room) => Tie.room(disguise(edit rng, room))
+      :wearer(wearer) => :wearer(disguise(edit rng, wearer))
+      :original(original) => :original(disguise(edit rng, original))
+    }))
+  }
+
+  for name, takes in saved.sources {
+    for original in takes {
+      older.sources.get_or_insert(disguise(edit rng, name), []).push(disguise(edit rng, original))
+    }
+  }
+
+  write_file("in/split-history.json", json.encode(older))
+}
+
 fn check_build(edit model: Model, out: Str, named: [Text]) {
   options = named.map(name => " --tuned {name}").join("")
   (disk, recordings) = (snapshot("."), snapshot_of_recordings())
@@ -695,7 +720,7 @@ fn check_build(edit model: Model, out: Str, named: [Text]) {
 
   expect preview.exit_code == 0 and snapshot_of_recordings() == recordings
   model.check_build(named, linked("tuning", out), linked("evaluation", out), preview.stdout)
-  history = collection.read_history("in")
+  history = saved_history()
   expect history.tuning == model.tuned and history.evaluation == model.evaluated
   expect Map.of_pairs(history.sources.map((name, takes) => (copy name, Set.of(takes))))
     == Map.of_pairs(model.seen.map((name, seen) => (copy name, Set.of(seen.takes + [name]))))
@@ -726,6 +751,7 @@ test "the command keeps the rules through any crops, edits, renames and uses of 
         }
       }
 
+      if io.exists("in/split-history.json") and rng.chance(0.3) { disguise_history(edit rng) }
       write_file("in/split-targets.json", "\{\"evaluation\": {rng.between(20, 80)}}")
       named = if rng.chance(0.3) { draw_names(edit rng, "r", folder_pool) } else { [] }
       check_build(edit model, if rng.chance(0.8) { "out" } else { "other" }, named)

@@ -1,3 +1,6 @@
+import random
+import ./spellings { disguise }
+
 const conditions = `"lighting": "Dim", "motion": "fast"`
 
 fn parse_fields(fields: Str) -> Recording { parse("Walk-1", "\{{fields}, {conditions}}") }
@@ -10,6 +13,28 @@ test "names are read without their case or outer spaces, and other fields are ig
       lighting: "dim",
       motion: "fast",
     }
+}
+
+test "every spelling of a name is read in its plain form, wherever it's given" (seed: u64) {
+  var rng = random.new(seed)
+  for plain in ["lab a", "lab-a", "laba", "the far end 2", "zoë", "研究室 1"] {
+    fields = ["room", "wearer", "take", "lighting", "motion"]
+    description = json.encode(Map.of(fields, field => (Text(field), disguise(edit rng, plain))))
+    folder = disguise(edit rng, "walk 1")
+    expect parse(folder, description) == Recording {
+      name: folder,
+      ties: [:room(plain), :wearer(plain), :original(plain), :original("walk 1")],
+      lighting: plain,
+      motion: plain,
+    }
+  }
+
+  blank = json.encode(disguise(edit rng, ""))
+  expect parse_fields(`"wearer": "ann", "take": "t1", "room": ` + blank) fails json.Error { .. }
+}
+
+test "an invisible character doesn't part a letter from its accent" {
+  expect name_of("Zoe\u{200d}\u{308}") == "zo\u{eb}"
 }
 
 test "a recording may have several rooms, and may be its own take" {

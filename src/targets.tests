@@ -1,4 +1,6 @@
+import random
 import ./samples { sample }
+import ./spellings { disguise }
 
 // Returns the goals for six bright recordings, three dim ones and a dark one.
 fn goals_for(contents: Str) -> List<(Condition, Int, Int)> {
@@ -27,6 +29,16 @@ test "conditions with no target divide what the others leave" {
     (:motion("fast"), 0, 40),
     (:motion("slow"), 10, 360),
   ]
+}
+
+test "a target applies to its condition however it's spelled, and only once" (seed: u64) {
+  var rng = random.new(seed)
+  for (field, name) in [("lighting", "dim"), ("lighting", "low light"), ("motion", "slow")] {
+    written = json.encode(disguise(edit rng, name))
+    expect goals_for("\{\"{field}\": \{{written}: 40}}")
+      == goals_for("\{\"{field}\": \{\"{name}\": 40}}")
+    expect parse("\{\"{field}\": \{{written}: 40, \"{name}\": 10}}") fails json.Error { .. }
+  }
 }
 
 test "targets that make no sense are refused" {
