@@ -26,8 +26,6 @@
 - **Should a build update the OUTs of earlier builds?** It only updates the one that it's given, so
   another may still have an evaluation link to what's since been tuned on. The history would have
   to remember them.
-- **Should names that look alike match?** A name with an invisible character, such as a zero-width
-  space, is a different room or wearer, and may go to the other side. Such names could be refused.
 - **Should targets that no split can meet be refused?** They're only shown in the report. If they
   name a condition that no recording has, or name them all and add up to less than 100, evaluation
   comes out smaller than was asked.
@@ -43,10 +41,13 @@
 5. A preview changes nothing, and a build does what the preview showed.
 6. A build never changes my recordings, and one that's cut short adds no leak and no link that the
    history doesn't know of.
+7. Names that differ only in case, spacing or invisible characters are never on both sides, even if
+   an older history has one of them.
 
 ## Other rules
-- Rooms, wearers, takes and conditions match whatever their case and outer spaces, but "lab a" and
-  "lab-a" differ. A recording's folder name counts as one of its takes. Unknown fields are ignored.
+- A recording's folder name counts as one of its takes. Unknown fields are ignored.
+- A build saves an older history's rooms, wearers and takes in plain form. Sources whose names turn
+  out to match become one, with the takes of them all.
 - A recording inherits the takes of the one that it was cut from. If that one is deleted or renamed,
   they're the ones that the last build saw, until another recording takes its name.
 - Loose files and hidden folders among the recordings are ignored. Links are skipped with a warning.

@@ -19,6 +19,12 @@ Each subfolder of RECORDINGS is one recording, and has a `recording.json` with t
 `take` names the original take, or the recording that this one was cut from. `room`, `wearer` and
 `take` may each be a list. Recordings that share any of them are related.
 
+Rooms, wearers, takes and conditions are matched and shown in a plain form, whether they come from a
+description, the targets or the history. Case, outer spaces and invisible characters (Unicode's
+default ignorable ones) are ignored, and each run of white space counts as one space. "lab a",
+"lab-a" and "laba" still differ, and a description with a blank name is refused. A folder's name is
+matched that way as a take, but is shown, linked and remembered exactly as it is.
+
 By default, evaluation gets 20% of the recordings, in the same mix as the whole collection. To
 change that, add `RECORDINGS/split-targets.json`. This asks for 30%, of which half should be dim and
 two fifths fast:
@@ -91,7 +97,8 @@ Each of these holds for any recordings, history, targets and command line.
 
 **The history**
 - A build plans from the history and the targets in RECORDINGS, and only does without one if its
-  file isn't there.
+  file isn't there. The history's rooms, wearers and takes are put in plain form, and none is lost
+  or added.
 - It saves a history that has the whole plan and what each recording was cut from, forgets no
   placement, and puts no name on a side where the plan didn't. The saved text reads back as that
   history. Only then does it start on the links.
@@ -109,8 +116,8 @@ The proofs about files stop at the calls that the program makes. They trust Stet
 the disk to do what's asked, and suppose that no other program changes the folders meanwhile.
 
 ## What's only tested
-- Parsing descriptions and targets, matching names whatever their case, and how the paths of the
-  descriptions, the history and the links are put together.
+- Parsing descriptions and targets, that every spelling of a name has the same plain form, and how
+  the paths of the descriptions, the history and the links are put together.
 - That the recordings' files are the same after a build, even one that's cut short, or whose OUT
   leads to them by a link, or that finds them in OUT/tuning.
 - That crashes and simultaneous builds leave no leak.
@@ -123,6 +130,7 @@ the disk to do what's asked, and suppose that no other program changes the folde
 - That the fewest newcomers are held out, and everything that the report says.
 
 One test runs the whole command against a plain model of the rules, through random additions, crops,
-edits, renames, deletions and uses of `--tuned`, and checks the links and the history at each build.
+edits, renames, deletions, spellings and uses of `--tuned`, and checks the links and the history at
+each build.
 
 A build of 300,000 recordings takes about 15 seconds.

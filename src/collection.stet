@@ -95,11 +95,14 @@ pub fn read_targets(folder: Path) -> Targets {
 fn history_path(folder: Path) -> Path { "{folder}/split-history.json" }
 
 pub fn read_history(folder: Path) -> History {
-  // It's what the file says, and is only taken to be empty if nothing has the file's name.
+  // It's what the file says, in plain form, and is only taken to be empty if nothing has the file's
+  // name.
   claim if succeeds {
     (io.stat_no_follow(history_path(folder)) returned none and result == History())
       or any io.read(path, _) returned contents {
-        path == history_path(folder) and json.decode_saved<History>(contents) returned result
+        path == history_path(folder) and any json.decode_saved<History>(decoded) returned saved {
+          decoded == contents and result.is_plain_form_of(saved)
+        }
       }
   }
 
@@ -108,9 +111,12 @@ pub fn read_history(folder: Path) -> History {
   // A broken link is a history that's been lost, and not an empty one.
   if io.stat_no_follow(path) is none { return History() }
   contents = io.read(path)
-  json.decode_saved<History>(contents) catch e {
+  var history = json.decode_saved<History>(contents) catch e {
     fail problem("{path.display()} is damaged, so restore it from a backup: {e}")
   }
+
+  history.make_plain()
+  history
 }
 
 pub fn save_history(folder: Path, history: History) {

@@ -1,6 +1,9 @@
 // What earlier builds have placed and seen. No placement is ever removed from it.
 import json { Json }
-import ./recording { Recording, Sources, Tie, has_takes_of_sources, inherit }
+import ./recording {
+  Recording, Sources, Tie, are_plain_sources, has_takes_of_sources, inherit, plain_sources,
+  plain_tie,
+}
 import ./split { Side, Split }
 
 // `tuning` has every recording that was ever used for tuning, with every tie that it has had since.
@@ -28,6 +31,38 @@ pub fn History.is_newcomer(self, name: Str) -> Bool {
 // Whether this recording was used for tuning with this tie.
 pub spec fn History.remembers(self, name: Text, tie: Tie) -> Bool {
   @tuning.get(name) is some(ties) and ties.has(tie)
+}
+
+// Whether this is the `saved` history, with each room, wearer and take in plain form.
+pub spec fn History.is_plain_form_of(self, saved: History) -> Bool {
+  @adds_tuned(saved, [])
+    and are_plain_sources(@sources, saved.sources)
+    and every name, written in saved.tuning {
+      @tuning.get(name) is some(ties) and are_plain_ties(ties, written)
+    }
+}
+
+spec fn are_plain_ties(ties: Set<Tie>, written: Set<Tie>) -> Bool {
+  (every spelling in written { ties.has(plain_tie(spelling)) }) and every tie in ties {
+    any spelling in written { plain_tie(spelling) == tie }
+  }
+}
+
+// An older build may have saved names with odd spaces or invisible characters in them. Folders'
+// names stay as they are.
+pub fn History.make_plain(edit self) {
+  claim @is_plain_form_of(old self)
+
+  for _, edit ties in @tuning { ties = plain_ties(ties) }
+  @sources = plain_sources(@sources)
+}
+
+fn plain_ties(written: Set<Tie>) -> Set<Tie> {
+  claim are_plain_ties(result, written)
+
+  var ties = Set<Tie>()
+  for spelling in written { ties.add(plain_tie(spelling)) }
+  ties
 }
 
 pub fn History.tuned_ties(self) -> Set<Tie> {

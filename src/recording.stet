@@ -8,8 +8,23 @@ pub type Tie = room(Text) | wearer(Text) | original(Text)
 
 pub data Recording { name: Text, ties: List<Tie>, lighting: Text, motion: Text }
 
-// Names that differ only in case, or in the spaces around them, are the same name.
-pub fn name_of(written: Str) -> Text { unicode.name_key(written) }
+// Returns a name's plain form. Its case, its invisible characters and the spaces around it don't
+// count, and each run of white space inside it is one space.
+pub fn name_of(written: Str) -> Text {
+  // Most names have nothing to remove, and a large collection has millions of them.
+  if written.bytes.all(byte => byte is ' '..='~') and not written.contains("  ") {
+    return unicode.name_key(written)
+  }
+
+  visible = unicode.split_where(written, unicode.is_default_ignorable).join("")
+  unicode.name_key(unicode.words(visible).join(" "))
+}
+
+pub table plain_tie(tie: Tie) -> Tie {
+  :room(name)     => :room(name_of(name))
+  :wearer(name)   => :wearer(name_of(name))
+  :original(name) => :original(name_of(name))
+}
 
 // Every field is required, so that a misspelled one can't hide a tie. Other fields are ignored.
 pub fn parse(name: Str, description: [u8]) -> Recording {
@@ -52,6 +67,41 @@ pub type Sources = Map<Text, List<Text>>
 
 pub spec fn is_cut_from(name: Text, original: Text, sources: Sources) -> Bool {
   sources.get(name) is some(takes) and takes.has(original)
+}
+
+// Whether `sources` has just the cuts in `written`, with their names in plain form.
+pub spec fn are_plain_sources(sources: Sources, written: Sources) -> Bool {
+  every name: Text {
+    every original: Text {
+      is_cut_from(name, original, sources) == any spelling, takes in written {
+        name_of(spelling) == name and has_spelling_of(original, takes)
+      }
+    }
+  }
+}
+
+spec fn has_spelling_of(name: Text, written: [Text]) -> Bool {
+  any spelling in written { name_of(spelling) == name }
+}
+
+// Several entries may turn out to be for one name, which then has the takes of them all.
+pub fn plain_sources(written: Sources) -> Sources {
+  claim are_plain_sources(result, written)
+
+  var sources: Sources = Map()
+  for crop, crop_takes in written {
+    invariant every name: Text {
+      every original: Text {
+        is_cut_from(name, original, sources) == any spelling, takes in written {
+          not _rest.has(spelling) and name_of(spelling) == name and has_spelling_of(original, takes)
+        }
+      }
+    }
+
+    sources.get_or_insert(name_of(crop), []).append(crop_takes.map(each => name_of(each)))
+  }
+
+  sources
 }
 
 // Whether `sources` has what's described for the recordings that are present, and for every other
