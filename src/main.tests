@@ -883,14 +883,40 @@ fn disguise_history(edit rng: random.Rng) {
   write_file("in/split-history.json", json.encode(older))
 }
 
-fn check_build(edit model: Model, out: Str, named: [Text]) {
+// Checks that each folder that's to blame has one true line, and returns their names.
+fn check_blames(model: Model, named: [Text], stderr: Str) -> List<Text> {
+  blames = model.blames(named)
+  folders = Set.of(blames.map(blame => copy blame.0)).keys().sorted()
+  expect stderr.lines().size == folders.size
+  for at, line in stderr.lines() {
+    expect blames.any(((folder, tie, withdrawn)) => {
+      shown = match tie {
+        :room(name) => "room \"{name}\""
+        :wearer(name) => "wearer \"{name}\""
+        :original(name) => "take \"{name}\""
+      }
+
+      folder == folders[at] and blaming([(folder, shown, withdrawn)]).stderr == "{line}\n"
+    })
+  }
+
+  folders
+}
+
+// Returns the changed folders that the build was refused for, if any.
+fn check_build(edit model: Model, out: Str, named: [Text]) -> List<Text> {
   options = named.map(name => " --tuned {name}").join("")
   (disk, recordings) = (snapshot("."), snapshot_of_recordings())
   preview = run_command("preview in" + options)
   expect run_command("build in {out}{options}") == preview
   if model.refuses(named) {
     expect preview.exit_code == 1 and snapshot(".") == disk
-    return
+    return []
+  }
+
+  if model.has_costly_changes(named) {
+    expect preview.exit_code == 1 and preview.stdout == "" and snapshot(".") == disk
+    return check_blames(model, named, preview.stderr)
   }
 
   expect preview.exit_code == 0 and snapshot_of_recordings() == recordings
@@ -905,6 +931,8 @@ fn check_build(edit model: Model, out: Str, named: [Text]) {
       expect target == io.real_path("in/{name}").bytes
     }
   }
+
+  []
 }
 
 test "the command keeps the rules through any crops, edits, renames and uses of --tuned" (seed: u64)
@@ -929,7 +957,13 @@ test "the command keeps the rules through any crops, edits, renames and uses of 
       if io.exists("in/split-history.json") and rng.chance(0.3) { disguise_history(edit rng) }
       write_file("in/split-targets.json", "\{\"evaluation\": {rng.between(20, 80)}}")
       named = if rng.chance(0.3) { draw_names(edit rng, "r", folder_pool) } else { [] }
-      check_build(edit model, if rng.chance(0.8) { "out" } else { "other" }, named)
+      out = if rng.chance(0.8) { "out" } else { "other" }
+      blamed = check_build(edit model, out, named)
+
+      // Confirming the folders that were named is enough.
+      if not blamed.is_empty() and rng.chance(0.7) {
+        expect check_build(edit model, out, named + blamed) == []
+      }
     }
   })
 }

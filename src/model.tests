@@ -46,7 +46,7 @@ fn Model.is_one_group(self) -> Bool {
   names.all(name => reached.has_any(@ties_of(name)))
 }
 
-// Whether a command that names these with --tuned should be refused.
+// Whether a command that names these with --tuned should be refused, whatever has changed.
 pub fn Model.refuses(self, named: [Text]) -> Bool {
   is_first = @tuned.is_empty() and @evaluated.is_empty() and named.is_empty()
   @present.is_empty() or named.any(name => not @present.has(name)) or (is_first and @is_one_group())
@@ -61,15 +61,8 @@ fn Model.touches_tuning(self, name: Text) -> Bool {
   @tuned.any((_, ties) => ties.has_any(@ties_of(name)))
 }
 
-// Checks the names that a build linked on each side and what it reported, and remembers them.
-pub fn Model.check_build(
-  edit self,
-  named: [Text],
-  tuning: [Text],
-  evaluation: [Text],
-  report: Str,
-) {
-  expect (tuning + evaluation).all(name => @present.has(name))
+// Takes in what a build learns of tuning before it places anything.
+fn Model.catch_up(edit self, named: [Text]) {
   for name, description in @present { @seen[name] = description }
 
   // Tuning on a take is tuning on all that it's cut from, whenever that comes to light.
@@ -79,12 +72,69 @@ pub fn Model.check_build(
     @tuned[name].add_all(traced)
   }
 
+  for name in @present.keys() {
+    if named.has(name) or @tuned.has(name) { @tune(name) }
+  }
+}
+
+// The recordings that would stay in evaluation if a build went ahead.
+fn Model.staying(self, named: [Text]) -> Set<Text> {
+  var next = copy self
+  next.catch_up(named)
+  Set.of(@present.keys().filter(name => @evaluated.has(name) and not next.touches_tuning(name)))
+}
+
+// What a changed folder's description gives that wasn't tuned on under its name.
+fn Model.news_of(self, name: Text, named: [Text]) -> List<Tie> {
+  if not @tuned.has(name) or named.has(name) { return [] }
+  given = @present[name].rooms.map(room => Tie.room(room))
+    + @present[name].wearers.map(wearer => Tie.wearer(wearer))
+    + @present[name].takes.map(original => Tie.original(original))
+  given.filter(tie => not @tuned[name].has(tie))
+}
+
+fn Model.without_changed_folders(self, named: [Text]) -> Model {
+  var without = copy self
+  without.present.retain((name, _) => @news_of(name, named).is_empty())
+  without
+}
+
+// Whether the changed folders cost a recording that would stay in evaluation if they weren't there.
+pub fn Model.has_costly_changes(self, named: [Text]) -> Bool {
+  not @staying(named).has_all(@without_changed_folders(named).staying(named))
+}
+
+// Each changed folder, with each new tie of its own and each recording that this alone would cost.
+pub fn Model.blames(self, named: [Text]) -> List<(Text, Tie, Text)> {
+  without = @without_changed_folders(named)
+  var blames = List<(Text, Tie, Text)>()
+  for name in @present.keys() {
+    for tie in @news_of(name, named) {
+      var with_tie = copy without
+      with_tie.tuned[name].add(tie)
+      for lost in without.staying(named).difference(with_tie.staying(named)) {
+        blames.push((name, tie, lost))
+      }
+    }
+  }
+
+  blames
+}
+
+// Checks the names that a build linked on each side and what it reported, and remembers them.
+pub fn Model.check_build(
+  edit self,
+  named: [Text],
+  tuning: [Text],
+  evaluation: [Text],
+  report: Str,
+) {
+  expect (tuning + evaluation).all(name => @present.has(name))
+  @catch_up(named)
+
   // What was ever tuned on is in tuning.
   for name in @present.keys() {
-    if named.has(name) or @tuned.has(name) {
-      expect tuning.has(name)
-      @tune(name)
-    }
+    if @tuned.has(name) { expect tuning.has(name) }
   }
 
   // No newcomer's placement pushes an earlier recording out of evaluation.
