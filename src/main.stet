@@ -6,9 +6,10 @@ import ./collection { Problems, problem }
 import ./history { History }
 import ./links
 import ./plan
-import ./recording { Recording, are_traced, inherit_takes, is_updated, update_sources }
+import ./recording { are_traced, is_updated }
 import ./report
 import ./split { Side, Split }
+import ./tracing
 
 // Divides headset recordings into tuning and evaluation, keeping related ones on the same side.
 type Command =
@@ -161,13 +162,7 @@ fn make_draft(folder: Path, options: Options) -> Draft {
   var recordings = collection.read_recordings(folder)
   targets = collection.read_targets(folder)
   var history = collection.read_history(folder)
-  spec earlier = history
-  update_sources(edit history.sources, recordings)
-  inherit_takes(edit recordings, history.sources)
-  history = with_tuned(history, recordings, options.tuned)
-  history.trace_tuning()
-  prove history.keeps(earlier)
-  prove history.adds_tuned(earlier, options.tuned)
+  tracing.trace(edit recordings, edit history, options.tuned)
   split = plan.make(recordings, history, targets)
   description = report.describe(split, history, targets)
 
@@ -179,27 +174,6 @@ fn make_draft(folder: Path, options: Options) -> Draft {
   }
 
   Draft { split, history, report: description }
-}
-
-fn with_tuned(take history: History, recordings: [Recording], names: [Text]) -> History {
-  claim if succeeds {
-    result.keeps(old history)
-      and result.adds_tuned(old history, names)
-      and identical(result.sources, old history.sources)
-  }
-
-  // It fails just when a name isn't a recording's.
-  claim succeeds == every name in names {
-    any recording in recordings { recording.name == name }
-  }
-
-  for name in names {
-    recording = recordings.first_where(recording => recording.name == name)
-      else fail problem("--tuned {name}: no recording has that name")
-    history.mark_tuned(recording)
-  }
-
-  history
 }
 
 fn preview(folder: Path, options: Options) {

@@ -48,10 +48,7 @@ pub fn make(recordings: [Recording], history: History, targets: Targets) -> Spli
     }
   }
 
-  var split = Split(recordings, history.tuned_ties())
-  split.place_all(:tuning, recordings.map(each => history.tuning.has(each.name)))
-  split.place_all(:evaluation, recordings.map(each => history.evaluation.has(each.name)))
-
+  var split = place_earlier(recordings, history)
   is_newcomer = recordings.map(each => history.is_newcomer(each.name))
   proposed = propose(split, is_newcomer, targets).sides
   is_for_tuning = List.filled_by(recordings.size, i => is_newcomer[i] and proposed[i] == :tuning)
@@ -63,6 +60,14 @@ pub fn make(recordings: [Recording], history: History, targets: Targets) -> Spli
   // Whatever was proposed, a newcomer is held out only once both sides have refused it.
   split.place_all(:evaluation, is_newcomer)
   split.place_all(:tuning, is_newcomer)
+  split
+}
+
+// Places just the recordings that the history has. No newcomer can change their sides.
+pub fn place_earlier(recordings: [Recording], history: History) -> Split {
+  var split = Split(recordings, history.tuned_ties())
+  split.place_all(:tuning, recordings.map(each => history.tuning.has(each.name)))
+  split.place_all(:evaluation, recordings.map(each => history.evaluation.has(each.name)))
   split
 }
 
