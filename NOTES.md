@@ -1,6 +1,14 @@
 # Notes
 
 ## Open questions
+- **Should a renumbering be refused when it also taints every evaluation folder that it affects?**
+  It isn't, since a withdrawal that comes from editing an evaluation recording goes ahead, and the
+  changed folders then withdraw nothing more. But they now hold what used to be evaluated, so
+  renaming everything back after a build doesn't undo it. That happens when a tuning folder and an
+  unrelated evaluation one swap names, when unrelated recordings are renumbered, and when each
+  `take` is its folder's old name. In the last case, renumbering 600 still loses all 120. To stop
+  it, a changed folder could be refused if it gains a take that an evaluation folder had at the last
+  build. The history has those, but that refuses more than the owner has asked for.
 - **Whose mix do the "target shares" describe?** Every recording that can be placed is placed, so
   both sides can't match a mix that the collection doesn't have. The targets describe evaluation,
   and tuning gets the rest. With no targets, both sides get the collection's own mix.
@@ -16,11 +24,6 @@
   original take is named. So a crop loses its tie to the original if its take is misspelled, or if
   its source is deleted before any build has seen it, even though a preview has. To close this,
   descriptions would have to say which takes are recordings.
-- **Is a new recording with a deleted tuning one's name a newcomer?** It counts as that recording,
-  corrected. So it isn't held out, and the evaluation recordings that share its room or wearer are
-  withdrawn for good. Renumbering folders does the same, and a folder whose name differs from a
-  tuning one's only in case adds its takes to that one's. The preview shows it. Telling them apart
-  needs an id in each description.
 - **Should a first build have to be asked for?** It needn't be. So if the history is lost and OUT is
   new or empty, a build starts afresh, and may evaluate what was tuned on.
 - **Should a build update the OUTs of earlier builds?** It only updates the one that it's given, so
@@ -43,6 +46,9 @@
    history doesn't know of.
 7. Names that differ only in case, spacing or invisible characters are never on both sides, even if
    an older history has one of them.
+8. A new description under a tuning recording's name never costs me an evaluation recording unless
+   I've confirmed it with `--tuned`. That's one that would otherwise stay in evaluation.
+9. A command that's refused for a changed folder changes nothing.
 
 ## Other rules
 - A recording's folder name counts as one of its takes. Unknown fields are ignored.
@@ -57,6 +63,11 @@
 - The history goes by folder name, so a renamed recording is a newcomer.
 - Correcting a tuning recording's description adds to what's remembered, and removes nothing. So
   does learning what it was cut from, even after it's been deleted.
+- "Would otherwise stay" means with the changed folders' new rooms, wearers and takes left out, and
+  with all else as it is now, including `--tuned`. Each folder that would alone cause a withdrawal
+  is to blame, but not one that only inherits another changed folder's new take.
+- A folder whose name differs from a tuning one's only in case, spacing or invisible characters is a
+  newcomer, and not a changed folder. The two are one take, so it can reveal a shared take.
 - A deleted or withdrawn evaluation recording reserves nothing, so its relatives may go to tuning.
   If it comes back untainted, it returns to evaluation. It enters tuning only by `--tuned`.
 - Held-out newcomers stay newcomers, and are considered again on every run. Where several join

@@ -36,6 +36,23 @@ recording was cut from. **Back it up with the recordings,** since it's the only 
 tuned on. If you've tuned on a recording that no build put in tuning, say so once, with
 `splitter build RECORDINGS OUT --tuned NAME`. Tuning can't be undone, so preview first.
 
+## When a tuning folder changes
+A folder is *changed* if the history has its name for tuning, and its own description gives a room,
+wearer or take that the history doesn't have for that name. If changed folders would withdraw a
+recording that would otherwise stay in evaluation, `preview` and `build` refuse, print no report and
+change nothing. For each folder that's to blame, they name what's new and a recording that it would
+withdraw. Then either:
+- rename the folder, if it's a different recording, or
+- give `--tuned NAME`, if it's the one that was tuned on. That withdraws the recording for good.
+
+A change that withdraws nothing goes ahead. So does a withdrawal that comes from editing an
+evaluation recording, or from a newcomer revealing a shared take.
+
+**Don't renumber or swap folders,** since the history goes by their names. If that leaves the
+evaluation folders holding recordings that are tied to tuning, it counts as editing them, so a build
+can go ahead and lose them for good. If a preview shows withdrawals that you don't expect, put the
+names back before you build.
+
 ## An example
     add() {
       mkdir -p "recordings/$1-$2"
@@ -95,6 +112,14 @@ Each of these holds for any recordings, history, targets and command line.
 - A command makes one plan, which uses no clock or outside randomness. The report that it prints
   is made from that plan, and a build links the same plan.
 
+**Changed folders**
+- No report is printed, no history is saved and OUT isn't touched unless the check for changed
+  folders, given the recordings and the history that were read, has blamed none.
+- A folder is only blamed for a room, wearer or take of its own that the history doesn't have for
+  its name, and never if it's named with `--tuned`.
+- It's always blamed if it shares that with a recording that the check has found would otherwise
+  stay in evaluation. Finding those, and following a new take to its sources, is only tested.
+
 **The history**
 - A build plans from the history and the targets in RECORDINGS, and only does without one if its
   file isn't there. The history's rooms, wearers and takes are put in plain form, and none is lost
@@ -120,6 +145,8 @@ the disk to do what's asked, and suppose that no other program changes the folde
   the paths of the descriptions, the history and the links are put together.
 - That the recordings' files are the same after a build, even one that's cut short, or whose OUT
   leads to them by a link, or that finds them in OUT/tuning.
+- That a command is refused exactly when changed folders would cost an evaluation recording, and
+  what it then says.
 - That crashes and simultaneous builds leave no leak.
 - That a build prints what its preview did, with up to thousands of groups.
 - That a valid command succeeds, that a build refuses an OUT that the history doesn't account for,
@@ -130,7 +157,7 @@ the disk to do what's asked, and suppose that no other program changes the folde
 - That the fewest newcomers are held out, and everything that the report says.
 
 One test runs the whole command against a plain model of the rules, through random additions, crops,
-edits, renames, deletions, spellings and uses of `--tuned`, and checks the links and the history at
-each build.
+edits, renames, deletions, spellings and uses of `--tuned`, and checks the links, the history and
+any refusal at each build.
 
 A build of 300,000 recordings takes about 15 seconds.

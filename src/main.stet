@@ -2,6 +2,7 @@
 import cli
 import io
 import system
+import ./changes
 import ./collection { Problems, problem }
 import ./history { History }
 import ./links
@@ -129,6 +130,20 @@ claim before links.update(_, _, split) {
     and every name in command.tuned() { split.has_named(:tuning, name) }
 }
 
+// No report is printed and nothing is changed until the folders, as they were read, have been found
+// to cost no evaluation recording without the user's word.
+claim before io.write_stdout(_) { has_no_losses() }
+claim before collection.save_history(_, _) { has_no_losses() }
+claim before links.prepare(_, _) { has_no_losses() }
+claim before links.update(_, _, _) { has_no_losses() }
+
+spec fn has_no_losses() -> Bool {
+  last cli.read<Command> returned command
+    and last collection.read_recordings returned described
+    and last collection.read_history returned earlier
+    and changes.find_losses(described, earlier, command.tuned()) returned []
+}
+
 // A command makes one plan, and the report that it prints is about that plan.
 claim before plan.make(_, _, _) { plan.make never called }
 
@@ -162,6 +177,9 @@ fn make_draft(folder: Path, options: Options) -> Draft {
   var recordings = collection.read_recordings(folder)
   targets = collection.read_targets(folder)
   var history = collection.read_history(folder)
+  losses = changes.find_losses(recordings, history, options.tuned)
+  if not losses.is_empty() { fail Problems { messages: losses.map(report.describe_loss) } }
+
   tracing.trace(edit recordings, edit history, options.tuned)
   split = plan.make(recordings, history, targets)
   description = report.describe(split, history, targets)

@@ -672,7 +672,8 @@ test "a broken link to the history isn't taken for an empty history" with scenar
   })
 }
 
-// After this, the next build has to unlink e1, whose wearer is now t1's and the newcomer t3's.
+// After this, a build with --tuned t1 has to unlink e1, whose wearer is now t1's and the newcomer
+// t3's.
 fn prepare_withdrawal() {
   build_founders()
   describe("t1", "lab", "bob")
@@ -685,19 +686,19 @@ test "whatever fails, the history is the old one or the new one, and a rerun fin
     with scenarios {
   with_tool(() => {
     prepare_withdrawal()
-    check_all_or_nothing("build in out", reads: ["preview in"])
+    check_all_or_nothing("build in out --tuned t1", reads: ["preview in --tuned t1"])
   })
 }
 
 test "a build that's cut short leaves no leak, and no link that isn't recorded" with scenarios {
   with_tool(() => {
     prepare_withdrawal()
-    _ = simulate(() => run_command("build in out"))
+    _ = simulate(() => run_command("build in out --tuned t1"))
     expect not (linked("tuning").has("t3") and linked("evaluation").has("e1"))
     history = collection.read_history("in")
     expect linked("tuning").all(name => history.tuning.has(name))
 
-    expect run_command("build in out").exit_code == 0
+    expect run_command("build in out --tuned t1").exit_code == 0
     expect linked("tuning") == ["t1", "t3"] and linked("evaluation") == ["e2"]
   })
 }
@@ -706,11 +707,12 @@ test "two commands at once act as if one ran after the other" with scenarios {
   with_tool(() => {
     prepare_withdrawal()
     (first, second) = each(
-      ("build in out", "build in out"),
-      ("build in out", "build in other"),
-      ("build in out", "build in out --tuned e2"),
-      ("build in out", "preview in"),
-      ("preview in", "build in out"),
+      ("build in out --tuned t1", "build in out --tuned t1"),
+      ("build in out --tuned t1", "build in other --tuned t1"),
+      ("build in out --tuned t1", "build in out --tuned t1 --tuned e2"),
+      ("build in out --tuned t1", "preview in --tuned t1"),
+      ("preview in --tuned t1", "build in out --tuned t1"),
+      ("build in out --tuned t1", "build in other"),
     )
 
     check_concurrent(first, second)
@@ -764,7 +766,7 @@ test "a build leaves the recordings as they were, and a preview the whole disk" 
   with_tool(() => {
     prepare_relinking()
     (disk, recordings) = (snapshot("."), snapshot_of_recordings())
-    options = each("", " --tuned e1")
+    options = " --tuned t1" + each("", " --tuned e1")
     expect run_command("preview in" + options).exit_code == 0
     expect snapshot(".") == disk
 
@@ -778,7 +780,7 @@ test "a build that's cut short leaves the recordings as they were" with scenario
   with_tool(() => {
     prepare_relinking()
     recordings = snapshot_of_recordings()
-    _ = simulate(() => run_command("build in out"))
+    _ = simulate(() => run_command("build in out --tuned t1"))
     expect snapshot_of_recordings() == recordings
   })
 }
@@ -805,7 +807,7 @@ test "an output that leads to the recordings by a link or by .. is refused" with
       "evaluation-linked",
     )
 
-    expect run_command("build in {out}").exit_code == 1
+    expect run_command("build in {out} --tuned t1").exit_code == 1
     expect snapshot("in") == recordings
   })
 }

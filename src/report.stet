@@ -2,6 +2,7 @@
 // view.
 import printf
 import unicode
+import ./changes { Loss }
 import ./connections { Connections, Hop }
 import ./groups { Group }
 import ./history { History }
@@ -155,6 +156,13 @@ fn chain_text(hops: [Hop], side: Side) -> Text {
   })
 
   "  it " + steps.join(", which ")
+}
+
+// Says why a changed folder stops the command, and how to go on.
+pub fn describe_loss(loss: Loss) -> Text {
+  "{loss.folder} is in tuning, and its new {tie_text(loss.tie)} would withdraw {loss.withdrawn} "
+    + "from evaluation. If it's a different recording, rename the folder. "
+    + "If it's the one that was tuned on, give --tuned {loss.folder}"
 }
 
 table tie_text(tie: Tie) -> Text {

@@ -1,16 +1,18 @@
 #!/usr/bin/env python3
-"""Splits a large collection twice with the built program, and checks the folders that it makes.
+"""Splits a large collection with the built program as it changes, and checks the folders of links.
 
 The number of recordings can be given as an argument.
 """
 import json
 import os
+import pathlib
 import random
 import re
 import subprocess
 import sys
 import time
 
+PROGRAM = os.environ["PROGRAM"]
 COUNT = int(sys.argv[1]) if len(sys.argv) > 1 else 20_000
 SITES = COUNT // 20
 CONDITIONS = {"lighting": ["bright", "dim", "dark", "flicker"], "motion": ["still", "walk", "run"]}
@@ -23,7 +25,7 @@ def describe(name, room, wearer):
     for field, values in CONDITIONS.items():
         description[field] = rng.choices(values, [8, 4, 2, 1][: len(values)])[0]
     described[name] = description
-    os.makedirs(f"in/{name}")
+    os.makedirs(f"in/{name}", exist_ok=True)
     with open(f"in/{name}/recording.json", "w") as file:
         json.dump(description, file)
 
@@ -33,7 +35,7 @@ def ties(names):
 
 
 def run(*arguments):
-    return subprocess.check_output([os.environ["PROGRAM"], *arguments], text=True)
+    return subprocess.check_output([PROGRAM, *arguments], text=True)
 
 
 def announced(report, side):
@@ -76,3 +78,18 @@ held = described.keys() - later_tuning - later_evaluation
 assert held and report.count("would join the two sides") == len(held)
 for side_ties in (ties(later_tuning), ties(later_evaluation)):
     assert all(ties([name]) & side_ties for name in held)
+
+# Then half of the tuning folders are reused for recordings in evaluation's rooms.
+rooms = sorted({described[name]["room"] for name in later_evaluation})
+reused = sorted(later_tuning)[::2]
+for name in reused:
+    describe(name, rng.choice(rooms), "stranger")
+
+history = pathlib.Path("in/split-history.json").read_bytes()
+start = time.monotonic()
+refused = subprocess.run([PROGRAM, "build", "in", "out"], capture_output=True, text=True)
+print(f"{len(reused)} reused folders are refused. {time.monotonic() - start:.1f} s")
+assert (refused.returncode, refused.stdout) == (1, "")
+assert re.findall("--tuned (.*)", refused.stderr) == reused
+assert pathlib.Path("in/split-history.json").read_bytes() == history
+assert set(os.listdir("out/evaluation")) == later_evaluation
