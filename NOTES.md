@@ -1,37 +1,14 @@
 # Notes
 
 ## Open questions
-- **Should a renumbering be refused when it also taints every evaluation folder that it affects?**
-  It isn't, since a withdrawal that comes from editing an evaluation recording goes ahead, and the
-  changed folders then withdraw nothing more. But they now hold what used to be evaluated, so
-  renaming everything back after a build doesn't undo it. That happens when a tuning folder and an
+- **Should renumbering be refused even if the evaluation folders would be withdrawn anyway?** It
+  isn't, since a withdrawal that comes from editing an evaluation recording has to go ahead, and the
+  changed folders then withdraw nothing more. But they now hold what used to be evaluated, so after
+  a build, putting the names back doesn't undo it. That happens when a tuning folder and an
   unrelated evaluation one swap names, when unrelated recordings are renumbered, and when each
   `take` is its folder's old name. In the last case, renumbering 600 still loses all 120. To stop
-  it, a changed folder could be refused if it gains a take that an evaluation folder had at the last
-  build. The history has those, but that refuses more than the owner has asked for.
-- **Whose mix do the "target shares" describe?** Every recording that can be placed is placed, so
-  both sides can't match a mix that the collection doesn't have. The targets describe evaluation,
-  and tuning gets the rest. With no targets, both sides get the collection's own mix.
-- **What if an edited description ties an evaluation recording to tuning?** The spec only covers
-  newcomers. Such a recording is withdrawn from evaluation, and goes on neither side.
-- **What if a newcomer reveals that the two sides already share a take?** That happens when it's the
-  missing step between a crop on one side and its original on the other. Holding it out would only
-  hide the leak, so it's treated like any other newcomer, and the evaluation recording is withdrawn.
-- **Does a held-out recording still connect others?** No. If it did, holding it out would mend
-  nothing. Only recordings on a side, and those once used for tuning, form connections. So two new
-  wearers who only appear together in a held-out recording may go to different sides.
-- **Should a build be refused if a take names no known recording?** It isn't, since that's how an
-  original take is named. So a crop loses its tie to the original if its take is misspelled, or if
-  its source is deleted before any build has seen it, even though a preview has. To close this,
-  descriptions would have to say which takes are recordings.
-- **Should a first build have to be asked for?** It needn't be. So if the history is lost and OUT is
-  new or empty, a build starts afresh, and may evaluate what was tuned on.
-- **Should a build update the OUTs of earlier builds?** It only updates the one that it's given, so
-  another may still have an evaluation link to what's since been tuned on. The history would have
-  to remember them.
-- **Should targets that no split can meet be refused?** They're only shown in the report. If they
-  name a condition that no recording has, or name them all and add up to less than 100, evaluation
-  comes out smaller than was asked.
+  it, a changed folder could also be refused if it gains a take that an evaluation folder had at the
+  last build. The history has those, but the owner has said that nothing else is refused.
 
 ## Rules that must always hold
 1. No room, wearer or original take is on both sides, so related recordings never straddle the
@@ -47,7 +24,7 @@
 7. Names that differ only in case, spacing or invisible characters are never on both sides, even if
    an older history has one of them.
 8. A new description under a tuning recording's name never costs me an evaluation recording unless
-   I've confirmed it with `--tuned`. That's one that would otherwise stay in evaluation.
+   I've confirmed it with `--tuned`. The open question is about what counts as such a cost.
 9. A command that's refused for a changed folder changes nothing.
 
 ## Other rules
@@ -68,10 +45,19 @@
   is to blame, but not one that only inherits another changed folder's new take.
 - A folder whose name differs from a tuning one's only in case, spacing or invisible characters is a
   newcomer, and not a changed folder. The two are one take, so it can reveal a shared take.
+- An evaluation recording whose edited description ties it to tuning is withdrawn, and goes on
+  neither side.
+- A newcomer that reveals that the two sides already share a take is treated like any other
+  newcomer, and the evaluation recording is withdrawn.
+- A held-out recording connects nothing. So two new wearers who only appear together in one may go
+  to different sides.
 - A deleted or withdrawn evaluation recording reserves nothing, so its relatives may go to tuning.
   If it comes back untainted, it returns to evaluation. It enters tuning only by `--tuned`.
 - Held-out newcomers stay newcomers, and are considered again on every run. Where several join
   the sides only together, the fewest are held out. That isn't an error, so the exit code is 0.
+- The targets describe evaluation, and tuning gets the rest. Those that can't be met are shown and
+  not refused. If they name a condition that no recording has, or name them all and add up to less
+  than 100, evaluation comes out smaller than was asked.
 - Changing the targets only affects newcomers. Targets are whole percentages, and conditions that
   have none divide what's left in proportion to their numbers.
 - The balance counts recordings and not their lengths, and a miss in a rare condition weighs more

@@ -53,6 +53,14 @@ evaluation folders holding recordings that are tied to tuning, it counts as edit
 can go ahead and lose them for good. If a preview shows withdrawals that you don't expect, put the
 names back before you build.
 
+## Three ways that it can still leak
+- A take may name no known recording, so a crop loses its tie if its take is misspelled or its
+  source is deleted before a build has seen it: check the spelling, and build before you delete one.
+- A first build needn't be asked for, so if the history is lost and OUT is new or empty, a build
+  starts afresh and may evaluate what was tuned on: restore the history from your backup first.
+- A build updates only the OUT that it's given, so another may still have evaluation links to what's
+  since been tuned on: keep one OUT, or build each again before you use it.
+
 ## An example
     add() {
       mkdir -p "recordings/$1-$2"
