@@ -1,14 +1,9 @@
 # Notes
 
 ## Open questions
-- **Should renumbering be refused even if the evaluation folders would be withdrawn anyway?** It
-  isn't, since a withdrawal that comes from editing an evaluation recording has to go ahead, and the
-  changed folders then withdraw nothing more. But they now hold what used to be evaluated, so after
-  a build, putting the names back doesn't undo it. That happens when a tuning folder and an
-  unrelated evaluation one swap names, when unrelated recordings are renumbered, and when each
-  `take` is its folder's old name. In the last case, renumbering 600 still loses all 120. To stop
-  it, a changed folder could also be refused if it gains a take that an evaluation folder had at the
-  last build. The history has those, but the owner has said that nothing else is refused.
+- **Does a condition that evaluation lacks count toward `--untangle`'s 10 points?** It does: every
+  row of the Balance table counts, at the 0% that it shows. So a target above 10% for a condition
+  that no recording has leaves no split with the first preference, and the fewest are held out.
 
 ## Rules that must always hold
 1. No room, wearer or original take is on both sides, so related recordings never straddle the
@@ -24,8 +19,14 @@
 7. Names that differ only in case, spacing or invisible characters are never on both sides, even if
    an older history has one of them.
 8. A new description under a tuning recording's name never costs me an evaluation recording unless
-   I've confirmed it with `--tuned`. The open question is about what counts as such a cost.
-9. A command that's refused for a changed folder changes nothing.
+   I've confirmed it with `--tuned`. One that would be withdrawn anyway isn't such a cost.
+9. A command that's refused for a changed folder, or for having no allowed split, changes nothing.
+10. A command that succeeds with `--untangle N` holds out at most N more than it would without it,
+    and evaluation's share is within 5 points of its target.
+11. Untangling never moves or holds out a recording that was already placed or tuned on, and each
+    one that it holds out is truly tied to both sides.
+12. After an untangled build, building the same recordings without the option leaves every one where
+    it is.
 
 ## Other rules
 - A recording's folder name counts as one of its takes. Unknown fields are ignored.
@@ -43,6 +44,7 @@
 - "Would otherwise stay" means with the changed folders' new rooms, wearers and takes left out, and
   with all else as it is now, including `--tuned`. Each folder that would alone cause a withdrawal
   is to blame, but not one that only inherits another changed folder's new take.
+- Renumbering isn't refused if the evaluation folders would be withdrawn anyway, as edited ones.
 - A folder whose name differs from a tuning one's only in case, spacing or invisible characters is a
   newcomer, and not a changed folder. The two are one take, so it can reveal a shared take.
 - An evaluation recording whose edited description ties it to tuning is withdrawn, and goes on
@@ -54,7 +56,15 @@
 - A deleted or withdrawn evaluation recording reserves nothing, so its relatives may go to tuning.
   If it comes back untainted, it returns to evaluation. It enters tuning only by `--tuned`.
 - Held-out newcomers stay newcomers, and are considered again on every run. Where several join
-  the sides only together, the fewest are held out. That isn't an error, so the exit code is 0.
+  the sides only together, the fewest are held out, unless `--untangle` allows more. That isn't an
+  error, so the exit code is 0.
+- For untangling too, what was once tuned on ties a newcomer to tuning, even if it's gone. But only
+  recordings that are present count toward "recordings on both sides".
+- `--untangle 0` isn't the same as no option: it may choose another split, or refuse. N is written
+  in digits alone, and may be of any size.
+- A hold-out's chain may end at a recording that's named with `--tuned` in the same run. With no
+  chain, its "first" room, wearer or take is in its description's order. Its folder's name and the
+  takes that it inherits come last.
 - The targets describe evaluation, and tuning gets the rest. Those that can't be met are shown and
   not refused. If they name a condition that no recording has, or name them all and add up to less
   than 100, evaluation comes out smaller than was asked.
@@ -64,7 +74,8 @@
   than one in a common condition. Neither side is left empty if that can be helped.
 - A group is oversized if it's larger than the smaller side's target, rounded up. It's still placed
   whole.
-- With no history and no `--tuned`, a collection that's all one group is reported and refused.
+- With no history, no `--tuned` and no `--untangle`, a collection that's all one group is reported
+  and refused, with a suggestion of `--untangle`.
 - Links are symbolic and absolute, and a build mends them after the recordings move. OUT can't be
   inside RECORDINGS.
 - A build is refused if OUT/tuning or OUT/evaluation has anything but hidden files and links that
