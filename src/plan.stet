@@ -16,41 +16,68 @@ spec fn is_tainted(recording: Recording, recordings: [Recording], history: Histo
   }
 }
 
-// It uses no clock and no outside randomness, so a build gets the plan that its preview showed.
-pub fn make(recordings: [Recording], history: History, targets: Targets) -> Split uses nothing {
-  claim result.recordings == recordings
+// What holds of every plan, however its newcomers' sides were chosen.
+pub spec fn keeps_rules(split: Split, recordings: [Recording], history: History) -> Bool {
+  split.recordings == recordings
+    and keeps_tuning(split, history)
+    and keeps_evaluation(split, history)
+    and holds_out_only_bridges(split, history)
+}
 
-  // What was used for tuning stays there, and nothing related to it is evaluated.
-  claim every i, recording in recordings {
-    if history.tuning.has(recording.name) { result.sides[i] == :tuning }
+// What was used for tuning stays there, and nothing related to it is evaluated.
+spec fn keeps_tuning(split: Split, history: History) -> Bool {
+  every i, recording in split.recordings {
+    (if history.tuning.has(recording.name) { split.sides[i] == :tuning })
+      and if is_tainted(recording, split.recordings, history) { split.sides[i] != :evaluation }
   }
+}
 
-  claim every i, recording in recordings {
-    if is_tainted(recording, recordings, history) { result.sides[i] != :evaluation }
-  }
-
-  // What was in evaluation stays there, unless it's tainted. Then it's on neither side.
-  claim every i, recording in recordings {
+// What was in evaluation stays there, unless it's tainted. Then it's on neither side.
+spec fn keeps_evaluation(split: Split, history: History) -> Bool {
+  every i, recording in split.recordings {
     if history.evaluation.has(recording.name) and not history.tuning.has(recording.name) {
-      if is_tainted(recording, recordings, history) {
-        result.sides[i] is none
+      if is_tainted(recording, split.recordings, history) {
+        split.sides[i] is none
       } else {
-        result.sides[i] == :evaluation
+        split.sides[i] == :evaluation
       }
     }
   }
+}
 
-  // A newcomer is held out only if it would join the two sides.
-  claim every i, recording in recordings {
+// A newcomer is held out only if it would join the two sides.
+spec fn holds_out_only_bridges(split: Split, history: History) -> Bool {
+  every i, recording in split.recordings {
     was_placed = history.tuning.has(recording.name) or history.evaluation.has(recording.name)
-    if not was_placed and result.sides[i] is none {
-      result.is_tied_to(:tuning, recording) and result.is_tied_to(:evaluation, recording)
+    if not was_placed and split.sides[i] is none {
+      split.is_tied_to(:tuning, recording) and split.is_tied_to(:evaluation, recording)
     }
   }
+}
+
+// It uses no clock and no outside randomness, so a build gets the plan that its preview showed.
+pub fn make(recordings: [Recording], history: History, targets: Targets) -> Split uses nothing {
+  claim keeps_rules(result, recordings, history)
+
+  make_by(
+    recordings,
+    history,
+    (earlier, is_newcomer) => propose(earlier, is_newcomer, targets).sides,
+  )
+}
+
+// Places the newcomers where `choose` says, as far as the rules allow. It's given the earlier
+// placements and which recordings are newcomers, and returns a side for each recording.
+pub fn make_by(
+  recordings: [Recording],
+  history: History,
+  choose: fn(Split, [Bool]) -> List<Side?>,
+) -> Split {
+  claim keeps_rules(result, recordings, history)
 
   var split = place_earlier(recordings, history)
   is_newcomer = recordings.map(each => history.is_newcomer(each.name))
-  proposed = propose(split, is_newcomer, targets).sides
+  proposed = choose(split, is_newcomer)
   is_for_tuning = List.filled_by(recordings.size, i => is_newcomer[i] and proposed[i] == :tuning)
   is_for_evaluation =
     List.filled_by(recordings.size, i => is_newcomer[i] and proposed[i] == :evaluation)

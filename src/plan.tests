@@ -72,6 +72,13 @@ test "held-out newcomers don't count toward the targets" {
   expect sides.count(side => side == :tuning) == 8 and sides.count(side => side == :evaluation) == 2
 }
 
+test "a proposal is only followed as far as the rules allow" {
+  recordings = founders() + [sample("a", "lab", "cy"), sample("b", "lab", "bob")]
+  proposed: Side? = each(none, Side.tuning, Side.evaluation)
+  expect make_by(recordings, founded(), (_, _) => List.filled(5, proposed)).sides
+    == [:tuning, :tuning, :evaluation, :tuning, none]
+}
+
 type Label = Int where 0 <= it < 6
 type Step = describe(name: Label, room: Label, wearer: Label) | delete(name: Label) | build
 
