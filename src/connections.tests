@@ -39,6 +39,32 @@ test "a connection may end at a tuning recording that's gone" {
     == [Hop { tie: :wearer("0"), name: "t", standing: :former }]
 }
 
+// The same, if the first recording is held out, and the other newcomers go to evaluation.
+fn hops_to_evaluation(recordings: [Recording]) -> List<Hop> {
+  split = plan.make_by(recordings, founded(), (_, _) => recordings.map(_ => some(Side.evaluation)))
+  expect split.sides[0] is none
+  Connections(split, founded(), :evaluation).from_recording(recordings[0])
+}
+
+test "with no chain, a connection is by the first tie, to the first newcomer that has it" {
+  ties: List<Tie> = [:room("0"), :room("yard"), :room("attic"), :wearer("cy"), :original("b")]
+  others = [sample("b", "attic", "cy"), sample("c", "yard", "cy"), sample("d", "yard", "cy")]
+  (first, name) = each((1, "c"), (2, "b"), (3, "b"), (4, "b"))
+  held = Recording { ..sample("a", "0", "cy"), ties: ties[..1] + ties[first..] }
+  expect hops_to_evaluation([held] + others + founders())
+    == [Hop { tie: ties[first], name, standing: :arrival }]
+}
+
+test "a chain to an earlier recording comes before a first tie that has none" {
+  ties: List<Tie> = [:room("0"), :room("yard"), :wearer("cy")]
+  held = Recording { ..sample("a", "0", "cy"), ties }
+  expect hops_to_evaluation([held, sample("b", "yard", "di"), sample("c", "1", "cy")] + founders())
+    == [
+      Hop { tie: :wearer("cy"), name: "c", standing: :newcomer },
+      Hop { tie: :room("1"), name: "e", standing: :earlier },
+    ]
+}
+
 type Label = Int where 0 <= it < 6
 
 test "each held-out newcomer has a real chain to each side" (pairs: List<(Label, Label)>) {

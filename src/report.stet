@@ -148,7 +148,7 @@ fn chain_text(hops: [Hop], side: Side) -> Text {
   steps = hops.map(hop => {
     ending = match hop.standing {
       :newcomer => ""
-      :earlier => ", which is in {side.name}"
+      :earlier | :arrival => ", which is in {side.name}"
       :former => ", as it was when it was used for tuning"
     }
 
