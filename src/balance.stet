@@ -112,11 +112,14 @@ fn improve(edit trial: Trial, free: [Size]) -> Bool {
 }
 
 // `excess` is how many hundredths of a recording evaluation has beyond one goal.
-data Gauge { excess: Int, weight: Int }
+pub type Gauge { excess: Int, weight: Int }
+
+// `total` is the number of placed recordings that have the goal's condition.
+pub fn Gauge.new(excess: Int, total: Int) -> Gauge { Gauge { excess, weight: (1 << 40) / total } }
 
 // An excess is squared, and divided by the number of recordings with its condition, so that a rare
 // condition isn't sacrificed to a common one.
-fn Gauge.cost(self) -> i128 { i128(@excess) * @excess * @weight }
+pub fn Gauge.cost(self) -> i128 { i128(@excess) * @excess * @weight }
 
 // A split that's being tried. For each group, `loads` lists the gauges that it counts toward, each
 // with a number of recordings.
@@ -135,7 +138,7 @@ fn Trial.new(recordings: [Recording], groups: [Group], goals: [Goal]) -> Trial {
     // No split changes the count of a condition that no recording has.
     if goal.total == 0 { continue }
     gauge_of[goal.condition] = gauges.size
-    gauges.push(Gauge { excess: -goal.wanted, weight: (1 << 40) / goal.total })
+    gauges.push(Gauge(-goal.wanted, goal.total))
   }
 
   loads = groups.map(group => {

@@ -1,5 +1,7 @@
 // Recordings for the other tests.
+import random
 import ./recording { Recording }
+import ./targets { Targets }
 
 pub fn sample(
   name: Str,
@@ -9,4 +11,18 @@ pub fn sample(
   motion: Str = "slow",
 ) -> Recording {
   Recording { name, ties: [:room(room), :wearer(wearer), :original(name)], lighting, motion }
+}
+
+// Targets for recordings whose conditions are small numbers. No recording's motion is "absent".
+pub fn draw_targets(edit rng: random.Rng) -> Targets {
+  var fields: List<Text> = [`"evaluation": ` + "{rng.between(1, 99)}"]
+  if rng.chance(0.3) {
+    fields.push("\"lighting\": \{\" 0\": {rng.between(30, 80)}}")
+  }
+
+  if rng.chance(0.2) {
+    fields.push("\"motion\": \{\"absent\": {rng.between(0, 12)}}")
+  }
+
+  targets.parse("\{{fields.join(", ")}}")
 }

@@ -55,26 +55,34 @@ pub fn Targets.goals(self, recordings: [Recording], placed: [Size]) -> List<Goal
   goals
 }
 
-// Gives each condition in the mix its share of `wanted`. The others divide what's left in
-// proportion to their totals.
+// The percentages of the conditions that the targets name.
+pub fn Targets.named_percents(self) -> Map<Condition, Int> {
+  var percents = Map<Condition, Int>()
+  for name, percent in @lighting { percents[:lighting(name_of(name))] = percent }
+  for name, percent in @motion { percents[:motion(name_of(name))] = percent }
+  percents
+}
+
+// The part of evaluation that should have a condition, and the whole that it's out of. Those with
+// no percentage divide what's left in proportion to their totals.
+pub fn share_of(percent: Int?, total: Int, percent_left: Int, unnamed_total: Int) -> (Int, Int) {
+  if percent is some(named) { (named, 100) } else { (percent_left * total, 100 * unnamed_total) }
+}
+
+// Gives each condition its share of `wanted`.
 fn share_out(
   wanted: Int,
   mix: Mix,
   totals: Map<Text, Int>,
   condition_named: fn(Str) -> Condition,
 ) -> List<Goal> {
-  percents = Map.of(mix.keys(), name => (name_of(name), mix[name]))
+  percents = Map.of(mix.keys(), name => (name_of(name), Int(mix[name])))
   percent_left = 100 - mix.values().sum()
   unnamed_total = totals.keys().filter(name => not percents.has(name)).sum(name => totals[name])
   names = Set.of(totals.keys() + percents.keys()).keys().sorted()
   names.map(name => {
     total = totals.get(name) else 0
-    (part, whole) = if percents.get(name) is some(percent) {
-      (Int(percent), 100)
-    } else {
-      (percent_left * total, 100 * unnamed_total)
-    }
-
+    (part, whole) = share_of(percents.get(name), total, percent_left, unnamed_total)
     Goal {
       condition: condition_named(name),
       total,

@@ -1,0 +1,116 @@
+// Keeps the numbers of the Balance table as recordings move, so that many splits can be compared.
+// The goals move too, since what's held out doesn't count toward them.
+import ./balance { Gauge }
+import ./recording { Recording }
+import ./split { Side }
+import ./targets { Condition, Targets, conditions_of, hundredths, nearest_percent, share_of }
+
+// How far evaluation's share, and each condition in its mix, may be from the target.
+pub const share_points = 5
+const mix_points = 10
+
+// A miss is counted in these parts of a recording, which is fine enough to be exact.
+pub const miss_per_recording = 200
+
+// How far `part` is from a percentage of `whole` that rounds to within `points` of the target.
+pub fn miss_of(part: Int, whole: Int, target: Int, points: Int) -> Int {
+  claim result >= 0
+  claim if part >= 0 and whole > 0 {
+    (result == 0) == (target - points <= nearest_percent(part, whole) <= target + points)
+  }
+
+  least = whole * (2 * (target - points) - 1)
+  most = whole * (2 * (target + points) + 1) - 1
+  max(0, max(least - miss_per_recording * part, miss_per_recording * part - most))
+}
+
+// Some recordings, with how many of them count toward each row that any of them does.
+pub data Load { size: Int, counts: List<(Size, Int)> }
+
+// A lighting or a motion. `field` says which, and `percent` is its target if one was named.
+data Row { field: Size, percent: Int?, placed: Int = 0, evaluated: Int = 0 }
+
+// What the lightings, or the motions, with no target of their own have between them.
+data Unnamed { percent: Int, placed: Int = 0 }
+
+pub type Tally {
+  target: Int,
+  row_of: Map<Condition, Size>,
+  rows: List<Row>,
+  unnamed: [Unnamed; 2],
+  placed: Int = 0,
+  evaluated: Int = 0,
+}
+
+// Starts with none of the recordings on either side.
+pub fn Tally.new(recordings: [Recording], targets: Targets) -> Tally {
+  percents = targets.named_percents()
+  var conditions = Set.of(percents.keys())
+  for recording in recordings { conditions.extend(conditions_of(recording)[1..]) }
+
+  var row_of = Map<Condition, Size>(), rows = List<Row>()
+  for condition in conditions {
+    row_of[condition] = rows.size
+    field = if condition is :lighting(_) { 0 } else { 1 }
+    rows.push(Row { field, percent: percents.get(condition) })
+  }
+
+  unnamed = [
+    Unnamed { percent: 100 - targets.lighting.values().sum() },
+    Unnamed { percent: 100 - targets.motion.values().sum() },
+  ]
+
+  Tally { target: targets.evaluation, row_of, rows, unnamed }
+}
+
+pub fn Tally.load_of(self, recording: Recording) -> Load {
+  Load { size: 1, counts: conditions_of(recording)[1..].map(condition => (@row_of[condition], 1)) }
+}
+
+pub fn Tally.add(edit self, load: Load, side: Side) { @change(load, side, 1) }
+pub fn Tally.remove(edit self, load: Load, side: Side) { @change(load, side, -1) }
+
+fn Tally.change(edit self, load: Load, side: Side, sign: Int) {
+  evaluated_sign = if side == :evaluation { sign } else { 0 }
+  @placed += sign * load.size
+  @evaluated += evaluated_sign * load.size
+  for (index, count) in load.counts {
+    edit row = @rows[index]
+    row.placed += sign * count
+    row.evaluated += evaluated_sign * count
+    if row.percent is none { @unnamed[row.field].placed += sign * count }
+  }
+}
+
+// It's 0 if both sides have recordings, and evaluation's share is near enough to its target.
+pub fn Tally.share_miss(self) -> Int {
+  for_empty_side = if 0 < @evaluated < @placed { 0 } else { miss_per_recording }
+  for_empty_side + miss_of(@evaluated, @placed, @target, share_points)
+}
+
+// It's 0 if every lighting and motion in the Balance table is near enough to its target.
+pub fn Tally.mix_miss(self) -> Int {
+  @rows.sum(row => {
+    if row.placed == 0 and row.percent is none { return 0 }
+    (part, whole) = @share_for(row)
+    miss_of(row.evaluated, @evaluated, nearest_percent(part, whole), mix_points)
+  })
+}
+
+// The measure by which `balance` chooses sides. Lower is better.
+pub fn Tally.cost(self) -> i128 {
+  if @placed == 0 { return 0 }
+  wanted = @placed * @target
+  var cost = Gauge(@evaluated * hundredths - wanted, @placed).cost()
+  for row in @rows {
+    if row.placed == 0 { continue }
+    (part, whole) = @share_for(row)
+    cost += Gauge(row.evaluated * hundredths - wanted * part / whole, row.placed).cost()
+  }
+
+  cost
+}
+
+fn Tally.share_for(self, row: Row) -> (Int, Int) {
+  share_of(row.percent, row.placed, @unnamed[row.field].percent, @unnamed[row.field].placed)
+}

@@ -1,0 +1,48 @@
+import random
+import ./groups
+import ./history { History }
+import ./report
+import ./samples { draw_targets, sample }
+import ./split { Split }
+
+test "exactly 5 points is within, after rounding" {
+  within = [144, 145, 254, 255].map(part => miss_of(part, 1000, 20, share_points) == 0)
+  expect within == [false, true, true, false]
+}
+
+// For each row of the report's Balance table, the points between evaluation and its target.
+fn points_shown(split: Split, targets: Targets) -> List<Int> {
+  text = report.describe(split, History(), targets)
+  text.lines().filter(line => line.contains("%")).map(row => {
+    numbers = row.words().map(word => word.trim_suffix("%").to_int())
+    [some(share), some(target)] = numbers[5..7] else panic("evaluation isn't empty")
+    (share - target).abs()
+  })
+}
+
+test "a tally agrees with the Balance table, and with the cost of a plan" (seed: u64) {
+  var rng = random.new(seed)
+  targets = draw_targets(edit rng)
+  recordings = List.filled_by(rng.between(1, 40), at => {
+    sample("{at}", "{at}", "{at}", "{rng.below(2) * rng.below(3)}", "{rng.below(2)}")
+  })
+
+  var split = Split(recordings, Set()), tally = Tally(recordings, targets)
+  for index, recording in recordings {
+    side: Side = if rng.below(100) < targets.evaluation { :evaluation } else { :tuning }
+    load = tally.load_of(recording)
+    tally.add(load, side)
+    if rng.chance(0.8) { split.place(index, side) } else { tally.remove(load, side) }
+  }
+
+  found = groups.find(split, index => split.sides[index] is not none)
+  goals = targets.goals(recordings, found.flat_map(group => group.members))
+  expect tally.cost() == balance.choose_sides(recordings, found, goals).score.1
+  if split.sides.has(:evaluation) {
+    points = points_shown(split, targets)
+    expect (tally.share_miss() == 0) == (points[0] <= 5 and split.sides.has(:tuning))
+    expect (tally.mix_miss() == 0) == points[1..].all(each => each <= 10)
+  } else {
+    expect tally.share_miss() > 0
+  }
+}
