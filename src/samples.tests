@@ -26,3 +26,8 @@ pub fn draw_targets(edit rng: random.Rng) -> Targets {
 
   targets.parse("\{{fields.join(", ")}}")
 }
+
+pub fn crop_of(source: Recording, take own: Recording) -> Recording {
+  own.ties.extend(source.ties.filter(tie => tie is :original(_)))
+  own
+}

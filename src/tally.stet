@@ -27,6 +27,18 @@ pub fn miss_of(part: Int, whole: Int, target: Int, points: Int) -> Int {
 // Some recordings, with how many of them count toward each row that any of them does.
 pub data Load { size: Int, counts: List<(Size, Int)> }
 
+pub fn Load.add(edit self, other: Load) {
+  @size += other.size
+  @counts.extend(other.counts)
+}
+
+// Leaves one count for each row, which makes the load quicker to move.
+pub fn Load.compact(edit self) {
+  var totals = Map<Size, Int>()
+  for (row, count) in @counts { totals.get_or_insert(row, 0) += count }
+  @counts = totals.map((row, count) => (row, count))
+}
+
 // A lighting or a motion. `field` says which, and `percent` is its target if one was named.
 data Row { field: Size, percent: Int?, placed: Int = 0, evaluated: Int = 0 }
 
