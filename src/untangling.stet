@@ -1,0 +1,79 @@
+// Holds out more newcomers than the rules need, so that evaluation can get its share.
+import big { Nat }
+import ./history { History }
+import ./layout { Layout }
+import ./plan
+import ./recording { Recording }
+import ./search
+import ./split { Side, Split }
+import ./tally { share_points }
+import ./tangle
+import ./targets { Targets, nearest_percent }
+
+// How a split compares with the usual one. The percentages are evaluation's shares.
+pub data Untangling { extra: Int, allowance: Nat, usual_percent: Int, percent: Int }
+
+pub data Decision { split: Split, untangling: Untangling? }
+
+// With no allowance, this is the usual plan. Otherwise it's the best allowed split that was found,
+// if any was.
+pub fn decide(
+  recordings: [Recording],
+  history: History,
+  targets: Targets,
+  allowance: Nat?,
+) -> Decision? uses nothing {
+  usual = plan.make(recordings, history, targets)
+  most = allowance else return Decision { split: usual, untangling: none }
+  split = plan.make_by(recordings, history, (earlier, is_newcomer) => {
+    propose(earlier, is_newcomer, usual, targets, most)
+  })
+
+  // The search isn't trusted, so this goes by the split itself.
+  if not split.sides.has(:tuning) or not split.sides.has(:evaluation) { return none }
+  extra = count_on(split, none) - count_on(usual, none)
+  percent = evaluation_percent(split)
+  if not allows(most, extra) or (percent - targets.evaluation).abs() > share_points { return none }
+
+  usual_percent = evaluation_percent(usual)
+  Decision { split, untangling: Untangling { extra, allowance: most, usual_percent, percent } }
+}
+
+fn count_on(split: Split, side: Side?) -> Int { split.sides.count(each => each == side) }
+
+fn evaluation_percent(split: Split) -> Int {
+  evaluated = count_on(split, :evaluation)
+  nearest_percent(evaluated, evaluated + count_on(split, :tuning))
+}
+
+fn allows(allowance: Nat, extra: Int) -> Bool {
+  most = allowance.to_u64() else return true
+  i128(extra) <= i128(most)
+}
+
+// The best allowed split is the best with a good mix, unless that holds out too many. Then it's the
+// best with any mix. So neither search has to know the allowance.
+fn propose(
+  earlier: Split,
+  is_newcomer: [Bool],
+  usual: Split,
+  targets: Targets,
+  allowance: Nat,
+) -> List<Side?> {
+  (newcomers, bundle_of) = tangle.of_newcomers(earlier, is_newcomer, targets)
+  var start = List.filled(newcomers.holders.size, false)
+  for index, side in usual.sides {
+    if side == :evaluation and bundle_of[index] is some(bundle) {
+      for node in newcomers.bundles[bundle].nodes { start[node] = true }
+    }
+  }
+
+  found = search.Aim.all.map(aim => Layout(newcomers, search.find_best(newcomers, start, aim)))
+  usual_held = Layout(newcomers, start).held
+  best = found.min_by(layout => {
+    is_allowed = layout.tally.share_miss() == 0 and allows(allowance, layout.held - usual_held)
+    (not is_allowed, layout.tally.mix_miss() > 0, layout.held, layout.tally.cost())
+  }) else panic("there are two aims")
+
+  bundle_of.map(bundle => best.sides[try bundle])
+}
