@@ -61,7 +61,7 @@
 - For untangling too, what was once tuned on ties a newcomer to tuning, even if it's gone. But only
   recordings that are present count toward "recordings on both sides".
 - `--untangle 0` isn't the same as no option: it may choose another split, or refuse. N is written
-  in digits alone, and may be of any size.
+  in digits alone, and may have up to 5,000 of them.
 - A hold-out's chain may end at a recording that's named with `--tuned` in the same run. With no
   chain, its "first" room, wearer or take is in its description's order. Its folder's name and the
   takes that it inherits come last.

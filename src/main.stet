@@ -1,4 +1,5 @@
 // The command line.
+import big { Nat }
 import cli
 import io
 import system
@@ -6,11 +7,11 @@ import ./changes
 import ./collection { Problems, problem }
 import ./history { History }
 import ./links
-import ./plan
 import ./recording { are_traced, is_updated }
 import ./report
 import ./split { Side, Split }
 import ./tracing
+import ./untangling { Decision, decide }
 
 // Divides headset recordings into tuning and evaluation, keeping related ones on the same side.
 type Command =
@@ -21,10 +22,11 @@ type Command =
 
 data Options {
   tuned: List<Text>,  // this recording has been tuned on, so keep it in tuning for good
+  untangle: Nat?,     // hold out up to N more newcomers, to bring evaluation near its target
 }
 
 Command is cli.Cli
-Options is cli.Cli { tuned as "--tuned NAME" }
+Options is cli.Cli { tuned as "--tuned NAME", untangle as "--untangle N" }
 
 spec fn Command.folder(self) -> Path {
   match self {
@@ -50,7 +52,7 @@ claim before collection.save_history(folder, _) { is_named_folder(folder) }
 
 // The recordings and targets that are planned are the ones that were read, and each crop has the
 // takes of its sources.
-claim before plan.make(recordings, history, targets) {
+claim before decide(recordings, history, targets, _) {
   last collection.read_recordings returned described
     and are_traced(recordings, described, history.sources)
     and last collection.read_targets returned wanted
@@ -58,7 +60,7 @@ claim before plan.make(recordings, history, targets) {
 }
 
 // What a recording was cut from is still known after it's been deleted or renamed.
-claim before plan.make(_, history, _) { has_every_source(history) }
+claim before decide(_, history, _, _) { has_every_source(history) }
 claim before collection.save_history(_, saved) { has_every_source(saved) }
 
 spec fn has_every_source(history: History) -> Bool {
@@ -68,7 +70,7 @@ spec fn has_every_source(history: History) -> Bool {
 }
 
 // All that a tuned recording was cut from counts as tuned on, even if that recording is gone.
-claim before plan.make(_, history, _) { history.is_tuning_traced() }
+claim before decide(_, history, _, _) { history.is_tuning_traced() }
 
 // The links go in the output that the command line names, and lead into the folder that was read.
 claim before links.update(out, source, _) {
@@ -94,8 +96,8 @@ claim before collection.save_history(_, saved) {
 // Nor does it gain a name that the plan didn't place, so a hold-out stays a newcomer.
 claim before collection.save_history(_, saved) {
   last collection.read_history returned earlier
-    and last plan.make returned planned
-    and saved.adds_only(earlier, planned)
+    and last decide returned some(planned)
+    and saved.adds_only(earlier, planned.split)
 }
 
 // No split is linked until a history that has all of it is saved.
@@ -105,15 +107,15 @@ claim before links.update(_, _, split) {
 
 // The split that's linked is the one that was planned from the saved history.
 claim before links.update(_, _, split) {
-  last plan.make returned planned and identical(split, planned)
+  last decide returned some(planned) and identical(split, planned.split)
 }
 
-claim before plan.make(_, history, _) {
+claim before decide(_, history, _, _) {
   last collection.read_history returned earlier and history.keeps(earlier)
 }
 
 // A plan takes a recording to have been tuned on only if the history or --tuned says so.
-claim before plan.make(_, history, _) {
+claim before decide(_, history, _, _) {
   last cli.read<Command> returned command
     and last collection.read_history returned earlier
     and history.adds_tuned(earlier, command.tuned())
@@ -144,12 +146,17 @@ spec fn has_no_losses() -> Bool {
     and changes.find_losses(described, earlier, command.tuned()) returned []
 }
 
-// A command makes one plan, and the report that it prints is about that plan.
-claim before plan.make(_, _, _) { plan.make never called }
+// A command decides on one plan, and the report that it prints is about that plan.
+claim before decide(_, _, _, _) { decide never called }
 
 claim before io.write_stdout(text) {
-  any report.describe(split, history, targets) returned description {
-    text == description.bytes and plan.make(_, history, targets) returned split
+  any report.describe(split, history, targets, untangled) returned description {
+    text == description.bytes
+      and last decide(_, used, wanted, _) returned some(planned)
+      and identical(used, history)
+      and identical(wanted, targets)
+      and identical(planned.split, split)
+      and planned.untangling == untangled
   }
 }
 
@@ -181,13 +188,14 @@ fn make_draft(folder: Path, options: Options) -> Draft {
   if not losses.is_empty() { fail Problems { messages: losses.map(report.describe_loss) } }
 
   tracing.trace(edit recordings, edit history, options.tuned)
-  split = plan.make(recordings, history, targets)
-  description = report.describe(split, history, targets)
+  Decision { split, untangling: untangled } = decide(recordings, history, targets, options.untangle)
+    else fail problem(report.describe_no_split(targets))
+  description = report.describe(split, history, targets, untangled)
 
   // Going ahead would tie the whole collection to one side for good.
   if history.has_no_placements() and not Side.all.all(side => split.sides.has(side)) {
     io.write_stdout(description)
-    remedy = "Add unrelated ones, or move out those that join the rest"
+    remedy = "Add unrelated ones, move out those that join the rest, or try --untangle N"
     fail problem("the recordings form one group, so they can't be split. {remedy}")
   }
 

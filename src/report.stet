@@ -8,19 +8,27 @@ import ./groups { Group }
 import ./history { History }
 import ./recording { Tie }
 import ./split { Side, Split }
+import ./tally { share_points }
 import ./targets { Condition, Goal, Targets, conditions_of, hundredths, nearest_percent }
+import ./untangling { Untangling }
 
 // The number of ties that are blamed for an oversized group.
 const ties_shown = 3
 
 // `history` is the one that the split was planned from.
-pub fn describe(split: Split, history: History, targets: Targets) -> Text uses nothing {
+pub fn describe(
+  split: Split,
+  history: History,
+  targets: Targets,
+  untangled: Untangling? = none,
+) -> Text uses nothing {
   found = groups.find(split, index => split.sides[index] is not none)
   goals = targets.goals(split.recordings, found.flat_map(group => group.members))
   section("New", new_lines(split, history, found))
     + section("Balance", balance_lines(split, goals))
     + section("Oversized groups", oversized_lines(split, found, goals[0]))
     + section("Held out", held_lines(split, history))
+    + section("Untangling", untangling_lines(untangled))
     + summary(split, found)
 }
 
@@ -156,6 +164,19 @@ fn chain_text(hops: [Hop], side: Side) -> Text {
   })
 
   "  it " + steps.join(", which ")
+}
+
+fn untangling_lines(untangled: Untangling?) -> List<Text> {
+  Untangling { extra, allowance, usual_percent, percent: reached } = untangled else return []
+  change = "Evaluation goes from {usual_percent}% to {reached}%."
+  ["Held out {extra} more, of {allowance} allowed. {change}"]
+}
+
+// Says that untangling has failed, and how to go on.
+pub fn describe_no_split(targets: Targets) -> Text {
+  "found no allowed split with recordings on both sides and evaluation within {share_points} "
+    + "points of {targets.evaluation}%. Give a larger --untangle, set another target in "
+    + "split-targets.json, or leave the option out"
 }
 
 // Says why a changed folder stops the command, and how to go on.
