@@ -5,12 +5,16 @@ import ./tally { Tally }
 import ./tangle { Tangle }
 
 // `held` counts recordings. For each node, `users` counts the bundles that have it on each side.
+// `journal` has the sides that bundles have left since the last `keep`. `work` stands in for the
+// time that's been spent, since a plan can't read the clock.
 pub type Layout {
   tangle: read Tangle,
   pub readonly sides: List<Side?>,
   pub readonly tally: Tally,
   pub readonly held: Int,
+  pub readonly work: Int = 0,
   users: List<[Int; 2]>,
+  journal: List<(Size, Side?)> = [],
 }
 
 // Takes a flag for each node, as `arrange` does.
@@ -38,6 +42,49 @@ pub fn Layout.arrange(edit self, is_evaluated: [Bool]) {
   for side in Side.all {
     for index in 0..@sides.size { @offer(index, side) }
   }
+
+  @keep()
+}
+
+// Puts a bundle on a side, unless it's anchored to the other. Its relatives on the other side
+// follow it if they can, and are otherwise held out.
+pub fn Layout.move(edit self, index: Size, side: Side) {
+  @work += @tally.row_count()
+  if @sides[index] == side or @tangle.bundles[index].anchor == opposite(side) { return }
+
+  start = @mark()
+  for node in @tangle.bundles[index].nodes {
+    if not @has_node(opposite(side), node) { continue }
+    @work += @tangle.holders[node].size
+    for holder in @tangle.holders[node] {
+      if @sides[holder] is not none { @set(holder, none) }
+    }
+  }
+
+  var freed = List<Size>()
+  for (evicted, _) in @journal[start..] {
+    for node in @tangle.bundles[evicted].nodes {
+      if not @has_node(opposite(side), node) { freed.push(node) }
+    }
+  }
+
+  freed.sort()
+  freed.dedup()
+  @offer(index, side)
+  for node in freed {
+    @work += @tangle.holders[node].size
+    for holder in @tangle.holders[node] { @offer(holder, side) }
+  }
+}
+
+// Where `undo` can go back to, until the next `keep`.
+pub fn Layout.mark(self) -> Size { @journal.size }
+
+pub fn Layout.keep(edit self) { @journal.clear() }
+
+pub fn Layout.undo(edit self, mark: Size) {
+  for at in reverse mark..@journal.size { @set(@journal[at].0, @journal[at].1) }
+  @journal.truncate(mark)
 }
 
 pub fn Layout.evaluated_nodes(self) -> List<Bool> {
@@ -58,6 +105,8 @@ fn Layout.is_tied_to(self, side: Side, index: Size) -> Bool {
 
 fn Layout.set(edit self, index: Size, next: Side?) {
   bundle = @tangle.bundles[index]
+  @journal.push((index, @sides[index]))
+  @work += bundle.nodes.size + bundle.load.counts.size
   if @sides[index] is some(side) {
     @held += bundle.load.size
     @tally.remove(bundle.load, side)

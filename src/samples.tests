@@ -31,3 +31,20 @@ pub fn crop_of(source: Recording, take own: Recording) -> Recording {
   own.ties.extend(source.ties.filter(tie => tie is :original(_)))
   own
 }
+
+// Adds recordings that are mostly in their wearer's own room. Some are crops, or have two wearers.
+pub fn draw_batch(edit rng: random.Rng, edit recordings: List<Recording>, batch: Str, count: Int) {
+  pool = rng.between(2, 2 + count / 2)
+  for at in 0..count {
+    wearer = rng.below(pool)
+    room = if rng.chance(0.4) { rng.below(pool) } else { wearer }
+    (lighting, motion) = (rng.below(2), rng.below(8) / 7)
+    var recording = sample("{batch}{at}", "{room}", "{wearer}", "{lighting}", "{motion}")
+    if rng.chance(0.1) { _ = recording.ties.push_unique(:wearer("{rng.below(pool)}")) }
+    if rng.chance(0.2) and rng.choice(recordings) is some(source) {
+      recording = crop_of(source, recording)
+    }
+
+    recordings.push(recording)
+  }
+}

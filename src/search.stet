@@ -1,23 +1,39 @@
 // Looks for the split of a tangle that's near its targets and holds out the fewest.
+import random { Rng }
 import ./layout { Layout }
+import ./split { Side, opposite }
+import ./tally { miss_per_recording }
 import ./tangle { Tangle }
 
 // Up to this many bundles, or this many nodes, every split is tried.
 const max_exhaustive = 12
 
+// Beyond that, the best split so far is annealed several times. Each time it cools in stages, and a
+// stage ends after a move for each bundle, or after this much work.
+const annealing_runs = 4
+const stage_count = 200
+const stage_work = 200_000
+
+// At a temperature of 1, a move that holds out one more recording is made about a third of the
+// time.
+const final_temperature = 0.2
+
+// The factor by which the price of a miss changes after each stage.
+const price_step = 1.2
+
 // What has to be near its targets.
 pub type Aim = share | share_and_mix
 
-// The share's miss, the mix's, the number held out and the balance. Lower is better.
-type Rank = (Int, Int, Int, i128)
+// The share's miss, the mix's and the number held out, and then the balance. Lower is better.
+type Standing = (Int, Int, Int)
+type Rank = (Standing, i128)
 
-fn mix_miss(layout: Layout, aim: Aim) -> Int {
-  if aim == :share { 0 } else { layout.tally.mix_miss() }
+fn standing_of(layout: Layout, aim: Aim) -> Standing {
+  mix_miss = if aim == :share { 0 } else { layout.tally.mix_miss() }
+  (layout.tally.share_miss(), mix_miss, layout.held)
 }
 
-fn rank_of(layout: Layout, aim: Aim) -> Rank {
-  (layout.tally.share_miss(), mix_miss(layout, aim), layout.held, layout.tally.cost())
-}
+fn rank_of(layout: Layout, aim: Aim) -> Rank { (standing_of(layout, aim), layout.tally.cost()) }
 
 // The best split so far, by the nodes that it evaluates.
 data Best { aim: Aim, rank: Rank, nodes: List<Bool> }
@@ -32,7 +48,24 @@ fn Best.consider(edit self, layout: Layout) {
 
 // Returns the evaluated nodes of the best split that it finds, which is no worse than `start`.
 pub fn find_best(tangle: Tangle, start: [Bool], aim: Aim) -> List<Bool> {
-  if is_small(tangle) { try_every_split(tangle, start, aim) } else { start }
+  var rng = random.new(1)
+  improve(tangle, start, aim, edit rng)
+}
+
+fn improve(tangle: Tangle, start: [Bool], aim: Aim, edit rng: Rng) -> List<Bool> {
+  if is_small(tangle) { return try_every_split(tangle, start, aim) }
+
+  // About this many recordings are held out if one node changes sides.
+  joining = tangle.bundles.sum(bundle => if bundle.can_be_held() { bundle.load.size } else { 0 })
+  hottest = 1.0 + F64(joining) / F64(tangle.holders.size)
+  var layout = Layout(tangle, start)
+  for run in 1..=annealing_runs {
+    heat = (hottest / final_temperature).pow(F64(run) / F64(annealing_runs))
+    anneal(edit layout, aim, heat, edit rng)
+  }
+
+  descend(edit layout, aim)
+  layout.evaluated_nodes()
 }
 
 fn is_small(tangle: Tangle) -> Bool {
@@ -61,4 +94,72 @@ fn try_every_split(tangle: Tangle, start: [Bool], aim: Aim) -> List<Bool> {
   }
 
   best.nodes
+}
+
+// Makes random moves, with fewer bad ones as it cools from `heat` times the final temperature, and
+// ends at the best split that it met. A miss has a price in held-out recordings, which rises while
+// there is one and otherwise falls. So it can cross from one allowed split to another.
+fn anneal(edit layout: Layout, aim: Aim, heat: F64, edit rng: Rng) {
+  var best = rank_of(layout, aim), prices = [0.01, 0.01]
+  for stage in reverse 0..stage_count {
+    temperature = final_temperature * heat.pow(F64(stage) / F64(stage_count))
+    var standing = standing_of(layout, aim)
+    deadline = layout.work + stage_work
+    for _ in 0..layout.sides.size {
+      if layout.work > deadline { break }
+      mark = layout.mark()
+      move_at_random(edit layout, edit rng)
+      next = standing_of(layout, aim)
+      rise = energy(next, prices) - energy(standing, prices)
+      if keep_if_best(edit layout, next, edit best) or rng.float() < (-rise / temperature).exp() {
+        standing = next
+      } else {
+        layout.undo(mark)
+      }
+    }
+
+    for at, miss in [standing.0, standing.1] {
+      prices[at] *= if miss > 0 { price_step } else { 1.0 / price_step }
+    }
+  }
+
+  layout.undo(0)
+}
+
+fn move_at_random(edit layout: Layout, edit rng: Rng) {
+  index = rng.below(layout.sides.size)
+  layout.move(index, opposite(layout.sides[index] else Side.all[rng.below(2)]))
+}
+
+fn energy(standing: Standing, prices: [F64; 2]) -> F64 {
+  (share_miss, mix_miss, held) = standing
+  F64(held) + (prices[0] * F64(share_miss) + prices[1] * F64(mix_miss)) / F64(miss_per_recording)
+}
+
+// The balance is slow to work out, and only matters between equal standings.
+fn keep_if_best(edit layout: Layout, standing: Standing, edit best: Rank) -> Bool {
+  if standing > best.0 { return false }
+  rank = (standing, layout.tally.cost())
+  if rank >= best { return false }
+  best = rank
+  layout.keep()
+  true
+}
+
+// Makes the single moves that help. That's mainly for the balance, which annealing doesn't aim for.
+fn descend(edit layout: Layout, aim: Aim) {
+  var best = rank_of(layout, aim)
+  deadline = layout.work + stage_count * stage_work
+  loop {
+    before = best
+    for index in 0..layout.sides.size {
+      if layout.work > deadline { return }
+      for side in Side.all {
+        layout.move(index, side)
+        if not keep_if_best(edit layout, standing_of(layout, aim), edit best) { layout.undo(0) }
+      }
+    }
+
+    if best == before { return }
+  }
 }

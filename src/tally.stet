@@ -79,6 +79,8 @@ pub fn Tally.load_of(self, recording: Recording) -> Load {
   Load { size: 1, counts: conditions_of(recording)[1..].map(condition => (@row_of[condition], 1)) }
 }
 
+pub fn Tally.row_count(self) -> Size { @rows.size }
+
 pub fn Tally.add(edit self, load: Load, side: Side) { @change(load, side, 1) }
 pub fn Tally.remove(edit self, load: Load, side: Side) { @change(load, side, -1) }
 

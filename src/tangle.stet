@@ -8,6 +8,10 @@ import ./targets { Targets }
 // neither side has yet. `anchor` is the side that they're tied to already, if any.
 pub data Bundle { nodes: List<Size>, anchor: Side?, load: Load }
 
+pub fn Bundle.can_be_held(self) -> Bool {
+  @nodes.size > if @anchor is none { 1 } else { 0 }
+}
+
 // `holders` lists the bundles that have each node. `earlier` counts what's already on a side.
 pub data Tangle { bundles: List<Bundle>, holders: List<List<Size>>, earlier: Tally }
 

@@ -1,23 +1,6 @@
 import random
-import ./samples { crop_of, draw_targets, sample }
+import ./samples { draw_batch, draw_targets }
 import ./untangling_model { Question }
-
-// Adds recordings that are mostly in their wearer's own room. Some are crops, or have two wearers.
-fn draw_batch(edit rng: random.Rng, edit recordings: List<Recording>, batch: Str, count: Int) {
-  pool = rng.between(2, 2 + count / 2)
-  for at in 0..count {
-    wearer = rng.below(pool)
-    room = if rng.chance(0.4) { rng.below(pool) } else { wearer }
-    (lighting, motion) = (rng.below(2), rng.below(8) / 7)
-    var recording = sample("{batch}{at}", "{room}", "{wearer}", "{lighting}", "{motion}")
-    if rng.chance(0.1) { _ = recording.ties.push_unique(:wearer("{rng.below(pool)}")) }
-    if rng.chance(0.2) and rng.choice(recordings) is some(source) {
-      recording = crop_of(source, recording)
-    }
-
-    recordings.push(recording)
-  }
-}
 
 // Half have had a build, since which a recording may have been tuned on, or deleted.
 fn draw_question(edit rng: random.Rng, newcomer_count: Int) -> Question {
@@ -52,4 +35,13 @@ test "with up to 12 newcomers, the split is the best that's allowed" (seed: u64)
   var rng = random.new(seed)
   question = draw_question(edit rng, min(rng.below(16), 12))
   expect answer(question) == question.best([])
+}
+
+test "with more newcomers, the split is allowed, and no worse than the usual one" (seed: u64) {
+  var rng = random.new(seed)
+  question = draw_question(edit rng, rng.between(13, 40))
+  chosen = answer(question)
+  if question.judge(question.usual.sides) is some(usual) {
+    expect chosen is some(preference) and preference <= usual
+  }
 }
