@@ -1,5 +1,6 @@
 // Looks for the split of a tangle that's near its targets and holds out the fewest.
 import random { Rng }
+import ./clusters
 import ./layout { Layout }
 import ./split { Side, opposite }
 import ./tally { miss_per_recording }
@@ -11,8 +12,8 @@ const max_exhaustive = 12
 // Beyond that, the best split so far is annealed several times. Each time it cools in stages, and a
 // stage ends after a move for each bundle, or after this much work.
 const annealing_runs = 4
-const stage_count = 200
-const stage_work = 200_000
+const stage_count = 100
+const stage_work = 50_000
 
 // At a temperature of 1, a move that holds out one more recording is made about a third of the
 // time.
@@ -20,6 +21,11 @@ const final_temperature = 0.2
 
 // The factor by which the price of a miss changes after each stage.
 const price_step = 1.2
+
+// Each attempt clusters the nodes afresh. A large tangle only gets enough attempts to visit about
+// this many bundles.
+const max_attempts = 6
+const attempt_bundles = 200_000
 
 // What has to be near its targets.
 pub type Aim = share | share_and_mix
@@ -46,10 +52,23 @@ fn Best.consider(edit self, layout: Layout) {
   if rank_of(layout, @aim) < @rank { self = Best(layout, @aim) }
 }
 
-// Returns the evaluated nodes of the best split that it finds, which is no worse than `start`.
+// Returns the evaluated nodes of the best split that it finds, which is no worse than `start`. Each
+// attempt divides the largest clusters first, and refines that among smaller and smaller ones.
 pub fn find_best(tangle: Tangle, start: [Bool], aim: Aim) -> List<Bool> {
-  var rng = random.new(1)
-  improve(tangle, start, aim, edit rng)
+  if is_small(tangle) { return try_every_split(tangle, start, aim) }
+
+  var rng = random.new(1), overall = Best(Layout(tangle, start), aim)
+  for _ in 0..min(max_attempts, attempt_bundles.ceil_div(tangle.bundles.size)) {
+    var best = Best(Layout(tangle, start), aim)
+    for level in reverse clusters.levels_of(tangle, start, edit rng) {
+      found = improve(level.tangle, level.to_clusters(best.nodes), aim, edit rng)
+      layout = Layout(tangle, level.to_nodes(found))
+      best.consider(layout)
+      overall.consider(layout)
+    }
+  }
+
+  overall.nodes
 }
 
 fn improve(tangle: Tangle, start: [Bool], aim: Aim, edit rng: Rng) -> List<Bool> {

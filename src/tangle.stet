@@ -41,6 +41,11 @@ pub fn of_newcomers(split: Split, is_newcomer: [Bool], targets: Targets) -> (Tan
   (tangle, bundle_of)
 }
 
+// The tangle in which nodes that are given the same number are one. The numbers count up from 0.
+pub fn Tangle.merged(self, numbers: [Size]) -> Tangle {
+  gather(@bundles, numbers.map(number => some(number)), copy @earlier).0
+}
+
 // A bundle's anchor, or else its commonest node.
 type Mainstay = anchor(Side) | node(Size)
 

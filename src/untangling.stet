@@ -1,5 +1,6 @@
 // Holds out more newcomers than the rules need, so that evaluation can get its share.
 import big { Nat }
+import parallel
 import ./history { History }
 import ./layout { Layout }
 import ./plan
@@ -68,9 +69,10 @@ fn propose(
     }
   }
 
-  found = search.Aim.all.map(aim => Layout(newcomers, search.find_best(newcomers, start, aim)))
+  found = parallel.map(search.Aim.all, aim => search.find_best(newcomers, start, aim))
+  layouts = found.map(nodes => Layout(newcomers, nodes))
   usual_held = Layout(newcomers, start).held
-  best = found.min_by(layout => {
+  best = layouts.min_by(layout => {
     is_allowed = layout.tally.share_miss() == 0 and allows(allowance, layout.held - usual_held)
     (not is_allowed, layout.tally.mix_miss() > 0, layout.held, layout.tally.cost())
   }) else panic("there are two aims")
