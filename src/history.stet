@@ -113,13 +113,30 @@ pub spec fn History.has_placement(self, recording: Recording, side: Side?) -> Bo
   }
 }
 
+// Whether each tie that this history adds to an earlier one is in tuning in the split.
+pub spec fn History.adds_only_ties(self, earlier: History, split: Split) -> Bool {
+  every name: Text {
+    every tie: Tie {
+      if @remembers(name, tie) { earlier.remembers(name, tie) or split.has_tie(:tuning, tie) }
+    }
+  }
+}
+
+// Whether this is an earlier history with the split added, and nothing else.
+pub spec fn History.is_record_of(self, split: Split, earlier: History) -> Bool {
+  @keeps(earlier)
+    and @covers(split)
+    and @adds_only(earlier, split)
+    and @adds_only_ties(earlier, split)
+}
+
 pub fn History.record(edit self, split: Split) {
-  claim @keeps(old self), @covers(split), @adds_only(old self, split)
+  claim @is_record_of(split, old self)
   claim identical(@sources, old @sources)
 
   for index, recording in split.recordings {
     invariant every i in 0..index { @has_placement(split.recordings[i], split.sides[i]) }
-    invariant @adds_only(old self, split)
+    invariant @adds_only(old self, split), @adds_only_ties(old self, split)
 
     match split.sides[index] {
       some(:tuning) => @mark_tuned(recording)
@@ -132,6 +149,11 @@ pub fn History.record(edit self, split: Split) {
 pub fn History.mark_tuned(edit self, recording: Recording) {
   claim @keeps(old self), @has_placement(recording, :tuning)
   claim @adds_tuned(old self, [recording.name]), identical(@sources, old @sources)
+  claim every name: Text {
+    every tie: Tie {
+      if @remembers(name, tie) { (old self).remembers(name, tie) or recording.ties.has(tie) }
+    }
+  }
 
   @tuning.get_or_insert(recording.name, Set()).extend(recording.ties)
 }

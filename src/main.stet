@@ -40,6 +40,12 @@ spec fn Command.tuned(self) -> [Text] {
   }
 }
 
+spec fn Command.allowance(self) -> Nat? {
+  match self {
+    :preview(_, options) | :build(_, _, options) => options.untangle
+  }
+}
+
 spec fn is_named_folder(folder: Path) -> Bool {
   last cli.read<Command> returned command and folder == command.folder()
 }
@@ -57,6 +63,11 @@ claim before decide(recordings, history, targets, _) {
     and are_traced(recordings, described, history.sources)
     and last collection.read_targets returned wanted
     and identical(targets, wanted)
+}
+
+// A plan is untangled just as far as the command line allows.
+claim before decide(_, _, _, allowance) {
+  last cli.read<Command> returned command and allowance == command.allowance()
 }
 
 // What a recording was cut from is still known after it's been deleted or renamed.
@@ -98,6 +109,11 @@ claim before collection.save_history(_, saved) {
   last collection.read_history returned earlier
     and last decide returned some(planned)
     and saved.adds_only(earlier, planned.split)
+}
+
+// It's the history that was planned from, with the plan's placements and no other ties.
+claim before collection.save_history(_, saved) {
+  last decide(_, used, _, _) returned some(planned) and saved.is_record_of(planned.split, used)
 }
 
 // No split is linked until a history that has all of it is saved.
@@ -146,6 +162,9 @@ spec fn has_no_losses() -> Bool {
     and changes.find_losses(described, earlier, command.tuned()) returned []
 }
 
+// With no allowed split, no folder is made. Saving, linking and printing have their own claims.
+claim before links.prepare(_, _) { last decide returned some(_) }
+
 // A command decides on one plan, and the report that it prints is about that plan.
 claim before decide(_, _, _, _) { decide never called }
 
@@ -190,6 +209,11 @@ fn make_draft(folder: Path, options: Options) -> Draft {
   tracing.trace(edit recordings, edit history, options.tuned)
   Decision { split, untangling: untangled } = decide(recordings, history, targets, options.untangle)
     else fail problem(report.describe_no_split(targets))
+  prove every name in options.tuned {
+    history.tuning.has(name) and any recording in split.recordings { recording.name == name }
+  }
+
+  prove every name in options.tuned { split.has_named(:tuning, name) }
   description = report.describe(split, history, targets, untangled)
 
   // Going ahead would tie the whole collection to one side for good.

@@ -3,7 +3,7 @@ import ./balance
 import ./bridges
 import ./groups
 import ./history { History }
-import ./recording { Recording }
+import ./recording { Recording, Tie }
 import ./split { Side, Split }
 import ./targets { Targets }
 
@@ -19,9 +19,16 @@ spec fn is_tainted(recording: Recording, recordings: [Recording], history: Histo
 // What holds of every plan, however its newcomers' sides were chosen.
 pub spec fn keeps_rules(split: Split, recordings: [Recording], history: History) -> Bool {
   split.recordings == recordings
+    and has_tuned_ties(split, history)
     and keeps_tuning(split, history)
     and keeps_evaluation(split, history)
     and holds_out_only_bridges(split, history)
+}
+
+spec fn has_tuned_ties(split: Split, history: History) -> Bool {
+  every tie: Tie {
+    split.tuned_ties.has(tie) == any _, ties in history.tuning { ties.has(tie) }
+  }
 }
 
 // What was used for tuning stays there, and nothing related to it is evaluated.
@@ -106,19 +113,61 @@ pub proof fn tuning_is_forever(
   saved: History,
   later: History,
   recordings: [Recording],
-  targets: Targets,
+  next: Split,
   index: Size,
 ) {
   require tuned < first.sides.size and first.sides[tuned] == :tuning
   require saved.covers(first), later.keeps(saved)
-  require index < recordings.size
+  require keeps_rules(next, recordings, later), index < recordings.size
   require recordings[index].name == first.recordings[tuned].name
     or any tie in recordings[index].ties { first.recordings[tuned].ties.has(tie) }
-  claim if make(recordings, later, targets) returns next { next.sides[index] != :evaluation }
+  claim next.sides[index] != :evaluation
 
   name = first.recordings[tuned].name
   prove later.tuning.has(name)
   prove recordings[index].name == name or is_tainted(recordings[index], recordings, later)
+}
+
+// Once a build has saved a plan, any plan of the same recordings leaves each one where it is. So
+// what was untangled stays that way without the option.
+pub proof fn placements_last(
+  first: Split,
+  earlier: History,
+  saved: History,
+  next: Split,
+  index: Size,
+) {
+  require keeps_rules(first, first.recordings, earlier), saved.is_record_of(first, earlier)
+  require keeps_rules(next, first.recordings, saved)
+  require every i, one in first.recordings {
+    every j, other in first.recordings { i == j or one.name != other.name }
+  }
+
+  require index < first.sides.size
+  claim next.sides[index] == first.sides[index]
+
+  recordings = first.recordings
+  prove every i, recording in recordings {
+    saved.tuning.has(recording.name) == (first.sides[i] == :tuning)
+  }
+
+  prove every name, ties in saved.tuning {
+    every tie in ties { saved.remembers(name, tie) and first.has_tie(:tuning, tie) }
+  }
+
+  prove every i, recording in recordings {
+    if first.sides[i] == :evaluation { not is_tainted(recording, recordings, saved) }
+  }
+
+  prove every i in 0..recordings.size { first.sides[i] is none or next.sides[i] == first.sides[i] }
+  prove every tie in first.tuned_ties { next.tuned_ties.has(tie) }
+  prove every side: Side {
+    if first.is_tied_to(side, recordings[index]) { next.is_tied_to(side, recordings[index]) }
+  }
+
+  prove if is_tainted(recordings[index], recordings, earlier) {
+    is_tainted(recordings[index], recordings, saved)
+  }
 }
 
 // A side for each recording, or none to hold it out.

@@ -7,7 +7,7 @@ import ./plan
 import ./recording { Recording }
 import ./search
 import ./split { Side, Split }
-import ./tally { share_points }
+import ./tally { miss_of, share_points }
 import ./tangle
 import ./targets { Targets, nearest_percent }
 
@@ -15,6 +15,18 @@ import ./targets { Targets, nearest_percent }
 pub data Untangling { extra: Int, allowance: Nat, usual_percent: Int, percent: Int }
 
 pub data Decision { split: Split, untangling: Untangling? }
+
+// Whether both sides have recordings, and evaluation's percentage of them rounds to within 5 of its
+// target.
+pub spec fn has_fair_share(split: Split, targets: Targets) -> Bool {
+  evaluated = split.sides.count(side => side == :evaluation)
+  placed = evaluated + split.sides.count(side => side == :tuning)
+  0 < evaluated < placed
+    and (10 * targets.evaluation - 55) * placed <= 1000 * evaluated
+    and 1000 * evaluated < (10 * targets.evaluation + 55) * placed
+}
+
+spec fn held_count(split: Split) -> Int { split.sides.count(side => side is none) }
 
 // With no allowance, this is the usual plan. Otherwise it's the best allowed split that was found,
 // if any was.
@@ -24,6 +36,18 @@ pub fn decide(
   targets: Targets,
   allowance: Nat?,
 ) -> Decision? uses nothing {
+  claim if result is some(decision) { plan.keeps_rules(decision.split, recordings, history) }
+  claim if allowance is none {
+    result is some(decision)
+      and decision.untangling is none
+      and identical(decision.split, plan.make(recordings, history, targets))
+  }
+
+  claim if result is some(decision) and allowance is some(most) {
+    extra = held_count(decision.split) - held_count(plan.make(recordings, history, targets))
+    extra <= most.value() and has_fair_share(decision.split, targets)
+  }
+
   usual = plan.make(recordings, history, targets)
   most = allowance else return Decision { split: usual, untangling: none }
   split = plan.make_by(recordings, history, (earlier, is_newcomer) => {
@@ -31,12 +55,10 @@ pub fn decide(
   })
 
   // The search isn't trusted, so this goes by the split itself.
-  if not split.sides.has(:tuning) or not split.sides.has(:evaluation) { return none }
   extra = count_on(split, none) - count_on(usual, none)
-  percent = evaluation_percent(split)
-  if not allows(most, extra) or (percent - targets.evaluation).abs() > share_points { return none }
+  if not allows(most, extra) or not is_share_near(split, targets) { return none }
 
-  usual_percent = evaluation_percent(usual)
+  (usual_percent, percent) = (evaluation_percent(usual), evaluation_percent(split))
   Decision { split, untangling: Untangling { extra, allowance: most, usual_percent, percent } }
 }
 
@@ -47,7 +69,17 @@ fn evaluation_percent(split: Split) -> Int {
   nearest_percent(evaluated, evaluated + count_on(split, :tuning))
 }
 
+fn is_share_near(split: Split, targets: Targets) -> Bool {
+  claim result == has_fair_share(split, targets)
+
+  evaluated = count_on(split, :evaluation)
+  placed = evaluated + count_on(split, :tuning)
+  0 < evaluated < placed and miss_of(evaluated, placed, targets.evaluation, share_points) == 0
+}
+
 fn allows(allowance: Nat, extra: Int) -> Bool {
+  claim result == (extra <= allowance.value())
+
   most = allowance.to_u64() else return true
   i128(extra) <= i128(most)
 }
