@@ -906,13 +906,51 @@ fn check_blames(model: Model, named: [Text], stderr: Str) -> List<Text> {
   folders
 }
 
+// What a report shows: the number held out, evaluation's share, and whether that's an allowed one.
+fn overview_of(report: Str) -> (Int, Int?, Bool) {
+  row = report.lines().first_where(line => line.contains("all recordings")) else panic("no table")
+  numbers = row.words().map(word => word.trim_suffix("%").to_int())
+  is_near = numbers[5] is some(share) and numbers[6] is some(target) and (share - target).abs() <= 5
+  (
+    report.count("would join the two sides"),
+    numbers[5],
+    is_near and numbers[2] != 0 and numbers[4] != 0,
+  )
+}
+
+// Compares a command that has --untangle with the same one without it.
+fn check_untangling(untangled: CommandResult, usual: CommandResult, allowance: Int) {
+  if usual.stdout == "" {
+    expect untangled == usual
+    return
+  }
+
+  (usual_held, usual_share, was_allowed) = overview_of(usual.stdout)
+  if untangled.exit_code != 0 {
+    expect not was_allowed
+    return
+  }
+
+  (held, share, is_allowed) = overview_of(untangled.stdout)
+  expect is_allowed and usual_held <= held <= usual_held + allowance
+  expect untangled.stdout.contains(
+    "Held out {held - usual_held} more, of {allowance} allowed. "
+      + "Evaluation goes from {usual_share else panic("nothing is placed")}% to {share else never}%."
+  )
+}
+
 // Returns the changed folders that the build was refused for, if any.
-fn check_build(edit model: Model, out: Str, named: [Text]) -> List<Text> {
-  options = named.map(name => " --tuned {name}").join("")
+fn check_build(edit model: Model, out: Str, named: [Text], allowance: Int? = none) -> List<Text> {
+  tuned = named.map(name => " --tuned {name}").join("")
+  options = tuned + (allowance.map(most => " --untangle {most}") else "")
   (disk, recordings) = (snapshot("."), snapshot_of_recordings())
   preview = run_command("preview in" + options)
+  if allowance is some(most) {
+    check_untangling(preview, run_command("preview in" + tuned), most)
+  }
+
   expect run_command("build in {out}{options}") == preview
-  if model.refuses(named) {
+  if model.refuses(named, is_untangling: allowance is not none) {
     expect preview.exit_code == 1 and snapshot(".") == disk
     return []
   }
@@ -920,6 +958,12 @@ fn check_build(edit model: Model, out: Str, named: [Text]) -> List<Text> {
   if model.has_costly_changes(named) {
     expect preview.exit_code == 1 and preview.stdout == "" and snapshot(".") == disk
     return check_blames(model, named, preview.stderr)
+  }
+
+  // Whether there really is none is checked in untangling.tests.
+  if allowance is not none and preview.stderr.contains("found no allowed split") {
+    expect preview.exit_code == 1 and preview.stdout == "" and snapshot(".") == disk
+    return []
   }
 
   expect preview.exit_code == 0 and snapshot_of_recordings() == recordings
@@ -935,11 +979,16 @@ fn check_build(edit model: Model, out: Str, named: [Text]) -> List<Text> {
     }
   }
 
+  if allowance is not none {
+    untangled = Side.all.map(side => linked(side.name, out))
+    expect check_build(edit model, out, []) == []
+    expect Side.all.map(side => linked(side.name, out)) == untangled
+  }
+
   []
 }
 
-test "the command keeps the rules through any crops, edits, renames and uses of --tuned" (seed: u64)
-    with scenarios {
+fn check_random_changes(seed: u64, is_untangling: Bool) {
   with_tool(() => {
     var rng = random.new(seed), model = Model {}
     io.make_folders("in")
@@ -961,14 +1010,24 @@ test "the command keeps the rules through any crops, edits, renames and uses of 
       write_file("in/split-targets.json", "\{\"evaluation\": {rng.between(20, 80)}}")
       named = if rng.chance(0.3) { draw_names(edit rng, "r", folder_pool) } else { [] }
       out = if rng.chance(0.8) { "out" } else { "other" }
-      blamed = check_build(edit model, out, named)
+      allowance = if is_untangling and rng.chance(0.7) { some(rng.below(4)) } else { none }
+      blamed = check_build(edit model, out, named, allowance)
 
       // Confirming the folders that were named is enough.
       if not blamed.is_empty() and rng.chance(0.7) {
-        expect check_build(edit model, out, named + blamed) == []
+        expect check_build(edit model, out, named + blamed, allowance) == []
       }
     }
   })
+}
+
+test "the command keeps the rules through any crops, edits, renames and uses of --tuned" (seed: u64)
+    with scenarios {
+  check_random_changes(seed, is_untangling: false)
+}
+
+test "the command keeps the rules when builds are untangled too" (seed: u64) with scenarios {
+  check_random_changes(seed, is_untangling: true)
 }
 
 // Returns the newcomers that a report announces for a side.

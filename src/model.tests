@@ -47,9 +47,10 @@ fn Model.is_one_group(self) -> Bool {
 }
 
 // Whether a command that names these with --tuned should be refused, whatever has changed.
-pub fn Model.refuses(self, named: [Text]) -> Bool {
+pub fn Model.refuses(self, named: [Text], is_untangling: Bool) -> Bool {
   is_first = @tuned.is_empty() and @evaluated.is_empty() and named.is_empty()
-  @present.is_empty() or named.any(name => not @present.has(name)) or (is_first and @is_one_group())
+  if @present.is_empty() or named.any(name => not @present.has(name)) { return true }
+  is_first and not is_untangling and @is_one_group()
 }
 
 fn Model.tune(edit self, name: Text) {
