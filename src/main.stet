@@ -209,6 +209,8 @@ fn make_draft(folder: Path, options: Options) -> Draft {
   tracing.trace(edit recordings, edit history, options.tuned)
   Decision { split, untangling: untangled } = decide(recordings, history, targets, options.untangle)
     else fail problem(report.describe_no_split(targets))
+
+  // Each name that's given with --tuned is a recording's, so the plan has it in tuning.
   prove every name in options.tuned {
     history.tuning.has(name) and any recording in split.recordings { recording.name == name }
   }

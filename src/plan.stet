@@ -146,23 +146,14 @@ pub proof fn placements_last(
   require index < first.sides.size
   claim next.sides[index] == first.sides[index]
 
+  // Saving the plan taints nothing that it evaluates, and clears nothing that was tainted.
   recordings = first.recordings
   prove every i, recording in recordings {
     saved.tuning.has(recording.name) == (first.sides[i] == :tuning)
   }
 
-  prove every name, ties in saved.tuning {
-    every tie in ties { saved.remembers(name, tie) and first.has_tie(:tuning, tie) }
-  }
-
   prove every i, recording in recordings {
     if first.sides[i] == :evaluation { not is_tainted(recording, recordings, saved) }
-  }
-
-  prove every i in 0..recordings.size { first.sides[i] is none or next.sides[i] == first.sides[i] }
-  prove every tie in first.tuned_ties { next.tuned_ties.has(tie) }
-  prove every side: Side {
-    if first.is_tied_to(side, recordings[index]) { next.is_tied_to(side, recordings[index]) }
   }
 
   prove if is_tainted(recordings[index], recordings, earlier) {
