@@ -36,6 +36,30 @@ recording was cut from. **Back it up with the recordings,** since it's the only 
 tuned on. If you've tuned on a recording that no build put in tuning, say so once, with
 `splitter build RECORDINGS OUT --tuned NAME`. Tuning can't be undone, so preview first.
 
+## Untangling oversized groups
+A few visits between sites can tie a whole collection together, so that evaluation can't get its
+share. `--untangle N` lets `preview` and `build` hold out up to N more newcomers than they otherwise
+would. It works on first builds and later batches, and with `--tuned`.
+
+    splitter preview RECORDINGS --untangle 5
+    splitter build RECORDINGS OUT --untangle 5
+
+A split is allowed if it stays within N, has recordings on both sides, and gives evaluation a share
+within 5 points of its target. Nothing that was placed before moves, and each held-out newcomer has
+to share a room, wearer or take with each side. Of the allowed splits it prefers, in this order:
+1. one where every lighting and motion in evaluation is within 10 points of its target;
+2. the fewest held out;
+3. the best balance.
+
+Points are those between the rounded percentages in the Balance table. Since the mix comes first, a
+large N may be spent on it, so preview before you build. If no allowed split is found, the command
+exits with 1, prints no report and changes nothing. Give a larger N, set another target, or leave
+the option out. Later builds don't need the option to keep an untangled split.
+
+With up to 12 newcomers, the choice is exact. **With more, it searches, and may miss the best
+split,** or find none though there is one. But if the split without the option is allowed, it never
+does worse than that.
+
 ## When a tuning folder changes
 A folder is *changed* if the history has its name for tuning, and its own description gives a room,
 wearer or take that the history doesn't have for that name. If changed folders would withdraw a
@@ -96,6 +120,27 @@ The preview prints:
 
     7 recordings: 4 for tuning and 2 for evaluation in 3 groups, and 1 held out.
 
+Then Ann visits a new site, which would take all of it into tuning:
+
+    add dock di dim fast; add dock dan bright slow; add dock ann dim slow
+    echo '{"evaluation": 50}' > recordings/split-targets.json
+    splitter preview recordings --untangle 3
+
+That preview puts dock-dan and dock-di in evaluation, and ends:
+
+    Held out
+      dock-ann would join the two sides:
+        it shares wearer "ann" with lab-ann, which is in tuning
+        it shares room "dock" with dock-dan, which is in evaluation
+      lab-bob would join the two sides:
+        it shares room "lab" with lab-amy, which is in tuning
+        it shares wearer "bob" with hall-bob, which is in evaluation
+
+    Untangling
+      Held out 1 more, of 3 allowed. Evaluation goes from 22% to 50%.
+
+    10 recordings: 4 for tuning and 4 for evaluation in 4 groups, and 2 held out.
+
 ## What's proved
 Each of these holds for any recordings, history, targets and command line.
 
@@ -106,7 +151,7 @@ Each of these holds for any recordings, history, targets and command line.
   nothing else. That goes on after one of them is deleted or renamed, if a build has seen it and no
   other recording takes its name.
 
-**The plan**
+**The plan,** with or without `--untangle`
 - No chain of related recordings in the split has ends on different sides. Nor are two crops of one
   take on different sides, even if the recordings between them are held out or deleted.
 - A recording that was used for tuning stays there. No recording that shares a room, wearer or take
@@ -117,8 +162,16 @@ Each of these holds for any recordings, history, targets and command line.
 - A newcomer is held out only if it shares one of those with each side.
 - Each name that's given with `--tuned` is in the history that a build saves, and in tuning in the
   split that it links.
-- A command makes one plan, which uses no clock or outside randomness. The report that it prints
-  is made from that plan, and a build links the same plan.
+- A command decides on one plan, which uses no clock or outside randomness. The report that it
+  prints is made from that plan, and a build links the same plan.
+
+**Untangling**
+- A plan with `--untangle N` holds out at most N more than the plan without it, has recordings on
+  both sides, and gives evaluation a share within 5 points of its target. That's checked on every
+  run, and unless it passes, no report is printed, no history is saved and OUT isn't touched.
+- Once a build has saved a plan, planning the same recordings from that history leaves each one
+  where it is, given that their names differ. That the next build traces unchanged folders and that
+  history to the same takes is only tested.
 
 **Changed folders**
 - No report is printed, no history is saved and OUT isn't touched unless the check for changed
@@ -163,9 +216,13 @@ the disk to do what's asked, and suppose that no other program changes the folde
   with a plain version for up to 7. With more, it searches, and tries every split of the few
   that matter most. That may miss the best.
 - That the fewest newcomers are held out, and everything that the report says.
+- That `--untangle` finds an allowed split, and which one it prefers. With up to 12 newcomers, it's
+  compared with a plain version that tries every split. With more, it's compared with the split
+  without the option, and on collections of 600 from 10 sites, with every division by whole sites.
 
 One test runs the whole command against a plain model of the rules, through random additions, crops,
 edits, renames, deletions, spellings and uses of `--tuned`, and checks the links, the history and
-any refusal at each build.
+any refusal at each build. Another does so with `--untangle` too.
 
-A build of 300,000 recordings takes about 15 seconds.
+A build of 300,000 recordings takes about 15 seconds. Untangling 600 from 10 sites takes 1 to 4, and
+100,000 from 100 sites about 5 more than without the option.
