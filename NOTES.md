@@ -1,9 +1,14 @@
 # Notes
 
 ## Open questions
-- **Does a condition that evaluation lacks count toward `--untangle`'s 10 points?** It does: every
-  row of the Balance table counts, at the 0% that it shows. So a target above 10% for a condition
-  that no recording has leaves no split with the first preference, and the fewest are held out.
+- **Should a crop of an excluded recording still inherit that one's takes?** It does, even if no
+  build saw the recording before it was marked. The ticket has it count as if its folder weren't
+  there, but then the crop could be evaluated while its original take is in tuning, against rules 1
+  and 2. So an excluded description's `take` is still followed, and can withdraw an evaluation
+  recording by revealing a shared take. Its rooms and wearers tie nothing.
+- **Should a correction to an excluded tuning recording count?** It doesn't until the mark is taken
+  off, as with a folder that's been moved away, so it's never refused as a changed folder. Until
+  then, evaluation may have a room, wearer or take that only the correction gives.
 
 ## Rules that must always hold
 1. No room, wearer or original take is on both sides, so related recordings never straddle the
@@ -20,13 +25,15 @@
    an older history has one of them.
 8. A new description under a tuning recording's name never costs me an evaluation recording unless
    I've confirmed it with `--tuned`. One that would be withdrawn anyway isn't such a cost.
-9. A command that's refused for a changed folder, or for having no allowed split, changes nothing.
+9. A command that's refused for a changed folder, for having no allowed split, or because every
+   recording is excluded, changes nothing.
 10. A command that succeeds with `--untangle N` holds out at most N more than it would without it,
     and evaluation's share is within 5 points of its target.
 11. Untangling never moves or holds out a recording that was already placed or tuned on, and each
     one that it holds out is truly tied to both sides.
 12. After an untangled build, building the same recordings without the option leaves every one where
     it is.
+13. After a build, an excluded recording has no link on either side.
 
 ## Other rules
 - A recording's folder name counts as one of its takes. Unknown fields are ignored.
@@ -38,6 +45,10 @@
 - The targets, the history and a description may be links, but not to outside RECORDINGS. A broken
   one stops the command.
 - One unreadable description stops the command, and every such description is named.
+- `"exclude": null` is unreadable, like any other value but `true` and `false`.
+- An excluded recording's takes are added to what the history knows of its name, and none is
+  removed until the mark is taken off. They aren't used while a recording that isn't excluded has
+  that name in another spelling.
 - The history goes by folder name, so a renamed recording is a newcomer.
 - Correcting a tuning recording's description adds to what's remembered, and removes nothing. So
   does learning what it was cut from, even after it's been deleted.
@@ -60,6 +71,8 @@
   error, so the exit code is 0.
 - For untangling too, what was once tuned on ties a newcomer to tuning, even if it's gone. But only
   recordings that are present count toward "recordings on both sides".
+- Every row of the Balance table counts toward `--untangle`'s 10 points, even a condition that
+  evaluation lacks, at the 0% that it shows.
 - `--untangle 0` isn't the same as no option: it may choose another split, or refuse. N is written
   in digits alone, and may have up to 5,000 of them.
 - A hold-out's chain may end at a recording that's named with `--tuned` in the same run. With no
