@@ -11,7 +11,7 @@ pub data Problems { messages: List<Text> }
 pub fn problem(take message: Text) -> Problems { Problems { messages: [message] } }
 
 // Returns the recordings in order of name, as they're described. If any descriptions can't be read,
-// it fails with a message for each of them.
+// it fails with a message for each of them. It also fails if there are none to split.
 pub fn read_recordings(folder: Path) -> List<Recording> {
   // Each subfolder that isn't hidden is a recording, and none is left out.
   claim if succeeds {
@@ -23,6 +23,10 @@ pub fn read_recordings(folder: Path) -> List<Recording> {
   // Each has what was parsed from the description in its own folder.
   claim if succeeds {
     every described in result { was_read(folder, described) }
+  }
+
+  claim if succeeds {
+    any described in result { not described.is_excluded }
   }
 
   var recordings = List<Recording>(), messages = List<Text>()
@@ -54,6 +58,10 @@ pub fn read_recordings(folder: Path) -> List<Recording> {
   if not messages.is_empty() { fail Problems { messages } }
   if recordings.is_empty() {
     fail problem("{folder.display()}: no subfolders with a recording.json")
+  }
+
+  if recordings.all(each => each.is_excluded) {
+    fail problem("{folder.display()}: all of the recordings are excluded")
   }
 
   recordings

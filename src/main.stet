@@ -7,7 +7,7 @@ import ./changes
 import ./collection { Problems, problem }
 import ./history { History }
 import ./links
-import ./recording { are_traced, is_updated }
+import ./recording { are_traced, included_of, is_updated }
 import ./report
 import ./split { Side, Split }
 import ./tracing
@@ -56,11 +56,11 @@ claim before collection.read_targets(folder) { is_named_folder(folder) }
 claim before collection.read_history(folder) { is_named_folder(folder) }
 claim before collection.save_history(folder, _) { is_named_folder(folder) }
 
-// The recordings and targets that are planned are the ones that were read, and each crop has the
-// takes of its sources.
+// The recordings and targets that are planned are the ones that were read, less those that are
+// excluded, and each crop has the takes of its sources.
 claim before decide(recordings, history, targets, _) {
   last collection.read_recordings returned described
-    and are_traced(recordings, described, history.sources)
+    and are_traced(recordings, included_of(described), history.sources)
     and last collection.read_targets returned wanted
     and identical(targets, wanted)
 }
@@ -77,7 +77,7 @@ claim before collection.save_history(_, saved) { has_every_source(saved) }
 spec fn has_every_source(history: History) -> Bool {
   last collection.read_history returned earlier
     and last collection.read_recordings returned described
-    and is_updated(history.sources, earlier.sources, described)
+    and is_updated(history.sources, earlier.sources, included_of(described))
 }
 
 // All that a tuned recording was cut from counts as tuned on, even if that recording is gone.
@@ -159,7 +159,7 @@ spec fn has_no_losses() -> Bool {
   last cli.read<Command> returned command
     and last collection.read_recordings returned described
     and last collection.read_history returned earlier
-    and changes.find_losses(described, earlier, command.tuned()) returned []
+    and changes.find_losses(included_of(described), earlier, command.tuned()) returned []
 }
 
 // With no allowed split, no folder is made. Saving, linking and printing have their own claims.
@@ -201,6 +201,7 @@ data Draft { split: Split, history: History, report: Text }
 
 fn make_draft(folder: Path, options: Options) -> Draft {
   var recordings = collection.read_recordings(folder)
+  recordings.retain(each => not each.is_excluded)
   targets = collection.read_targets(folder)
   var history = collection.read_history(folder)
   losses = changes.find_losses(recordings, history, options.tuned)

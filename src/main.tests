@@ -1350,3 +1350,72 @@ test "a changed folder is refused with --untangle too" with scenarios {
     expect run_command("build in out --untangle 3") == blaming([("t1", `room "hall"`, "e1")])
   })
 }
+
+// Gives a recording's description the field "exclude", which it mustn't have yet.
+fn exclude(name: Str, value: Str = "true") {
+  path = "in/{name}/recording.json"
+  description = read_file(path) else panic("{name} isn't described")
+  write_file(path, "{description.trim_suffix("}")}, \"exclude\": {value}}")
+}
+
+test "a build unlinks an excluded recording, which returns once the mark is off" with scenarios {
+  with_tool(() => {
+    build_founders()
+    exclude("t2")
+    exclude("e1")
+    expect run_command("build in out").exit_code == 0
+    expect linked("tuning") == ["t1"] and linked("evaluation") == []
+
+    describe_founders()
+    expect not run_command("build in out").stdout.contains("New")
+    expect linked("tuning") == ["t1", "t2"] and linked("evaluation") == ["e1"]
+  })
+}
+
+test "what was tuned on still counts once it's excluded" with scenarios {
+  with_tool(() => {
+    build_founders()
+    exclude("t2")
+    describe("bridge", "hall", "amy")
+    expect run_command("build in out").stdout
+      .contains(`it shares wearer "amy" with t2, as it was when it was used for tuning`)
+    expect linked("tuning") == ["t1"] and linked("evaluation") == ["e1"]
+  })
+}
+
+test "an excluded recording can't be named with --tuned" with scenarios {
+  with_tool(() => {
+    describe_founders()
+    exclude("t2")
+    expect run_command("build in out --tuned t2")
+      == refusal("--tuned t2: no recording has that name")
+  })
+}
+
+test "an excluded description still has to be readable" with scenarios {
+  with_tool(() => {
+    describe("lab-ann", "lab", "ann", "dim", "fast")
+    describe("hall-bob", "hall", "bob", "dim", "fast")
+    describe("dock-di", "dock", "di", "dim", "fast")
+    exclude("dock-di", `"yes"`)
+    expect run_command("build in out")
+      == refusal(`in/dock-di/recording.json: "exclude": must be true or false`)
+
+    write_file("in/dock-di/recording.json", `{"exclude": true}`)
+    expect run_command("preview in") == refusal(`in/dock-di/recording.json: "room": is needed`)
+  })
+}
+
+test "if every recording is excluded, the command is refused and nothing changes" with scenarios {
+  with_tool(() => {
+    describe("lab-ann", "lab", "ann", "dim", "fast")
+    describe("hall-bob", "hall", "bob", "dim", "fast")
+    if each(false, true) { expect run_command("build in out").exit_code == 0 }
+    exclude("lab-ann")
+    exclude("hall-bob")
+    disk = snapshot(".")
+    expect run_command(each("preview in", "build in out", "build in out --untangle 1"))
+      == refusal("in: all of the recordings are excluded")
+    expect snapshot(".") == disk
+  })
+}

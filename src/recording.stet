@@ -6,7 +6,17 @@ import unicode
 // Something that makes recordings related when they share it. It holds a name from `name_of`.
 pub type Tie = room(Text) | wearer(Text) | original(Text)
 
-pub data Recording { name: Text, ties: List<Tie>, lighting: Text, motion: Text }
+pub data Recording {
+  name: Text,
+  ties: List<Tie>,
+  lighting: Text,
+  motion: Text,
+  is_excluded: Bool = false,
+}
+
+pub spec fn included_of(described: [Recording]) -> [Recording] {
+  described.filter(each => not each.is_excluded)
+}
 
 // Returns a name's plain form. Its case, its invisible characters and the spaces around it don't
 // count, and each run of white space inside it is one space.
@@ -26,7 +36,8 @@ pub table plain_tie(tie: Tie) -> Tie {
   :original(name) => :original(name_of(name))
 }
 
-// Every field is required, so that a misspelled one can't hide a tie. Other fields are ignored.
+// Every field but "exclude" is required, so that a misspelled one can't hide a tie. Other fields
+// are ignored.
 pub fn parse(name: Str, description: [u8]) -> Recording {
   claim if succeeds { result.name == name and result.ties.has(result.as_take()) }
 
@@ -44,6 +55,7 @@ pub fn parse(name: Str, description: [u8]) -> Recording {
     ties: ties.keys(),
     lighting: read_name(document.at("lighting")),
     motion: read_name(document.at("motion")),
+    is_excluded: document.root().get("exclude") is some(mark) and mark.bool(),
   }
 }
 

@@ -56,6 +56,26 @@ test "a description that could hide a tie is refused" {
   expect parse_fields(`"wearer": "ann", "take": "t1", ` + room) fails json.Error { .. }
 }
 
+const usual_ties = `"room": "lab", "wearer": "ann", "take": "t1"`
+
+test "a recording is excluded only if its description says true" {
+  usual = parse_fields(usual_ties)
+  expect not usual.is_excluded
+  expect parse_fields(usual_ties + `, "exclude": false`) == usual
+  expect parse_fields(usual_ties + `, "exclude": true`) == Recording { ..usual, is_excluded: true }
+  expect parse_fields(usual_ties + `, "exclude": true, "exclude": false`) fails json.Error { .. }
+}
+
+test "any other value of exclude is refused, and the field is named" {
+  value = each("null", `"true"`, `""`, "0", "1", "[true]", `{}`)
+  _ = parse_fields(usual_ties + `, "exclude": ` + value) catch e {
+    expect "{e}".contains("exclude")
+    return
+  }
+
+  panic("it was read")
+}
+
 test "a damaged description is read or refused, and never panics" (position: u8, new_byte: u8?) {
   var text = copy `{"room":["a"],"wearer":"b","take":"c","lighting":"d","motion":"e"}`.bytes
   index = Int(position) % text.size
