@@ -169,7 +169,7 @@ claim before links.prepare(_, _) { last decide returned some(_) }
 claim before decide(_, _, _, _) { decide never called }
 
 claim before io.write_stdout(text) {
-  any report.describe(split, history, targets, untangled) returned description {
+  any report.describe(split, history, targets, untangled, _) returned description {
     text == description.bytes
       and last decide(_, used, wanted, _) returned some(planned)
       and identical(used, history)
@@ -177,6 +177,12 @@ claim before io.write_stdout(text) {
       and identical(planned.split, split)
       and planned.untangling == untangled
   }
+}
+
+// The report is given the name of each excluded recording, and no other.
+claim before report.describe(_, _, _, _, names) {
+  last collection.read_recordings returned described
+    and names == described.filter(each => each.is_excluded).map(each => each.name)
 }
 
 // The output is only touched once it's been found to lie outside the folder of recordings.
@@ -201,6 +207,7 @@ data Draft { split: Split, history: History, report: Text }
 
 fn make_draft(folder: Path, options: Options) -> Draft {
   var recordings = collection.read_recordings(folder)
+  excluded = recordings.filter(each => each.is_excluded)
   recordings.retain(each => not each.is_excluded)
   targets = collection.read_targets(folder)
   var history = collection.read_history(folder)
@@ -217,7 +224,7 @@ fn make_draft(folder: Path, options: Options) -> Draft {
   }
 
   prove every name in options.tuned { split.has_named(:tuning, name) }
-  description = report.describe(split, history, targets, untangled)
+  description = report.describe(split, history, targets, untangled, excluded.map(each => each.name))
 
   // Going ahead would tie the whole collection to one side for good.
   if history.has_no_placements() and not Side.all.all(side => split.sides.has(side)) {

@@ -1419,3 +1419,154 @@ test "if every recording is excluded, the command is refused and nothing changes
     expect snapshot(".") == disk
   })
 }
+
+test "an excluded recording is listed, and is in no other part of the report" with scenarios {
+  with_tool(() => {
+    describe("lab-ann", "lab", "ann", "dim", "fast")
+    describe("lab-amy", "lab", "amy", "bright", "slow")
+    describe("yard-amy", "yard", "amy", "bright", "fast")
+    describe("yard-cy", "yard", "cy", "dim", "slow")
+    describe("hall-bob", "hall", "bob", "dim", "fast")
+    describe("hall-bea", "hall", "bea", "bright", "slow")
+    describe("lab-bob", "lab", "bob", "dark", "fast")
+    exclude("lab-bob")
+    write_file("in/split-targets.json", `{"evaluation": 33}`)
+    expect run_command("build in out") == success("""
+      New
+        tuning: lab-amy, lab-ann, yard-amy, yard-cy
+        evaluation: hall-bea, hall-bob
+
+      Excluded
+        lab-bob
+
+      Balance
+                         tuning       evaluation       target
+        all recordings        4  67%           2  33%     33%
+        lighting bright       2  50%           1  50%     50%
+        lighting dim          2  50%           1  50%     50%
+        motion fast           2  50%           1  50%     50%
+        motion slow           2  50%           1  50%     50%
+
+      Oversized groups
+        lab-amy and 3 more, in tuning. The smaller side has room for 2.
+          2 share room "lab"
+          2 share wearer "amy"
+          2 share room "yard"
+
+      6 recordings: 4 for tuning and 2 for evaluation in 2 groups, and 0 held out.
+      """)
+
+    describe("lab-bob", "lab", "bob", "dark", "fast")
+    exclude("lab-bob", "false")
+    expect run_command("preview in") == success("""
+      Balance
+                         tuning       evaluation       target
+        all recordings        4  67%           2  33%     33%
+        lighting bright       2  50%           1  50%     50%
+        lighting dim          2  50%           1  50%     50%
+        motion fast           2  50%           1  50%     50%
+        motion slow           2  50%           1  50%     50%
+
+      Oversized groups
+        lab-amy and 3 more, in tuning. The smaller side has room for 2.
+          2 share room "lab"
+          2 share wearer "amy"
+          2 share room "yard"
+
+      Held out
+        lab-bob would join the two sides:
+          it shares room "lab" with lab-amy, which is in tuning
+          it shares wearer "bob" with hall-bob, which is in evaluation
+
+      7 recordings: 4 for tuning and 2 for evaluation in 2 groups, and 1 held out.
+      """)
+
+    describe("lab-bob", "lab", "bob", "dark", "fast")
+    exclude("lab-bob")
+    exclude("hall-bea")
+    expect run_command("build in out") == success("""
+      Excluded
+        hall-bea
+        lab-bob
+
+      Balance
+                         tuning       evaluation        target
+        all recordings        4  80%           1   20%     33%
+        lighting bright       2  50%           0    0%     40%  missing from evaluation
+        lighting dim          2  50%           1  100%     60%
+        motion fast           2  50%           1  100%     60%
+        motion slow           2  50%           0    0%     40%  missing from evaluation
+
+      Oversized groups
+        lab-amy and 3 more, in tuning. The smaller side has room for 2.
+          2 share room "lab"
+          2 share wearer "amy"
+          2 share room "yard"
+
+      5 recordings: 4 for tuning and 1 for evaluation in 2 groups, and 0 held out.
+      """)
+
+    describe("hall-bea", "hall", "bea", "bright", "slow")
+    expect run_command("build in out") == success("""
+      Excluded
+        lab-bob
+
+      Balance
+                         tuning       evaluation       target
+        all recordings        4  67%           2  33%     33%
+        lighting bright       2  50%           1  50%     50%
+        lighting dim          2  50%           1  50%     50%
+        motion fast           2  50%           1  50%     50%
+        motion slow           2  50%           1  50%     50%
+
+      Oversized groups
+        lab-amy and 3 more, in tuning. The smaller side has room for 2.
+          2 share room "lab"
+          2 share wearer "amy"
+          2 share room "yard"
+
+      6 recordings: 4 for tuning and 2 for evaluation in 2 groups, and 0 held out.
+      """)
+  })
+}
+
+test "an excluded recording doesn't count toward --untangle" with scenarios {
+  with_tool(() => {
+    describe_session("lab", "ann", "dim bright dim bright")
+    describe_session("lab", "amy", "dim bright dim bright")
+    describe_session("hall", "bob", "dim bright")
+    describe_session("lab", "bob", "dim dim")
+    exclude("lab-bob-2")
+    expect run_command("preview in --untangle 1") == success("""
+      New
+        tuning: lab-amy-1, lab-amy-2, lab-amy-3, lab-amy-4, lab-ann-1, lab-ann-2, lab-ann-3, lab-ann-4
+        evaluation: hall-bob-1, hall-bob-2
+
+      Excluded
+        lab-bob-2
+
+      Balance
+                         tuning        evaluation        target
+        all recordings        8   80%           2   20%     20%
+        lighting bright       4   50%           1   50%     50%
+        lighting dim          4   50%           1   50%     50%
+        motion fast           8  100%           2  100%    100%
+
+      Oversized groups
+        lab-amy-1 and 7 more, in tuning. The smaller side has room for 2.
+          8 share room "lab"
+          4 share wearer "amy"
+          4 share wearer "ann"
+
+      Held out
+        lab-bob-1 would join the two sides:
+          it shares room "lab" with lab-amy-1, which is in tuning
+          it shares wearer "bob" with hall-bob-1, which is in evaluation
+
+      Untangling
+        Held out 1 more, of 1 allowed. Evaluation goes from 0% to 20%.
+
+      11 recordings: 8 for tuning and 2 for evaluation in 2 groups, and 1 held out.
+      """)
+  })
+}

@@ -15,16 +15,18 @@ import ./untangling { Untangling }
 // The number of ties that are blamed for an oversized group.
 const ties_shown = 3
 
-// `history` is the one that the split was planned from.
+// `history` is the one that the split was planned from, and `excluded` names what was left out.
 pub fn describe(
   split: Split,
   history: History,
   targets: Targets,
   untangled: Untangling? = none,
+  excluded: [Text] = [],
 ) -> Text uses nothing {
   found = groups.find(split, index => split.sides[index] is not none)
   goals = targets.goals(split.recordings, found.flat_map(group => group.members))
   section("New", new_lines(split, history, found))
+    + section("Excluded", excluded)
     + section("Balance", balance_lines(split, goals))
     + section("Oversized groups", oversized_lines(split, found, goals[0]))
     + section("Held out", held_lines(split, history))
