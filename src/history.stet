@@ -1,14 +1,14 @@
 // What earlier builds have placed and seen. No placement is ever removed from it.
 import json { Json }
 import ./recording {
-  Recording, Sources, Tie, are_plain_sources, has_takes_of_sources, inherit, plain_sources,
-  plain_tie,
+  Recording, Sources, Tie, are_plain_sources, extend_sources, has_takes_of_sources, inherit,
+  is_extended, plain_sources, plain_tie,
 }
 import ./split { Side, Split }
 
 // `tuning` has every recording that was ever used for tuning, with every tie that it has had since.
 // `evaluation` names those that were ever placed there. `sources` says what each recording was cut
-// from when a build last saw it, even if it was held out.
+// from when a build last saw it, even if it was held out or excluded.
 pub data History { tuning: Map<Text, Set<Tie>>, evaluation: Set<Text>, sources: Sources = Map() }
 
 pub History is Json { is_saved = true }
@@ -156,6 +156,22 @@ pub fn History.mark_tuned(edit self, recording: Recording) {
   }
 
   @tuning.get_or_insert(recording.name, Set()).extend(recording.ties)
+}
+
+// Whether this is an earlier history with the takes of the excluded recordings added, apart from
+// those in tuning.
+pub spec fn History.notes_excluded(self, earlier: History, excluded: [Recording]) -> Bool {
+  identical(@tuning, earlier.tuning)
+    and identical(@evaluation, earlier.evaluation)
+    and is_extended(@sources, earlier.sources, excluded.filter(each => not @tuning.has(each.name)))
+}
+
+// A crop of an excluded recording is still cut from that one's takes. But a tuning folder's new
+// take could withdraw a recording without the user's word, so it waits until the mark is off.
+pub fn History.note_excluded(edit self, excluded: [Recording]) {
+  claim @notes_excluded(old self, excluded)
+
+  extend_sources(edit @sources, excluded.filter(each => not @tuning.has(each.name)))
 }
 
 // Whether everything that was tuned on has the takes that it was cut from.

@@ -7,7 +7,7 @@ import ./changes
 import ./collection { Problems, problem }
 import ./history { History }
 import ./links
-import ./recording { are_traced, included_of, is_updated }
+import ./recording { are_traced, excluded_of, included_of, is_updated }
 import ./report
 import ./split { Side, Split }
 import ./tracing
@@ -70,14 +70,23 @@ claim before decide(_, _, _, allowance) {
   last cli.read<Command> returned command and allowance == command.allowance()
 }
 
-// What a recording was cut from is still known after it's been deleted or renamed.
+// What a recording was cut from is still known after it's been deleted, renamed or excluded.
 claim before decide(_, history, _, _) { has_every_source(history) }
 claim before collection.save_history(_, saved) { has_every_source(saved) }
 
 spec fn has_every_source(history: History) -> Bool {
+  last collection.read_recordings returned described
+    and any changes.find_losses(_, known, _) returned _ {
+      is_history_as_read(known)
+        and is_updated(history.sources, known.sources, included_of(described))
+    }
+}
+
+// Whether this is the history that was read, with the excluded recordings' takes added.
+spec fn is_history_as_read(known: History) -> Bool {
   last collection.read_history returned earlier
     and last collection.read_recordings returned described
-    and is_updated(history.sources, earlier.sources, included_of(described))
+    and known.notes_excluded(earlier, excluded_of(described))
 }
 
 // All that a tuned recording was cut from counts as tuned on, even if that recording is gone.
@@ -158,8 +167,9 @@ claim before links.update(_, _, _) { has_no_losses() }
 spec fn has_no_losses() -> Bool {
   last cli.read<Command> returned command
     and last collection.read_recordings returned described
-    and last collection.read_history returned earlier
-    and changes.find_losses(included_of(described), earlier, command.tuned()) returned []
+    and any changes.find_losses(checked, known, tuned) returned [] {
+      checked == included_of(described) and is_history_as_read(known) and tuned == command.tuned()
+    }
 }
 
 // With no allowed split, no folder is made. Saving, linking and printing have their own claims.
@@ -182,7 +192,7 @@ claim before io.write_stdout(text) {
 // The report is given the name of each excluded recording, and no other.
 claim before report.describe(_, _, _, _, names) {
   last collection.read_recordings returned described
-    and names == described.filter(each => each.is_excluded).map(each => each.name)
+    and names == excluded_of(described).map(each => each.name)
 }
 
 // The output is only touched once it's been found to lie outside the folder of recordings.
@@ -211,6 +221,7 @@ fn make_draft(folder: Path, options: Options) -> Draft {
   recordings.retain(each => not each.is_excluded)
   targets = collection.read_targets(folder)
   var history = collection.read_history(folder)
+  history.note_excluded(excluded)
   losses = changes.find_losses(recordings, history, options.tuned)
   if not losses.is_empty() { fail Problems { messages: losses.map(report.describe_loss) } }
 

@@ -1570,3 +1570,84 @@ test "an excluded recording doesn't count toward --untangle" with scenarios {
       """)
   })
 }
+
+test "a crop of an excluded crop of a tuning take isn't evaluated" with scenarios {
+  with_tool(() => {
+    build_founders()
+    if each(false, true) {
+      describe("crop", "hall", "bob")
+      expect run_command("build in out").stdout.starts_with("New\n  evaluation: crop\n")
+    }
+
+    describe_crop("crop", "yard", "cy", "t1")
+    exclude("crop")
+    describe_crop("recrop", "hall", "bob", "crop")
+    expect run_command("build in out").stdout.contains(`it shares take "t1" with t1`)
+    expect linked("evaluation") == ["e1"]
+
+    io.remove_tree("in/crop")
+    expect run_command("build in out").stdout.contains("recrop would join the two sides")
+    expect linked("evaluation") == ["e1"]
+  })
+}
+
+test "an excluded recording doesn't tie its own takes together, unless it has a crop"
+    with scenarios {
+  with_tool(() => {
+    build_founders()
+    write_file(
+      "in/montage/recording.json",
+      `{"room": "lab", "wearer": "bob", "take": ["t1", "e1"], "lighting": "dim", "motion": "slow"}`,
+    )
+    exclude("montage")
+    expect run_command("build in out").stdout.ends_with("in 2 groups, and 0 held out.\n")
+
+    describe_crop("crop", "yard", "cy", "montage")
+    expect run_command("build in out").stdout.contains("crop would join the two sides")
+    expect linked("tuning") == ["t1", "t2"] and linked("evaluation") == ["e1"]
+  })
+}
+
+test "a take that a build has seen isn't forgotten until the mark is off" with scenarios {
+  with_tool(() => {
+    build_founders()
+    describe_crop("crop", "hall", "bob", "t1")
+    describe_crop("recrop", "hall", "bob", "crop")
+    expect run_command("build in out").exit_code == 0
+
+    describe("crop", "hall", "bob")
+    exclude("crop")
+    expect run_command("build in out").stdout.contains("recrop would join the two sides")
+    history = read_file("in/split-history.json")
+    expect run_command("build in out").exit_code == 0
+    expect read_file("in/split-history.json") == history
+
+    describe("crop", "hall", "bob")
+    expect run_command("build in out").exit_code == 0
+    expect linked("evaluation") == ["crop", "e1", "recrop"]
+  })
+}
+
+test "a changed folder costs nothing while it's excluded, and is refused once it isn't"
+    with scenarios {
+  with_tool(() => {
+    build_before_changes()
+    describe_crop("t1", "hall", "ann", "e2")
+    exclude("t1")
+    expect run_command("build in out").exit_code == 0
+    expect linked("tuning") == [] and linked("evaluation") == ["e1", "e2"]
+
+    describe_crop("t1", "hall", "ann", "e2")
+    expect run_command("build in out") == blaming([("t1", `room "hall"`, "e1")])
+  })
+}
+
+test "a changed folder is blamed for a take that leads through an excluded one" with scenarios {
+  with_tool(() => {
+    build_before_changes()
+    describe_crop("middle", "attic", "di", "e2")
+    exclude("middle")
+    describe_crop("t1", "lab a", "ann", "middle")
+    expect run_command("build in out") == blaming([("t1", `take "middle"`, "e2")])
+  })
+}

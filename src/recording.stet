@@ -18,6 +18,10 @@ pub spec fn included_of(described: [Recording]) -> [Recording] {
   described.filter(each => not each.is_excluded)
 }
 
+pub spec fn excluded_of(described: [Recording]) -> [Recording] {
+  described.filter(each => each.is_excluded)
+}
+
 // Returns a name's plain form. Its case, its invisible characters and the spaces around it don't
 // count, and each run of white space inside it is one space.
 pub fn name_of(written: Str) -> Text {
@@ -153,6 +157,27 @@ pub fn update_sources(edit sources: Sources, described: [Recording]) {
     }
 
     sources[name] = takes
+  }
+}
+
+// Whether `sources` has all that it had earlier, what's described, and nothing else.
+pub spec fn is_extended(sources: Sources, earlier: Sources, described: [Recording]) -> Bool {
+  every name: Text {
+    every original: Text {
+      is_cut_from(name, original, sources)
+        == (is_cut_from(name, original, earlier) or is_described(name, original, described))
+    }
+  }
+}
+
+pub fn extend_sources(edit sources: Sources, described: [Recording]) {
+  claim is_extended(sources, old sources, described)
+
+  for at, recording in described {
+    invariant is_extended(sources, old sources, described[..at])
+
+    edit takes = sources.get_or_insert(name_of(recording.name), [])
+    takes.append(takes_in(recording.ties).filter(original => not takes.has(original)))
   }
 }
 
