@@ -988,11 +988,33 @@ fn check_build(edit model: Model, out: Str, named: [Text], allowance: Int? = non
   []
 }
 
-fn check_random_changes(seed: u64, is_untangling: Bool) {
+// Takes every mark off, and returns the names that had one.
+fn include_all(edit model: Model) -> List<Text> {
+  names = model.excluded.keys()
+  for name in names {
+    path = "in/{name}/recording.json"
+    write_file(path, (read_file(path) else never).replace(`, "exclude": true`, ""))
+    model.present[name] = model.excluded.swap_remove(name) else never
+  }
+
+  names
+}
+
+// A recording that was excluded from the last build is likely to be again.
+fn exclude_at_random(edit rng: random.Rng, edit model: Model, earlier: [Text]) {
+  for name in model.present.keys() {
+    if not rng.chance(if earlier.has(name) { 0.6 } else { 0.25 }) { continue }
+    exclude(name)
+    model.excluded[name] = model.present.swap_remove(name) else never
+  }
+}
+
+fn check_random_changes(seed: u64, is_untangling: Bool, is_excluding: Bool = false) {
   with_tool(() => {
     var rng = random.new(seed), model = Model {}
     io.make_folders("in")
     for _ in 0..5 {
+      marked = include_all(edit model)
       for _ in 0..rng.below(7) {
         (name, other) = ("r{rng.below(folder_pool)}", "r{rng.below(folder_pool)}")
         if not model.present.has(name) or rng.chance(0.5) {
@@ -1006,6 +1028,7 @@ fn check_random_changes(seed: u64, is_untangling: Bool) {
         }
       }
 
+      if is_excluding { exclude_at_random(edit rng, edit model, marked) }
       if io.exists("in/split-history.json") and rng.chance(0.3) { disguise_history(edit rng) }
       write_file("in/split-targets.json", "\{\"evaluation\": {rng.between(20, 80)}}")
       named = if rng.chance(0.3) { draw_names(edit rng, "r", folder_pool) } else { [] }
@@ -1028,6 +1051,11 @@ test "the command keeps the rules through any crops, edits, renames and uses of 
 
 test "the command keeps the rules when builds are untangled too" (seed: u64) with scenarios {
   check_random_changes(seed, is_untangling: true)
+}
+
+test "the command keeps the rules as recordings are excluded and put back" (seed: u64)
+    with scenarios {
+  check_random_changes(seed, is_untangling: each(false, true), is_excluding: true)
 }
 
 // Returns the newcomers that a report announces for a side.

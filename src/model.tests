@@ -6,17 +6,33 @@ pub data Description { rooms: List<Text>, wearers: List<Text>, takes: List<Text>
 
 // `tuned` and `evaluated` are what the history should hold. `seen` has each recording as a build
 // last saw it, since footage is still cut from its source after that one is deleted or renamed.
+// A recording that's `excluded` isn't `present`.
 pub data Model {
   present: Map<Text, Description> = Map(),
+  excluded: Map<Text, Description> = Map(),
   tuned: Map<Text, Set<Tie>> = Map(),
   evaluated: Set<Text> = Set(),
   seen: Map<Text, Description> = Map(),
 }
 
+// What `seen` becomes if a build goes ahead. An excluded recording loses no take, and one that was
+// tuned on gains none.
+fn Model.known(self) -> Map<Text, Description> {
+  var known = copy @seen
+  for name, description in @present { known[name] = description }
+  for name, description in @excluded {
+    if not @tuned.has(name) {
+      known.get_or_insert(name, description).takes += description.takes
+    }
+  }
+
+  known
+}
+
 // These takes, and every one that they were cut from.
 fn Model.with_sources(self, named: [Text]) -> Set<Tie> {
-  var known = copy @seen, takes = Set.of(named)
-  for crop, description in @present { known[crop] = description }
+  known = @known()
+  var takes = Set.of(named)
   for _ in 0..known.size {
     for crop, description in known {
       if takes.has(crop) { takes.extend(description.takes) }
@@ -64,7 +80,7 @@ fn Model.touches_tuning(self, name: Text) -> Bool {
 
 // Takes in what a build learns of tuning before it places anything.
 fn Model.catch_up(edit self, named: [Text]) {
-  for name, description in @present { @seen[name] = description }
+  @seen = @known()
 
   // Tuning on a take is tuning on all that it's cut from, whenever that comes to light.
   for name in @tuned.keys() {
@@ -132,6 +148,12 @@ pub fn Model.check_build(
 ) {
   expect (tuning + evaluation).all(name => @present.has(name))
   @catch_up(named)
+
+  // The excluded recordings are listed in order, just before the balance.
+  listed = @excluded.keys().sorted().map(name => "  {name}\n").join("")
+  expect report.contains("Excluded") == not @excluded.is_empty()
+  expect @excluded.is_empty() or report.contains("Excluded\n{listed}\nBalance\n")
+  expect report.contains("\n{@present.size} recording")
 
   // What was ever tuned on is in tuning.
   for name in @present.keys() {

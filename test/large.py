@@ -79,6 +79,21 @@ assert held and report.count("would join the two sides") == len(held)
 for side_ties in (ties(later_tuning), ties(later_evaluation)):
     assert all(ties([name]) & side_ties for name in held)
 
+# Then a third of the recordings are excluded, and put back.
+def mark(names, is_excluded):
+    for name in names:
+        with open(f"in/{name}/recording.json", "w") as file:
+            json.dump({**described[name], "exclude": is_excluded}, file)
+
+
+excluded = held | set(sorted(described)[::3])
+mark(excluded, True)
+report, _, _ = build(later_tuning - excluded, later_evaluation - excluded)
+listed = "".join(f"  {name}\n" for name in sorted(excluded))
+assert report.startswith(f"Excluded\n{listed}\nBalance\n")
+mark(excluded, False)
+assert build(later_tuning, later_evaluation)[1:] == (later_tuning, later_evaluation)
+
 # Then half of the tuning folders are reused for recordings in evaluation's rooms.
 rooms = sorted({described[name]["room"] for name in later_evaluation})
 reused = sorted(later_tuning)[::2]
