@@ -157,6 +157,13 @@ claim before links.update(_, _, split) {
     and every name in command.tuned() { split.has_named(:tuning, name) }
 }
 
+// Only a recording that isn't excluded is given a link, or keeps one.
+claim before links.update(_, _, split) {
+  last collection.read_recordings returned described and every recording in split.recordings {
+    any own in described { own.name == recording.name and not own.is_excluded }
+  }
+}
+
 // No report is printed and nothing is changed until the folders, as they were read, have been found
 // to cost no evaluation recording without the user's word.
 claim before io.write_stdout(_) { has_no_losses() }
