@@ -36,6 +36,27 @@ recording was cut from. **Back it up with the recordings,** since it's the only 
 tuned on. If you've tuned on a recording that no build put in tuning, say so once, with
 `splitter build RECORDINGS OUT --tuned NAME`. Tuning can't be undone, so preview first.
 
+## Excluding a bad recording
+To keep a recording out of the results without moving its folder, add `"exclude": true`:
+
+    {"room": "lab", "wearer": "bob", "take": "lab-bob", "lighting": "dim", "motion": "slow",
+     "exclude": true}
+
+The five usual fields are still required. `false` is the same as no field, and any other value is
+refused. An excluded recording counts as if its folder weren't there: it's on neither side, a build
+removes its link, and it isn't counted anywhere or known to `--tuned`. Take the mark off, and it's
+like a folder that has been put back. The report lists each one, just before the balance:
+
+    Excluded
+      dock-di
+      lab-bob
+
+If every recording is excluded, the command exits with 1, prints no report and changes nothing.
+
+Excluding doesn't undo tuning, so what shares a room, wearer or take with an excluded tuning
+recording still stays out of evaluation. And **a crop of an excluded recording still has that one's
+takes,** even if no build saw it before it was marked, since it's the same footage.
+
 ## Untangling oversized groups
 A few visits between sites can tie a whole collection together, so that evaluation can't get its
 share. `--untangle N` lets `preview` and `build` hold out up to N more newcomers than they otherwise
@@ -77,13 +98,15 @@ evaluation folders holding recordings that are tied to tuning, it counts as edit
 can go ahead and lose them for good. If a preview shows withdrawals that you don't expect, put the
 names back before you build.
 
-## Three ways that it can still leak
+## Four ways that it can still leak
 - A take may name no known recording, so a crop loses its tie if its take is misspelled or its
   source is deleted before a build has seen it: check the spelling, and build before you delete one.
 - A first build needn't be asked for, so if the history is lost and OUT is new or empty, a build
   starts afresh and may evaluate what was tuned on: restore the history from your backup first.
 - A build updates only the OUT that it's given, so another may still have evaluation links to what's
   since been tuned on: keep one OUT, or build each again before you use it.
+- A correction to a tuning recording's description doesn't count while it's excluded, so evaluation
+  may have the room, wearer or take that you add: correct it and build before you exclude it.
 
 ## An example
     add() {
@@ -145,18 +168,19 @@ That preview puts dock-dan and dock-di in evaluation, and ends:
 Each of these holds for any recordings, history, targets and command line.
 
 **Reading**
-- The recordings that are planned are exactly the subfolders of RECORDINGS that aren't hidden, each
-  with what was parsed from its own description.
+- The recordings that are planned are exactly the subfolders of RECORDINGS that aren't hidden or
+  excluded, each with what was parsed from its own description.
 - A crop has every take of the recordings that it was cut from, however many cuts away, and gains
   nothing else. That goes on after one of them is deleted or renamed, if a build has seen it and no
-  other recording takes its name.
+  other recording takes its name. An excluded one passes on the takes that the history has for it
+  and, unless it's in tuning, those in its description, if no other recording has its name.
 
 **The plan,** with or without `--untangle`
 - No chain of related recordings in the split has ends on different sides. Nor are two crops of one
-  take on different sides, even if the recordings between them are held out or deleted.
+  take on different sides, even if the recordings between them are held out, deleted or excluded.
 - A recording that was used for tuning stays there. No recording that shares a room, wearer or take
-  with it, as it was described at any build since, is planned for evaluation. Its takes include all
-  that it turns out to be cut from, even after it's been deleted.
+  with it, as it was described at any build since that didn't exclude it, is planned for evaluation.
+  Its takes include all that it turns out to be cut from, even after it's been deleted.
 - A recording in evaluation stays there, unless it's tuned on or shares one of those with a
   recording that the history has for tuning. In the second case it goes on neither side.
 - A newcomer is held out only if it shares one of those with each side.
@@ -175,7 +199,8 @@ Each of these holds for any recordings, history, targets and command line.
 
 **Changed folders**
 - No report is printed, no history is saved and OUT isn't touched unless the check for changed
-  folders, given the recordings and the history that were read, has blamed none.
+  folders, given the recordings that aren't excluded and the history that was read, with the
+  excluded ones' takes added, has blamed none.
 - A folder is only blamed for a room, wearer or take of its own that the history doesn't have for
   its name, and never if it's named with `--tuned`.
 - It's always blamed if it shares that with a recording that the check has found would otherwise
@@ -192,7 +217,8 @@ Each of these holds for any recordings, history, targets and command line.
 **The folders**
 - When a build exits with 0, each recording that's planned for a side has had its link made there,
   or found already there, leading to its own folder. All else that was listed there has been
-  removed, unless it's hidden.
+  removed, unless it's hidden. So an excluded recording has no link, given that the folders' names
+  differ.
 - Even in a build that's cut short, each link that's made is a planned one, and none is made until
   the stale links on both sides are removed and synced.
 - A preview writes no file. A build only saves the history, makes OUT and its two folders, and makes
@@ -208,6 +234,7 @@ the disk to do what's asked, and suppose that no other program changes the folde
   leads to them by a link, or that finds them in OUT/tuning.
 - That a command is refused exactly when changed folders would cost an evaluation recording, and
   what it then says.
+- That `"exclude"` is read as it's written, and what's said if every recording is excluded.
 - That crashes and simultaneous builds leave no leak.
 - That a build prints what its preview did, with up to thousands of groups.
 - That a valid command succeeds, that a build refuses an OUT that the history doesn't account for,
@@ -222,7 +249,7 @@ the disk to do what's asked, and suppose that no other program changes the folde
 
 One test runs the whole command against a plain model of the rules, through random additions, crops,
 edits, renames, deletions, spellings and uses of `--tuned`, and checks the links, the history and
-any refusal at each build. Another does so with `--untangle` too.
+any refusal at each build. Another does so with `--untangle` too, and a third with exclusions.
 
 A build of 300,000 recordings takes about 15 seconds. Untangling 600 from 10 sites takes 1 to 4, and
 100,000 from 100 sites about 5 more than without the option.
