@@ -98,9 +98,11 @@ evaluation folders holding recordings that are tied to tuning, it counts as edit
 can go ahead and lose them for good. If a preview shows withdrawals that you don't expect, put the
 names back before you build.
 
-## Four ways that it can still leak
+## Five ways that it can still leak
 - A take may name no known recording, so a crop loses its tie if its take is misspelled or its
   source is deleted before a build has seen it: check the spelling, and build before you delete one.
+- A crop loses its source's takes if the source is deleted, renamed or excluded, and another
+  recording has that name in any spelling: don't reuse the name of a recording that has crops.
 - A first build needn't be asked for, so if the history is lost and OUT is new or empty, a build
   starts afresh and may evaluate what was tuned on: restore the history from your backup first.
 - A build updates only the OUT that it's given, so another may still have evaluation links to what's
@@ -165,25 +167,29 @@ That preview puts dock-dan and dock-di in evaluation, and ends:
     10 recordings: 4 for tuning and 4 for evaluation in 4 groups, and 2 held out.
 
 ## What's proved
-Each of these holds for any recordings, history, targets and command line.
+These rules hold for any input. But they go by what the descriptions and the history say, so **none
+of them rules out the five leaks above.** Two names count as the same only if they have the same
+plain form, and working that out is only tested.
 
 **Reading**
-- The recordings that are planned are exactly the subfolders of RECORDINGS that aren't hidden or
-  excluded, each with what was parsed from its own description.
-- A crop has every take of the recordings that it was cut from, however many cuts away, and gains
-  nothing else. That goes on after one of them is deleted or renamed, if a build has seen it and no
-  other recording takes its name. An excluded one passes on the takes that the history has for it
-  and, unless it's in tuning, those in its description, if no other recording has its name.
+- Every subfolder of RECORDINGS is planned from its own description, unless it's hidden, excluded or
+  a link. Nothing else is planned.
+- A crop inherits every known take of the recordings that it was cut from, however many cuts away,
+  and nothing else.
+- A deleted, renamed or excluded recording still passes on the takes that the history has for it,
+  until another recording has its name. An excluded one that isn't in tuning also passes on those in
+  its description.
 
 **The plan,** with or without `--untangle`
-- No chain of related recordings in the split has ends on different sides. Nor are two crops of one
-  take on different sides, even if the recordings between them are held out, deleted or excluded.
-- A recording that was used for tuning stays there. No recording that shares a room, wearer or take
-  with it, as it was described at any build since that didn't exclude it, is planned for evaluation.
-  Its takes include all that it turns out to be cut from, even after it's been deleted.
-- A recording in evaluation stays there, unless it's tuned on or shares one of those with a
-  recording that the history has for tuning. In the second case it goes on neither side.
-- A newcomer is held out only if it shares one of those with each side.
+- No chain of related recordings in the split has ends on different sides. Two crops that inherit
+  the same take are related, even if the recordings between them are held out, deleted or excluded.
+- A recording that was used for tuning stays there, as long as it's present and isn't excluded.
+- Evaluation has no room, wearer or take that a build has recorded for tuning, even if that recording
+  has since been edited, deleted or excluded. Nor does it have a take that the recording later turns
+  out to be cut from.
+- A recording in evaluation stays there, as long as it's present and isn't excluded or tuned on. But
+  if it shares a room, wearer or take with tuning, past or present, it goes on neither side.
+- A newcomer is held out only if it shares a room, wearer or take with each side.
 - Each name that's given with `--tuned` is in the history that a build saves, and in tuning in the
   split that it links.
 - A command decides on one plan, which uses no clock or outside randomness. The report that it
@@ -193,18 +199,19 @@ Each of these holds for any recordings, history, targets and command line.
 - A plan with `--untangle N` holds out at most N more than the plan without it, has recordings on
   both sides, and gives evaluation a share within 5 points of its target. That's checked on every
   run, and unless it passes, no report is printed, no history is saved and OUT isn't touched.
-- Once a build has saved a plan, planning the same recordings from that history leaves each one
-  where it is, given that their names differ. That the next build traces unchanged folders and that
-  history to the same takes is only tested.
+- Once a build has saved a plan, planning the same recordings with the same takes leaves each one
+  where it is, even without the option. That unchanged folders get the same takes again is only
+  tested.
 
 **Changed folders**
-- No report is printed, no history is saved and OUT isn't touched unless the check for changed
-  folders, given the recordings that aren't excluded and the history that was read, with the
-  excluded ones' takes added, has blamed none.
-- A folder is only blamed for a room, wearer or take of its own that the history doesn't have for
-  its name, and never if it's named with `--tuned`.
-- It's always blamed if it shares that with a recording that the check has found would otherwise
-  stay in evaluation. Finding those, and following a new take to its sources, is only tested.
+- If a changed folder is blamed for a withdrawal, no report is printed, no history is saved and OUT
+  isn't touched. That check is never skipped.
+- A folder is only blamed for a room, wearer or take that's new in its own description, and never if
+  it's named with `--tuned`.
+- Otherwise it's always blamed if it shares the new one with a recording that was found to be staying
+  in evaluation. Finding those recordings, and following a new take to its sources, is only tested.
+- **The check doesn't protect an evaluation recording that's excluded or moved away.** A change can
+  go ahead meanwhile, and that recording is then withdrawn when it comes back.
 
 **The history**
 - A build plans from the history and the targets in RECORDINGS, and only does without one if its
@@ -215,10 +222,8 @@ Each of these holds for any recordings, history, targets and command line.
   history. Only then does it start on the links.
 
 **The folders**
-- When a build exits with 0, each recording that's planned for a side has had its link made there,
-  or found already there, leading to its own folder. All else that was listed there has been
-  removed, unless it's hidden. So an excluded recording has no link, given that the folders' names
-  differ.
+- When a build exits with 0, each side of its OUT has a link to each recording that's planned for
+  that side, and nothing else but hidden files. So an excluded recording has no link there.
 - Even in a build that's cut short, each link that's made is a planned one, and none is made until
   the stale links on both sides are removed and synced.
 - A preview writes no file. A build only saves the history, makes OUT and its two folders, and makes
