@@ -1679,3 +1679,58 @@ test "a changed folder is blamed for a take that leads through an excluded one" 
     expect run_command("build in out") == blaming([("t1", `take "middle"`, "e2")])
   })
 }
+
+// Describes fast recordings such as dock-1 and dock-2, in a room and by a wearer of their own.
+fn describe_site(site: Str, count: Int, lighting: Str = "dim") {
+  for number in 1..=count {
+    describe("{site}-{number}", site, "{site}-host", lighting, "fast")
+  }
+}
+
+test "a room is evaluated, though a stray recording alone would be a better balance"
+    with scenarios {
+  with_tool(() => {
+    for lighting in ["sun", "led", "tube", "dusk", "dark"] { describe_site(lighting, 20, lighting) }
+    describe("extra", "attic", "cy", "dark", "fast")
+    expect run_command("build in out").stdout.ends_with("""
+      Balance
+                        tuning        evaluation        target
+        all recordings      81   80%          20   20%     20%
+        lighting dark        1    1%          20  100%     21%
+        lighting dusk       20   25%           0    0%     20%  missing from evaluation
+        lighting led        20   25%           0    0%     20%  missing from evaluation
+        lighting sun        20   25%           0    0%     20%  missing from evaluation
+        lighting tube       20   25%           0    0%     20%  missing from evaluation
+        motion fast         81  100%          20  100%    100%
+
+      101 recordings: 81 for tuning and 20 for evaluation in 6 groups, and 0 held out.
+
+      """)
+    expect linked("evaluation").all(name => name.starts_with("dark-"))
+  })
+}
+
+test "evaluation gets its share when every recording has its own lighting" with scenarios {
+  run_as_written()
+  with_tool(() => {
+    for number in 1..=100 { describe_site("site{number}", 1, "{number} lux") }
+    expect run_command("build in out").exit_code == 0
+    expect 15 <= linked("evaluation").size <= 25
+  })
+}
+
+test "if no share is within 5 points, evaluation gets the nearest" with scenarios {
+  with_tool(() => {
+    describe_site("attic", 1)
+    describe_site("hall", 6, "bright")
+    describe_site("lab", 13)
+    expect run_command("build in out").stdout.contains("""
+      Balance
+                         tuning        evaluation        target
+        all recordings       14   70%           6   30%     20%
+        lighting bright       0    0%           6  100%     30%  missing from tuning
+        lighting dim         14  100%           0    0%     70%  missing from evaluation
+        motion fast          14  100%           6  100%    100%
+      """)
+  })
+}
