@@ -1,4 +1,6 @@
-import ./samples { sample }
+import random
+import ./choice_model { Question, share_error }
+import ./samples { draw_targets, sample }
 
 // Returns the sides of these recordings, and records them as a build does.
 fn build(edit history: History, recordings: [Recording]) -> List<Side?> {
@@ -119,4 +121,58 @@ test "the rules hold through any additions, edits and deletions" (steps: List<St
       }
     }
   }
+}
+
+// Adds recordings in a room and by a wearer of their own, which mostly have one lighting.
+fn draw_site(edit rng: random.Rng, edit recordings: List<Recording>, site: Str, count: Int) {
+  usual_lighting = rng.below(6)
+  for at in 0..count {
+    lighting = if rng.chance(0.9) { usual_lighting } else { rng.below(6) }
+    recordings.push(sample("{site}-{at}", site, site, "{lighting}", "{rng.below(8) / 7}"))
+  }
+}
+
+// Returns the founders and some unrelated sites, with the number of recordings in each of those.
+fn draw_sites(edit rng: random.Rng, count: Int, largest: Int) -> (List<Recording>, List<Int>) {
+  var recordings = founders()
+  sizes = List.filled_by(count, _ => if rng.chance(0.3) { 1 } else { rng.between(1, largest) })
+  for site, size in sizes { draw_site(edit rng, edit recordings, "site {site}", size) }
+  (recordings, sizes)
+}
+
+test "with a few groups and nothing to hold out, the split is the one that's preferred" (
+  seed: u64,
+) {
+  var rng = random.new(seed)
+  (recordings, sizes) = draw_sites(edit rng, rng.between(1, 7), largest: 20)
+  (history, targets) = (founded(), draw_targets(edit rng))
+  question = Question { usual: make(recordings, history, targets), history, targets }
+  chosen = question.judge_usual(question.usual.sides) else panic("a plan keeps the rules")
+  for bits in 0..1 << sizes.size {
+    var sides: List<Side?> = [:tuning, :tuning, :evaluation]
+    for site, size in sizes {
+      sides.grow_by(size, if ((bits >> site) & 1) == 1 { :evaluation } else { :tuning })
+    }
+
+    expect question.judge_usual(sides) is some(other) and chosen <= other
+  }
+}
+
+// The numbers that evaluation could have, with its one founder and any of these groups.
+fn possible_counts(sizes: [Int]) -> Set<Int> {
+  var counts = Set.of([1])
+  for size in sizes { counts.extend(counts.map(count => count + size)) }
+  counts
+}
+
+test "with up to 20 groups, the share only misses if no split comes nearer" (seed: u64) {
+  var rng = random.new(seed)
+  (small, sizes) = draw_sites(edit rng, rng.below(20), largest: 10)
+  var recordings = small
+  (large_size, targets) = (rng.between(1, 300), draw_targets(edit rng))
+  draw_site(edit rng, edit recordings, "large", large_size)
+  evaluated = make(recordings, founded(), targets).sides.count(side => side == :evaluation)
+  errors = possible_counts(sizes + [large_size])
+    .map(count => share_error(count, recordings.size, targets.evaluation))
+  expect share_error(evaluated, recordings.size, targets.evaluation) == errors.min()
 }

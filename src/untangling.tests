@@ -1,6 +1,6 @@
 import random
 import ./samples { draw_batch, draw_targets }
-import ./untangling_model { Question }
+import ./choice_model { Question }
 
 // Half have had a build, since which a recording may have been tuned on, or deleted.
 fn draw_question(edit rng: random.Rng, newcomer_count: Int) -> Question {
@@ -19,7 +19,7 @@ fn draw_question(edit rng: random.Rng, newcomer_count: Int) -> Question {
 }
 
 // Checks that any split that's chosen is allowed and lasts, and returns how good it is.
-fn answer(question: Question) -> untangling_model.Preference? {
+fn answer(question: Question) -> choice_model.Preference? {
   Question { usual, history, targets, allowance } = question
   decision = try decide(usual.recordings, history, targets, Nat.from_u64(u64(allowance)))
   preference = question.judge(decision.split.sides)
@@ -34,7 +34,7 @@ fn answer(question: Question) -> untangling_model.Preference? {
 test "with up to 12 newcomers, the split is the best that's allowed" (seed: u64) {
   var rng = random.new(seed)
   question = draw_question(edit rng, min(rng.below(16), 12))
-  expect answer(question) == question.best([])
+  expect answer(question) == question.best([], sides => question.judge(sides))
 }
 
 test "with more newcomers, the split is allowed, and no worse than the usual one" (seed: u64) {
