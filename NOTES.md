@@ -1,6 +1,9 @@
 # Notes
 
 ## Open questions
+- **If no share is within 5 points, is "the nearest" judged after rounding?** It's judged by the
+  Balance table's points, and then exactly. So 30.1% beats 30.4% for a target of 20%, even with a
+  worse balance.
 - **Should a crop of an excluded recording still inherit that one's takes?** It does, even if no
   build saw the recording before it was marked. The ticket has it count as if its folder weren't
   there, but then the crop could be evaluated while its original take is in tuning, against rules 1
@@ -34,6 +37,8 @@
 12. After an untangled build, building the same recordings without the option leaves every one where
     it is.
 13. After a build, an excluded recording has no link on either side.
+14. Within the exact limits, a split without `--untangle` misses its share by over 5 points only if
+    no split that holds out as few, with recordings on both sides, comes nearer.
 
 ## Other rules
 - A recording's folder name counts as one of its takes. Unknown fields are ignored.
@@ -80,11 +85,11 @@
   takes that it inherits come last.
 - The targets describe evaluation, and tuning gets the rest. Those that can't be met are shown and
   not refused. If they name a condition that no recording has, or name them all and add up to less
-  than 100, evaluation comes out smaller than was asked.
+  than 100, evaluation comes out smaller than was asked, by up to the 5 points that are allowed.
 - Changing the targets only affects newcomers. Targets are whole percentages, and conditions that
   have none divide what's left in proportion to their numbers.
 - The balance counts recordings and not their lengths, and a miss in a rare condition weighs more
-  than one in a common condition. Neither side is left empty if that can be helped.
+  than one in a common condition.
 - A group is oversized if it's larger than the smaller side's target, rounded up. It's still placed
   whole.
 - With no history, no `--tuned` and no `--untangle`, a collection that's all one group is reported

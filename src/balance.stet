@@ -3,6 +3,7 @@ import random
 import ./groups { Group }
 import ./recording { Recording }
 import ./split { Side }
+import ./tally { share_distance }
 import ./targets { Condition, Goal, conditions_of, hundredths }
 
 // Up to this many free groups, every split is tried.
@@ -20,8 +21,8 @@ const partner_count = 48
 const max_heavy_groups = 8
 const heavy_effort = 6_000_000
 
-// Whether a side is empty, and then the cost. Lower is better.
-pub type Score = (Bool, i128)
+// Whether a side is empty, how far off evaluation's share is, and then the cost. Lower is better.
+pub type Score = (Bool, (Int, Int), i128)
 
 pub data Choice { sides: List<Side>, score: Score }
 
@@ -122,8 +123,10 @@ pub fn Gauge.new(excess: Int, total: Int) -> Gauge { Gauge { excess, weight: (1 
 pub fn Gauge.cost(self) -> i128 { i128(@excess) * @excess * @weight }
 
 // A split that's being tried. For each group, `loads` lists the gauges that it counts toward, each
-// with a number of recordings.
+// with a number of recordings. `evaluated_count` counts recordings too.
 type Trial {
+  overall: Goal,
+  sizes: List<Int>,
   loads: List<List<(Size, Int)>>,
   gauges: List<Gauge>,
   is_evaluated: List<Bool>,
@@ -151,11 +154,20 @@ fn Trial.new(recordings: [Recording], groups: [Group], goals: [Goal]) -> Trial {
   })
 
   cost = gauges.sum(gauge => gauge.cost())
-  Trial { loads, gauges, is_evaluated: List.filled(groups.size, false), evaluated_count: 0, cost }
+  Trial {
+    overall: goals[0],
+    sizes: groups.map(group => Int(group.members.size)),
+    loads,
+    gauges,
+    is_evaluated: List.filled(groups.size, false),
+    evaluated_count: 0,
+    cost,
+  }
 }
 
 fn Trial.score(self) -> Score {
-  (@evaluated_count == 0 or @evaluated_count == @is_evaluated.size, @cost)
+  is_side_empty = @evaluated_count == 0 or @evaluated_count == @overall.total
+  (is_side_empty, share_distance(@evaluated_count, @overall.total, @overall.percent), @cost)
 }
 
 // How far moving this group would upset a perfect split.
@@ -173,7 +185,7 @@ fn Trial.choice(self) -> Choice {
 fn Trial.move(edit self, group: Size) {
   @is_evaluated[group] = not @is_evaluated[group]
   direction = if @is_evaluated[group] { 1 } else { -1 }
-  @evaluated_count += direction
+  @evaluated_count += direction * @sizes[group]
   for (index, count) in @loads[group] {
     @cost -= @gauges[index].cost()
     @gauges[index].excess += direction * count * hundredths

@@ -1,3 +1,4 @@
+import ./choice_model { share_error }
 import ./samples { sample }
 import ./targets { Targets, nearest_percent }
 
@@ -52,6 +53,12 @@ fn distance(sketches: [Sketch], sides: [Side]) -> F64 {
   sum
 }
 
+fn share_error_of(sketches: [Sketch], sides: [Side]) -> (Bool, (Int, Int)) {
+  is_side_empty = not sides.has(:tuning) or not sides.has(:evaluation)
+  placed = sketches.sum(sketch => sketch.takes.size)
+  (is_side_empty, share_error(evaluated(sketches, sides).size, placed, 20))
+}
+
 type FewSketches = List<Sketch> where it.size <= 7
 
 test "with few groups, no other split is closer" (drawn: FewSketches) {
@@ -64,7 +71,10 @@ test "with few groups, no other split is closer" (drawn: FewSketches) {
       sketches[at].side else if ((bits >> at) & 1) == 1 { :evaluation } else { :tuning }
     })
 
-    expect distance(sketches, chosen) <= distance(sketches, other) + 1e-6
+    expect share_error_of(sketches, chosen) <= share_error_of(sketches, other)
+    if share_error_of(sketches, chosen) == share_error_of(sketches, other) {
+      expect distance(sketches, chosen) <= distance(sketches, other) + 1e-6
+    }
   }
 }
 

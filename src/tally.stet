@@ -24,6 +24,14 @@ pub fn miss_of(part: Int, whole: Int, target: Int, points: Int) -> Int {
   max(0, max(least - miss_per_recording * part, miss_per_recording * part - most))
 }
 
+// How far evaluation's share is from its target: first in the Balance table's points, and then
+// exactly, in hundredths of a recording. Every share that's near enough is as good as another.
+pub fn share_distance(evaluated: Int, placed: Int, target: Int) -> (Int, Int) {
+  if placed == 0 or miss_of(evaluated, placed, target, share_points) == 0 { return (0, 0) }
+  points = nearest_percent(evaluated, placed) - target
+  (points.abs(), (evaluated * hundredths - placed * target).abs())
+}
+
 // Some recordings, with how many of them count toward each row that any of them does.
 pub data Load { size: Int, counts: List<(Size, Int)> }
 

@@ -37,7 +37,7 @@ test "a tally agrees with the Balance table, and with the cost of a plan" (seed:
 
   found = groups.find(split, index => split.sides[index] is not none)
   goals = targets.goals(recordings, found.flat_map(group => group.members))
-  expect tally.cost() == balance.choose_sides(recordings, found, goals).score.1
+  expect tally.cost() == balance.choose_sides(recordings, found, goals).score.2
   if split.sides.has(:evaluation) {
     points = points_shown(split, targets)
     expect (tally.share_miss() == 0) == (points[0] <= 5 and split.sides.has(:tuning))
