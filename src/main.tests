@@ -1734,3 +1734,45 @@ test "if no share is within 5 points, evaluation gets the nearest" with scenario
       """)
   })
 }
+
+// Ann is in tuning and Bob is in evaluation, and each of them visits each of these new sites once.
+fn describe_visited_sites(sites: [(Str, Int)]) {
+  describe("t", "lab", "ann", "dim", "fast")
+  describe("e", "hall", "bob", "dim", "fast")
+  expect run_command("build in out --tuned t").exit_code == 0
+  for (site, count) in sites {
+    describe_site(site, count)
+    for visitor in ["ann", "bob"] { describe("{site}-{visitor}", site, visitor, "dim", "fast") }
+  }
+}
+
+test "new sites that both sides visit are divided between them" with scenarios {
+  with_tool(() => {
+    describe_visited_sites([("a", 20), ("b", 20), ("c", 20), ("d", 20), ("e", 20)])
+    expect run_command("build in out").stdout.ends_with(
+      "112 recordings: 85 for tuning and 22 for evaluation in 2 groups, and 5 held out.\n"
+    )
+  })
+}
+
+test "the visited site that fits is evaluated, and each hold-out is explained" with scenarios {
+  with_tool(() => {
+    describe_visited_sites([("barn", 4), ("dock", 8), ("yard", 9)])
+    expect run_command("build in out").stdout.ends_with("""
+      Held out
+        barn-ann would join the two sides:
+          it shares wearer "ann" with t, which is in tuning
+          it shares room "barn" with barn-bob, which shares wearer "bob" with e, which is in evaluation
+        dock-bob would join the two sides:
+          it shares room "dock" with dock-ann, which shares wearer "ann" with t, which is in tuning
+          it shares wearer "bob" with e, which is in evaluation
+        yard-bob would join the two sides:
+          it shares room "yard" with yard-ann, which shares wearer "ann" with t, which is in tuning
+          it shares wearer "bob" with e, which is in evaluation
+
+      29 recordings: 20 for tuning and 6 for evaluation in 2 groups, and 3 held out.
+
+      """)
+    expect linked("evaluation") == ["barn-1", "barn-2", "barn-3", "barn-4", "barn-bob", "e"]
+  })
+}
