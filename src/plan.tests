@@ -1,6 +1,6 @@
 import random
 import ./choice_model { Question, share_error }
-import ./samples { draw_targets, sample }
+import ./samples { draw_batch, draw_targets, sample }
 
 // Returns the sides of these recordings, and records them as a build does.
 fn build(edit history: History, recordings: [Recording]) -> List<Side?> {
@@ -175,4 +175,76 @@ test "with up to 20 groups, the share only misses if no split comes nearer" (see
   errors = possible_counts(sizes + [large_size])
     .map(count => share_error(count, recordings.size, targets.evaluation))
   expect share_error(evaluated, recordings.size, targets.evaluation) == errors.min()
+}
+
+// Adds newcomers that lead from tuning to evaluation, each by a wearer or in a room of the last.
+// A detour may join it to an earlier route, and a stop may have another recording.
+fn draw_route(edit rng: random.Rng, edit recordings: List<Recording>, length: Int) {
+  var last = Tie.wearer("ann")
+  for step in 1..=length {
+    name = "{recordings.size}"
+    next: Tie = if step == length { :wearer("bob") } else { :room(name) }
+    var ties: List<Tie> = [last, next]
+    if rng.chance(0.2) { ties.push(:wearer("detour {rng.below(2)}")) }
+    recordings.push(draw_newcomer(edit rng, name, ties))
+    if rng.chance(0.3) {
+      recordings.push(draw_newcomer(edit rng, "{name} more", [ties[rng.below(ties.size)]]))
+    }
+
+    last = next
+  }
+}
+
+fn draw_newcomer(edit rng: random.Rng, name: Str, ties: [Tie]) -> Recording {
+  Recording {
+    name,
+    ties: ties + [Tie.original(name)],
+    lighting: "{rng.below(3)}",
+    motion: "{rng.below(2)}",
+  }
+}
+
+test "with up to 12 newcomers, the split is the one that's preferred" (seed: u64) {
+  var rng = random.new(seed), recordings = founders()
+  total = founders().size + rng.between(4, 12)
+  while recordings.size < total {
+    match rng.below(6) {
+      0 => draw_batch(edit rng, edit recordings, "batch {recordings.size}-", 3)
+      1 => draw_site(edit rng, edit recordings, "site {recordings.size}", rng.between(1, 3))
+      else => draw_route(edit rng, edit recordings, rng.between(1, 4))
+    }
+  }
+
+  recordings.truncate(total)
+  rng.shuffle(edit recordings[founders().size..])
+  (history, targets) = (founded(), draw_targets(edit rng))
+  question = Question { usual: make(recordings, history, targets), history, targets }
+  expect question.judge_usual(question.usual.sides)
+    == question.best([], sides => question.judge_usual(sides))
+}
+
+// Each route holds out one, and can be cut anywhere, so evaluation can get almost any share.
+test "with many routes between the sides, the fewest are held out and the share is met" (
+  seed: u64,
+) {
+  var rng = random.new(seed), recordings = founders()
+  route_count = rng.between(1, 8)
+  for route in 0..route_count {
+    var last = Tie.wearer("ann")
+    for stop in 0..(60 + rng.below(20)) / route_count {
+      site = "site {route}-{stop}"
+      draw_site(edit rng, edit recordings, site, rng.between(1, 4))
+      recordings.push(draw_newcomer(edit rng, "to {site}", [last, :room(site)]))
+      last = :wearer(site)
+    }
+
+    recordings.push(draw_newcomer(edit rng, "end {route}", [last, :wearer("bob")]))
+  }
+
+  rng.shuffle(edit recordings)
+  targets = draw_targets(edit rng)
+  sides = make(recordings, founded(), targets).sides
+  expect sides.count(side => side is none) == route_count
+  evaluated = sides.count(side => side == :evaluation)
+  expect share_error(evaluated, sides.size - route_count, targets.evaluation) == (0, 0)
 }
