@@ -31,6 +31,17 @@ two fifths fast:
 
     {"evaluation": 30, "lighting": {"dim": 50}, "motion": {"fast": 40}}
 
+Without `--untangle`, it prefers a split with, in this order:
+1. the fewest newcomers held out;
+2. recordings on both sides;
+3. a share for evaluation within 5 points of its target, as rounded in the Balance table, or else
+   the nearest share;
+4. the best balance.
+
+The choice is exact with up to 12 newcomers, or with up to 20 groups to place and nothing to hold
+out. **Beyond that it searches, and may miss the best share or balance,** though it still holds out
+the fewest.
+
 `RECORDINGS/split-history.json` is where builds remember what they've placed, and what each
 recording was cut from. **Back it up with the recordings,** since it's the only record of what was
 tuned on. If you've tuned on a recording that no build put in tuning, say so once, with
@@ -244,10 +255,11 @@ the disk to do what's asked, and suppose that no other program changes the folde
 - That a build prints what its preview did, with up to thousands of groups.
 - That a valid command succeeds, that a build refuses an OUT that the history doesn't account for,
   and that the history remembers no room, wearer or take beyond those that were tuned on.
-- The balance. With up to 20 groups to choose sides for, it tries every split, which is compared
-  with a plain version for up to 7. With more, it searches, and tries every split of the few
-  that matter most. That may miss the best.
-- That the fewest newcomers are held out, and everything that the report says.
+- Which split is preferred without `--untangle`, including that the fewest are held out. It's
+  compared with a plain version that tries every split of up to 12 newcomers, or of up to 7 groups.
+  With up to 20 groups, its share is compared with every possible one. The search is tried on
+  collections whose targets can be met.
+- Everything that the report says.
 - That `--untangle` finds an allowed split, and which one it prefers. With up to 12 newcomers, it's
   compared with a plain version that tries every split. With more, it's compared with the split
   without the option, and on collections of 600 from 10 sites, with every division by whole sites.

@@ -1,28 +1,32 @@
 import ./choice_model { share_error }
-import ./samples { sample }
+import ./recording { Recording }
+import ./split { Split }
 import ./targets { Targets, nearest_percent }
 
 // A group's recordings, each as whether it's dim and whether it's fast, and any side it's tied to.
 data Sketch { takes: List<(Bool, Bool)>, side: Side? = none }
 
-fn collection_of(sketches: [Sketch]) -> (List<Recording>, List<Group>) {
-  var recordings = List<Recording>(), groups = List<Group>()
-  for sketch in sketches {
-    members = List<Size>.filled_by(sketch.takes.size, at => recordings.size + at)
-    groups.push(Group { members, side: sketch.side })
+fn sides_for(sketches: [Sketch], targets: Targets = Targets {}) -> List<Side> {
+  var recordings = List<Recording>(), firsts = List<Size>(), earlier = List<Side?>()
+  for at, sketch in sketches {
+    firsts.push(recordings.size)
+    earlier.grow_by(sketch.takes.size, sketch.side)
     for (is_dim, is_fast) in sketch.takes {
-      lighting = if is_dim { "dim" } else { "bright" }
-      recordings.push(sample("a", "lab", "ann", lighting, if is_fast { "fast" } else { "slow" }))
+      (lighting, motion) =
+        (if is_dim { "dim" } else { "bright" }, if is_fast { "fast" } else { "slow" })
+      recordings.push(Recording { name: "a", ties: [:room("{at}")], lighting, motion })
     }
   }
 
-  (recordings, groups)
-}
-
-fn sides_for(sketches: [Sketch], targets: Targets = Targets {}) -> List<Side> {
-  (recordings, groups) = collection_of(sketches)
-  goals = targets.goals(recordings, List.filled_by(recordings.size, index => index))
-  choose_sides(recordings, groups, goals).sides
+  var split = Split(recordings, Set())
+  for side in Side.all { split.place_all(side, earlier.map(each => each == side)) }
+  (newcomers, bundle_of) = tangle.of_newcomers(split, earlier.map(side => side is none), targets)
+  ways = bridges.find(newcomers)
+  sides = ways.sides_for(choose_sides(newcomers, ways))
+  firsts.map(first => {
+    side = if bundle_of[first] is some(bundle) { sides[bundle] } else { earlier[first] }
+    side else panic("nothing is held out")
+  })
 }
 
 fn evaluated(sketches: [Sketch], sides: [Side]) -> List<(Bool, Bool)> {
@@ -131,7 +135,8 @@ test "with large groups among thousands of small ones, the search meets goals th
   var rng = random.new(each(0..12))
   var sketches = List.filled_by(20_000, _ => Sketch { takes: draw_takes(edit rng, 1) })
 
-  // The goals are taken from a split that's drawn here, so a perfect one exists.
+  // The targets are those of a split that's drawn here, and the small groups can make up for their
+  // rounding. So a perfect split exists.
   small_share = 0.1 + 0.8 * rng.float()
   var planted = sketches.map(_ => draw_side(edit rng, small_share))
   for _ in 0..rng.between(1, 8) {
@@ -140,22 +145,17 @@ test "with large groups among thousands of small ones, the search meets goals th
     planted.push(draw_side(edit rng, 0.3))
   }
 
-  totals = counts(sketches.flat_map(sketch => sketch.takes))
-  wanted = counts(evaluated(sketches, planted))
-  conditions: List<Condition> = [
-    :overall,
-    :lighting("dim"),
-    :lighting("bright"),
-    :motion("fast"),
-    :motion("slow"),
-  ]
-  goals = List.filled_by(conditions.size, at => {
-    percent = nearest_percent(wanted[at], if at == 0 { totals[0] } else { wanted[0] })
-    Goal { condition: conditions[at], total: totals[at], wanted: wanted[at] * hundredths, percent }
-  })
+  (total, drawn) = (sketches.sum(sketch => sketch.takes.size), counts(evaluated(sketches, planted)))
+  share = nearest_percent(drawn[0], total)
+  (dim, fast) = (nearest_percent(drawn[1], drawn[0]), nearest_percent(drawn[3], drawn[0]))
+  targets = Targets {
+    evaluation: share,
+    lighting: Map.of_pairs([("dim", dim)]),
+    motion: Map.of_pairs([("fast", fast)]),
+  }
 
-  (recordings, groups) = collection_of(sketches)
-  for at, count in counts(evaluated(sketches, choose_sides(recordings, groups, goals).sides)) {
-    expect (count - wanted[at]).abs() <= 1
+  percents = [100, dim, 100 - dim, fast, 100 - fast]
+  for at, count in counts(evaluated(sketches, sides_for(sketches, targets))) {
+    expect (F64(count) - F64(total * share * percents[at]) / 10_000.0).abs() <= 1.0
   }
 }

@@ -1,41 +1,88 @@
-// Finds the newcomers to hold out. Several may join the two sides only together, as when a new
-// wearer records in one tuning room and in ten evaluation rooms. Holding out the one is enough.
+// Finds every way to hold out the fewest newcomers. Several may join the two sides only together,
+// as when a new wearer records in one tuning room and in ten evaluation rooms. Holding out the one
+// is enough. And if each side visits a new site once, either visit will do.
 import graph
-import ./recording { Tie }
-import ./split { Side, Split }
+import ./split { Side }
+import ./tangle { Tangle }
+
+// Newcomers that change sides together. For each side, `bundles` lists those that are placed if the
+// piece goes there. A group that's tied to neither side has the same ones for both. A site that
+// both sides visit has itself and that side's visit, since the other visit is then held out.
+// If one piece can only be evaluated along with another, that other one has a lower `rank`.
+pub data Piece { bundles: [List<Size>; 2], rank: Int }
+
+// `settled` has the side of each bundle that's placed the same way in every such split. To get one,
+// give each piece a side, so that no node is on both.
+pub data Ways { settled: List<Side?>, pieces: List<Piece> }
+
+// Returns the side of each bundle, given that of each piece.
+pub fn Ways.sides_for(self, chosen: [Side]) -> List<Side?> {
+  var sides = copy @settled
+  for at, side in chosen {
+    for bundle in @pieces[at].bundles[Int(side)] { sides[bundle] = side }
+  }
+
+  sides
+}
 
 const source = 0
 const sink = 1
 
-// Each recording is an edge from its entry to its exit. The ties' nodes come after all of those.
+// Each bundle is an edge from its entry to its exit. The tangle's nodes come after all of those.
 fn entry_node(index: Size) -> Int { 2 + 2 * index }
 fn exit_node(index: Size) -> Int { 3 + 2 * index }
 
-// Flags the fewest newcomers without which nothing connects the two sides. That's a minimum cut in
-// a network where only a newcomer's own edge can be cut. Of equal cuts it takes the one nearest to
-// the side `near`, which leaves the newcomers between those cuts to the other side.
-pub fn find(split: Split, is_newcomer: [Bool], near: Side) -> List<Bool> {
-  first_tie_node = entry_node(is_newcomer.size)
-  var tie_nodes = Map<Tie, Int>(), edges = List<(Int, Int)>(), capacities = List<u32>()
-  for index, recording in split.recordings {
-    if not is_newcomer[index] { continue }
-    edges.push((entry_node(index), exit_node(index)))
-    capacities.push(1)
-    for tie in recording.ties {
-      node = match split.side_of(tie) {
-        some(side) => if side == near { source } else { sink }
-        none => tie_nodes.get_or_insert(tie, first_tie_node + tie_nodes.size)
+// The fewest newcomers that part the sides are a minimum cut in a network where only a bundle's own
+// edge can be cut. Tuning is the source's side, so a bundle is in tuning if its exit is, and in
+// evaluation if its entry is. A cut is a minimum one just when no edge that a maximum flow leaves
+// room on leads out of tuning. So the pieces are the strongly connected components of those edges.
+pub fn find(tangle: Tangle) -> Ways {
+  room_left = residual_graph(tangle)
+  (is_tuning, is_evaluation) = (room_left.reached([source]), room_left.reversed().reached([sink]))
+  components = room_left.strongly_connected_components()
+  var settled = List<Side?>.filled(tangle.bundles.size, none), pieces = Map<Int, Piece>()
+  for index in 0..tangle.bundles.size {
+    for (side, node) in [(Side.tuning, exit_node(index)), (Side.evaluation, entry_node(index))] {
+      if not is_tuning[node] and not is_evaluation[node] {
+        rank = Int(components.labels[node])
+        pieces.get_or_insert(rank, Piece { bundles: [[], []], rank }).bundles[Int(side)].push(index)
+      } else if is_tuning[node] == (side == :tuning) {
+        settled[index] = side
       }
+    }
+  }
 
+  Ways { settled, pieces: pieces.values() }
+}
+
+// The edges along which more could be sent, or some sent back, after a maximum flow.
+fn residual_graph(tangle: Tangle) -> graph.Graph {
+  first_tie_node = entry_node(tangle.bundles.size)
+  var edges = List<(Int, Int)>(), capacities = List<u32>()
+  for index, bundle in tangle.bundles {
+    edges.push((entry_node(index), exit_node(index)))
+    capacities.push(u32(bundle.load.size))
+    var nodes = bundle.nodes.map(node => first_tie_node + node)
+    if bundle.anchor is some(side) {
+      nodes.push(if side == :tuning { source } else { sink })
+    }
+
+    for node in nodes {
       edges.extend([(node, entry_node(index)), (exit_node(index), node)])
       capacities.grow_by(2, u32.max_value())
     }
   }
 
-  network = graph.Network.from_edges(first_tie_node + tie_nodes.size, edges)
-    else panic("a collection that fits in memory has fewer than 2^30 ties")
-  is_reached = network.max_flow(source, sink, capacities).is_source_side
-  List.filled_by(is_newcomer.size, index => {
-    is_reached[entry_node(index)] and not is_reached[exit_node(index)]
-  })
+  node_count = first_tie_node + tangle.holders.size
+  network = graph.Network.from_edges(node_count, edges) else panic(too_large)
+  var open = List<(Int, Int)>()
+  for at, flow in network.max_flow(source, sink, capacities).edge_flows {
+    (from, to) = edges[at]
+    if flow < capacities[at] { open.push((from, to)) }
+    if flow > 0 { open.push((to, from)) }
+  }
+
+  graph.Graph.from_edges(node_count, open) else panic(too_large)
 }
+
+const too_large = "a collection that fits in memory has fewer than 2^30 ties"

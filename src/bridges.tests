@@ -1,14 +1,21 @@
-import ./recording { Recording }
+import ./recording { Recording, Tie }
 import ./samples { sample }
+import ./split { Split, opposite }
+import ./targets { Targets }
 
-// Room 0 and wearer 0 are in tuning, and room 1 and wearer 1 are in evaluation.
+// Room 0 and wearer 0 are in tuning, and room 1 and wearer 1 are in evaluation. Flags
+// those that are held out if every piece goes to the side that isn't `near`.
 fn bridges_among(newcomers: [Recording], near: Side) -> List<Bool> {
   var split = Split(newcomers + [sample("t", "0", "0"), sample("e", "1", "1")], Set())
   split.place(newcomers.size, :tuning)
   split.place(newcomers.size + 1, :evaluation)
-  var flags = find(split, split.sides.map(side => side is none), near)
-  flags.truncate(newcomers.size)
-  flags
+  (tangled, bundle_of) =
+    tangle.of_newcomers(split, split.sides.map(side => side is none), Targets {})
+  ways = find(tangled)
+  sides = ways.sides_for(List.filled(ways.pieces.size, opposite(near)))
+  bundle_of[..newcomers.size].map(
+    bundle => bundle is none or bundle is some(at) and sides[at] is none
+  )
 }
 
 test "a new wearer's fewer recordings are held out, whichever side they touch" {

@@ -1,10 +1,10 @@
 // Decides where every recording goes.
 import ./balance
 import ./bridges
-import ./groups
 import ./history { History }
 import ./recording { Recording, Tie }
 import ./split { Side, Split }
+import ./tangle
 import ./targets { Targets }
 
 // Whether the recording shares a tie with one that was used for tuning, as it was described then or
@@ -66,11 +66,7 @@ spec fn holds_out_only_bridges(split: Split, history: History) -> Bool {
 pub fn make(recordings: [Recording], history: History, targets: Targets) -> Split uses nothing {
   claim keeps_rules(result, recordings, history)
 
-  make_by(
-    recordings,
-    history,
-    (earlier, is_newcomer) => propose(earlier, is_newcomer, targets).sides,
-  )
+  make_by(recordings, history, (earlier, is_newcomer) => propose(earlier, is_newcomer, targets))
 }
 
 // Places the newcomers where `choose` says, as far as the rules allow. It's given the earlier
@@ -161,37 +157,11 @@ pub proof fn placements_last(
   }
 }
 
-// A side for each recording, or none to hold it out.
-data Proposal { sides: List<Side?>, score: balance.Score }
-
-// Nothing that's claimed of `make` depends on the answer.
-fn propose(split: Split, is_newcomer: [Bool], targets: Targets) -> Proposal {
-  near_tuning = bridges.find(split, is_newcomer, :tuning)
-  near_evaluation = bridges.find(split, is_newcomer, :evaluation)
-  first = propose_without(near_tuning, split, is_newcomer, targets)
-  if near_evaluation == near_tuning { return first }
-
-  // Both hold out equally few, but they send the newcomers between them to different sides.
-  second = propose_without(near_evaluation, split, is_newcomer, targets)
-  if second.score < first.score { second } else { first }
-}
-
-fn propose_without(
-  is_bridge: [Bool],
-  split: Split,
-  is_newcomer: [Bool],
-  targets: Targets,
-) -> Proposal {
-  found = groups.find(split, index => {
-    if is_newcomer[index] { not is_bridge[index] } else { split.sides[index] is not none }
-  })
-
-  goals = targets.goals(split.recordings, found.flat_map(group => group.members))
-  choice = balance.choose_sides(split.recordings, found, goals)
-  var sides = List<Side?>.filled(split.recordings.size, none)
-  for at, group in found {
-    for member in group.members { sides[member] = choice.sides[at] }
-  }
-
-  Proposal { sides, score: choice.score }
+// Returns a side for each newcomer, or none to hold it out. Nothing that's claimed of `make`
+// depends on the answer.
+fn propose(split: Split, is_newcomer: [Bool], targets: Targets) -> List<Side?> {
+  (newcomers, bundle_of) = tangle.of_newcomers(split, is_newcomer, targets)
+  ways = bridges.find(newcomers)
+  sides = ways.sides_for(balance.choose_sides(newcomers, ways))
+  bundle_of.map(bundle => sides[try bundle])
 }

@@ -1,6 +1,5 @@
 // Keeps the numbers of the Balance table as recordings move, so that many splits can be compared.
 // The goals move too, since what's held out doesn't count toward them.
-import ./balance { Gauge }
 import ./recording { Recording }
 import ./split { Side }
 import ./targets { Condition, Targets, conditions_of, hundredths, nearest_percent, share_of }
@@ -54,12 +53,12 @@ data Row { field: Size, percent: Int?, placed: Int = 0, evaluated: Int = 0 }
 data Unnamed { percent: Int, placed: Int = 0 }
 
 pub type Tally {
-  target: Int,
+  pub readonly target: Int,
   row_of: Map<Condition, Size>,
   rows: List<Row>,
   unnamed: [Unnamed; 2],
-  placed: Int = 0,
-  evaluated: Int = 0,
+  pub readonly placed: Int = 0,
+  pub readonly evaluated: Int = 0,
 }
 
 // Starts with none of the recordings on either side.
@@ -119,18 +118,34 @@ pub fn Tally.mix_miss(self) -> Int {
   })
 }
 
-// The measure by which `balance` chooses sides. Lower is better.
-pub fn Tally.cost(self) -> i128 {
-  if @placed == 0 { return 0 }
-  wanted = @placed * @target
-  var cost = Gauge(@evaluated * hundredths - wanted, @placed).cost()
-  for row in @rows {
-    if row.placed == 0 { continue }
-    (part, whole) = @share_for(row)
-    cost += Gauge(row.evaluated * hundredths - wanted * part / whole, row.placed).cost()
-  }
+// `excess` is how many hundredths of a recording evaluation has beyond one goal.
+pub data Gauge { excess: Int, weight: Int }
 
-  cost
+// `total` is the number of placed recordings that have the goal's condition.
+pub fn Gauge.new(excess: Int, total: Int) -> Gauge {
+  Gauge { excess, weight: if total == 0 { 0 } else { (1 << 40) / total } }
+}
+
+// An excess is squared, and divided by the number of recordings with its condition, so that a rare
+// condition isn't sacrificed to a common one.
+pub fn Gauge.cost(self) -> i128 { i128(@excess) * @excess * @weight }
+
+// The measure of the balance. Lower is better.
+pub fn Tally.cost(self) -> i128 {
+  @overall_gauge().cost() + @rows.sum(row => @gauge_of(row).cost())
+}
+
+// One for each row, and last the one for all the recordings.
+pub fn Tally.gauges(self) -> List<Gauge> { @rows.map(row => @gauge_of(row)) + [@overall_gauge()] }
+
+fn Tally.overall_gauge(self) -> Gauge {
+  Gauge(@evaluated * hundredths - @placed * @target, @placed)
+}
+
+fn Tally.gauge_of(self, row: Row) -> Gauge {
+  if row.placed == 0 { return Gauge(0, 0) }
+  (part, whole) = @share_for(row)
+  Gauge(row.evaluated * hundredths - @placed * @target * part / whole, row.placed)
 }
 
 fn Tally.share_for(self, row: Row) -> (Int, Int) {

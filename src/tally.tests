@@ -20,7 +20,18 @@ fn points_shown(split: Split, targets: Targets) -> List<Int> {
   })
 }
 
-test "a tally agrees with the Balance table, and with the cost of a plan" (seed: u64) {
+fn cost_of(goal: targets.Goal, split: Split) -> i128 {
+  var count = 0
+  for index, recording in split.recordings {
+    if split.sides[index] == :evaluation and conditions_of(recording).has(goal.condition) {
+      count += 1
+    }
+  }
+
+  Gauge(100 * count - goal.wanted, goal.total).cost()
+}
+
+test "a tally agrees with the Balance table, and with the cost of its goals" (seed: u64) {
   var rng = random.new(seed)
   targets = draw_targets(edit rng)
   recordings = List.filled_by(rng.between(1, 40), at => {
@@ -37,7 +48,8 @@ test "a tally agrees with the Balance table, and with the cost of a plan" (seed:
 
   found = groups.find(split, index => split.sides[index] is not none)
   goals = targets.goals(recordings, found.flat_map(group => group.members))
-  expect tally.cost() == balance.choose_sides(recordings, found, goals).score.2
+  expect tally.cost() == goals.sum(goal => cost_of(goal, split))
+  expect tally.cost() == tally.gauges().sum(gauge => gauge.cost())
   if split.sides.has(:evaluation) {
     points = points_shown(split, targets)
     expect (tally.share_miss() == 0) == (points[0] <= 5 and split.sides.has(:tuning))
