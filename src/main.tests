@@ -1411,12 +1411,21 @@ test "what was tuned on still counts once it's excluded" with scenarios {
   })
 }
 
-test "an excluded recording can't be named with --tuned" with scenarios {
+test "an excluded recording can be named with --tuned, and is then tuned on for good"
+    with scenarios {
   with_tool(() => {
-    describe_founders()
-    exclude("t2")
-    expect run_command("build in out --tuned t2")
-      == refusal("--tuned t2: no recording has that name")
+    build_before_changes()
+    name = each("new", "e1")
+    describe(name, "barn", "cy")
+    exclude(name)
+    expect run_command("build in out --tuned {name}").stdout
+      .contains("it shares wearer \"cy\" with {name}, as it was when it was used for tuning")
+    expect linked("tuning") == ["t1"]
+      and not linked("evaluation").any(each => each == name or each == "e2")
+
+    describe(name, "barn", "cy")
+    expect run_command("build in out").exit_code == 0
+    expect linked("tuning") == [name, "t1"]
   })
 }
 
@@ -1656,17 +1665,73 @@ test "a take that a build has seen isn't forgotten until the mark is off" with s
   })
 }
 
-test "a changed folder costs nothing while it's excluded, and is refused once it isn't"
-    with scenarios {
+test "a changed folder is refused though it's excluded" with scenarios {
   with_tool(() => {
     build_before_changes()
-    describe_crop("t1", "hall", "ann", "e2")
+    (room, source, tie, withdrawn) =
+      each(("hall", "t1", `room "hall"`, "e1"), ("lab a", "e2", `take "e2"`, "e2"))
+    describe_crop("t1", room, "ann", source)
+    exclude("t1")
+    disk = snapshot(".")
+    expect run_command(each("preview in", "build in out")) == blaming([("t1", tie, withdrawn)])
+    expect snapshot(".") == disk
+  })
+}
+
+test "a correction to an excluded tuning recording is remembered" with scenarios {
+  with_tool(() => {
+    build_before_changes()
+    describe("t1", "attic", "ann")
     exclude("t1")
     expect run_command("build in out").exit_code == 0
-    expect linked("tuning") == [] and linked("evaluation") == ["e1", "e2"]
 
-    describe_crop("t1", "hall", "ann", "e2")
+    io.remove_tree("in/t1")
+    describe("bridge", "attic", "bob")
+    expect run_command("build in out").stdout
+      .contains(`it shares room "attic" with t1, as it was when it was used for tuning`)
+    expect linked("tuning") == [] and linked("evaluation") == ["e1", "e2"]
+  })
+}
+
+test "excluded recordings that are named with --tuned stay uncounted" with scenarios {
+  with_tool(() => {
+    write_file("in/split-targets.json", `{"evaluation": 60}`)
+    describe("t1", "lab", "ann", "dim", "fast")
+    describe("t2", "lab", "amy", "dim", "fast")
+    describe("e1", "hall", "bob", "dim", "fast")
+    describe("e2", "yard", "cy", "dim", "fast")
+    describe("e3", "attic", "eve", "dim", "fast")
+    expect run_command("build in out --tuned t1").exit_code == 0
+
+    describe("t1", "hall", "di", "dim", "fast")
+    describe("n", "dock", "di", "dim", "fast")
+    describe("x", "barn", "cy", "dim", "fast")
+    exclude("t1")
+    exclude("x")
     expect run_command("build in out") == blaming([("t1", `room "hall"`, "e1")])
+    expect run_command("build in out --tuned t1 --tuned x") == success("""
+      New
+        tuning: n
+
+      Excluded
+        t1
+        x
+
+      Balance
+                        tuning        evaluation        target
+        all recordings       2   67%           1   33%     60%
+        lighting dim         2  100%           1  100%    100%
+        motion fast          2  100%           1  100%    100%
+
+      Held out
+        e1 is withdrawn from evaluation:
+          it shares room "hall" with t1, as it was when it was used for tuning
+        e2 is withdrawn from evaluation:
+          it shares wearer "cy" with x, as it was when it was used for tuning
+
+      5 recordings: 2 for tuning and 1 for evaluation in 3 groups, and 2 held out.
+      """)
+    expect linked("tuning") == ["n", "t2"] and linked("evaluation") == ["e3"]
   })
 }
 
