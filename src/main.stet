@@ -164,6 +164,16 @@ claim before links.update(_, _, split) {
   }
 }
 
+// Evaluation has no room, wearer or take that a tuning recording's description gives, whether or
+// not that recording is excluded.
+claim before links.update(_, _, split) {
+  last collection.read_recordings returned described
+    and last decide(_, used, _, _) returned some(_)
+    and every own in described {
+      if used.tuning.has(own.name) { not split.is_tied_to(:evaluation, own) }
+    }
+}
+
 // No report is printed and nothing is changed until the folders, as they were read, have been found
 // to cost no evaluation recording without the user's word.
 claim before io.write_stdout(_) { has_no_losses() }

@@ -15,13 +15,20 @@ pub data Model {
   seen: Map<Text, Description> = Map(),
 }
 
-// What `seen` becomes if a build goes ahead. An excluded recording loses no take, and one that was
-// tuned on gains none.
+// Every folder's name, whether it's excluded or not.
+fn Model.folders(self) -> List<Text> { @present.keys() + @excluded.keys() }
+
+fn Model.description_of(self, name: Text) -> Description { @present.get(name) else @excluded[name] }
+
+// What `seen` becomes if a build goes ahead. An excluded recording loses no take, unless it was
+// tuned on, and so counts like any other.
 fn Model.known(self) -> Map<Text, Description> {
   var known = copy @seen
   for name, description in @present { known[name] = description }
   for name, description in @excluded {
-    if not @tuned.has(name) {
+    if @tuned.has(name) {
+      known[name] = description
+    } else {
       known.get_or_insert(name, description).takes += description.takes
     }
   }
@@ -45,8 +52,8 @@ fn Model.with_sources(self, named: [Text]) -> Set<Tie> {
 // A recording's rooms and wearers, its own name, and every take that it was cut from.
 fn Model.ties_of(self, name: Text) -> Set<Tie> {
   var ties = @with_sources([name])
-  for room in @present[name].rooms { ties.add(:room(room)) }
-  for wearer in @present[name].wearers { ties.add(:wearer(wearer)) }
+  for room in @description_of(name).rooms { ties.add(:room(room)) }
+  for wearer in @description_of(name).wearers { ties.add(:wearer(wearer)) }
   ties
 }
 
@@ -65,7 +72,7 @@ fn Model.is_one_group(self) -> Bool {
 // Whether a command that names these with --tuned should be refused, whatever has changed.
 pub fn Model.refuses(self, named: [Text], is_untangling: Bool) -> Bool {
   is_first = @tuned.is_empty() and @evaluated.is_empty() and named.is_empty()
-  if @present.is_empty() or named.any(name => not @present.has(name)) { return true }
+  if @present.is_empty() or named.any(name => not @folders().has(name)) { return true }
   is_first and not is_untangling and @is_one_group()
 }
 
@@ -80,6 +87,7 @@ fn Model.touches_tuning(self, name: Text) -> Bool {
 
 // Takes in what a build learns of tuning before it places anything.
 fn Model.catch_up(edit self, named: [Text]) {
+  for name in named { _ = @tuned.get_or_insert(name, Set()) }
   @seen = @known()
 
   // Tuning on a take is tuning on all that it's cut from, whenever that comes to light.
@@ -89,8 +97,8 @@ fn Model.catch_up(edit self, named: [Text]) {
     @tuned[name].add_all(traced)
   }
 
-  for name in @present.keys() {
-    if named.has(name) or @tuned.has(name) { @tune(name) }
+  for name in @folders() {
+    if @tuned.has(name) { @tune(name) }
   }
 }
 
@@ -104,15 +112,16 @@ fn Model.staying(self, named: [Text]) -> Set<Text> {
 // What a changed folder's description gives that wasn't tuned on under its name.
 fn Model.news_of(self, name: Text, named: [Text]) -> List<Tie> {
   if not @tuned.has(name) or named.has(name) { return [] }
-  given = @present[name].rooms.map(room => Tie.room(room))
-    + @present[name].wearers.map(wearer => Tie.wearer(wearer))
-    + @present[name].takes.map(original => Tie.original(original))
+  given = @description_of(name).rooms.map(room => Tie.room(room))
+    + @description_of(name).wearers.map(wearer => Tie.wearer(wearer))
+    + @description_of(name).takes.map(original => Tie.original(original))
   given.filter(tie => not @tuned[name].has(tie))
 }
 
 fn Model.without_changed_folders(self, named: [Text]) -> Model {
   var without = copy self
   without.present.retain((name, _) => @news_of(name, named).is_empty())
+  without.excluded.retain((name, _) => @news_of(name, named).is_empty())
   without
 }
 
@@ -125,7 +134,7 @@ pub fn Model.has_costly_changes(self, named: [Text]) -> Bool {
 pub fn Model.blames(self, named: [Text]) -> List<(Text, Tie, Text)> {
   without = @without_changed_folders(named)
   var blames = List<(Text, Tie, Text)>()
-  for name in @present.keys() {
+  for name in @folders() {
     for tie in @news_of(name, named) {
       var with_tie = copy without
       with_tie.tuned[name].add(tie)
