@@ -4,14 +4,6 @@
 - **If no share is within 5 points, is "the nearest" judged after rounding?** It's judged by the
   Balance table's points, and then exactly. So 30.1% beats 30.4% for a target of 20%, even with a
   worse balance.
-- **Should a crop of an excluded recording still inherit that one's takes?** It does, even if no
-  build saw the recording before it was marked. The ticket has it count as if its folder weren't
-  there, but then the crop could be evaluated while its original take is in tuning, against rules 1
-  and 2. So an excluded description's `take` is still followed, and can withdraw an evaluation
-  recording by revealing a shared take. Its rooms and wearers tie nothing.
-- **Should a correction to an excluded tuning recording count?** It doesn't until the mark is taken
-  off, as with a folder that's been moved away, so it's never refused as a changed folder. Until
-  then, evaluation may have a room, wearer or take that only the correction gives.
 
 ## Rules that must always hold
 1. No room, wearer or original take is on both sides, so related recordings never straddle the
@@ -39,6 +31,8 @@
 13. After a build, an excluded recording has no link on either side.
 14. Within the exact limits, a split without `--untangle` misses its share by over 5 points only if
     no split that holds out as few, with recordings on both sides, comes nearer.
+15. Evaluation never has a room, wearer or take that a tuning recording's description gives, whether
+    or not that recording is excluded.
 
 ## Other rules
 - A recording's folder name counts as one of its takes. Unknown fields are ignored.
@@ -51,9 +45,11 @@
   one stops the command.
 - One unreadable description stops the command, and every such description is named.
 - `"exclude": null` is unreadable, like any other value but `true` and `false`.
-- An excluded recording's takes are added to what the history knows of its name, and none is
-  removed until the mark is taken off. They aren't used while a recording that isn't excluded has
-  that name in another spelling.
+- Unless it was tuned on, an excluded recording's rooms and wearers tie nothing. Its takes are added
+  to what the history knows of its name, and can withdraw an evaluation recording by revealing a
+  shared take. None is removed until the mark is taken off. They aren't used while a recording
+  that's tuned on or isn't excluded has that name in another spelling.
+- If every recording is excluded, the command is refused even with `--tuned`.
 - The history goes by folder name, so a renamed recording is a newcomer.
 - Correcting a tuning recording's description adds to what's remembered, and removes nothing. So
   does learning what it was cut from, even after it's been deleted.

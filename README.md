@@ -55,7 +55,7 @@ To keep a recording out of the results without moving its folder, add `"exclude"
 
 The five usual fields are still required. `false` is the same as no field, and any other value is
 refused. An excluded recording counts as if its folder weren't there: it's on neither side, a build
-removes its link, and it isn't counted anywhere or known to `--tuned`. Take the mark off, and it's
+removes its link, and it isn't counted anywhere. Take the mark off, and it's
 like a folder that has been put back. The report lists each one, just before the balance:
 
     Excluded
@@ -64,9 +64,13 @@ like a folder that has been put back. The report lists each one, just before the
 
 If every recording is excluded, the command exits with 1, prints no report and changes nothing.
 
-Excluding doesn't undo tuning, so what shares a room, wearer or take with an excluded tuning
-recording still stays out of evaluation. And **a crop of an excluded recording still has that one's
-takes,** even if no build saw it before it was marked, since it's the same footage.
+**Excluding doesn't hide what was tuned on.** An excluded tuning recording's description counts like
+any other's: its relatives stay out of evaluation, corrections are remembered, and a changed folder
+is refused. `--tuned` accepts any excluded recording, which stays unlinked and uncounted. The report
+explains a tie to one as it does a tie to a deleted one.
+
+**A crop of an excluded recording still has that one's takes,** even if no build saw it before it
+was marked, since it's the same footage.
 
 ## Untangling oversized groups
 A few visits between sites can tie a whole collection together, so that evaluation can't get its
@@ -109,7 +113,7 @@ evaluation folders holding recordings that are tied to tuning, it counts as edit
 can go ahead and lose them for good. If a preview shows withdrawals that you don't expect, put the
 names back before you build.
 
-## Five ways that it can still leak
+## Four ways that it can still leak
 - A take may name no known recording, so a crop loses its tie if its take is misspelled or its
   source is deleted before a build has seen it: check the spelling, and build before you delete one.
 - A crop loses its source's takes if the source is deleted, renamed or excluded, and another
@@ -118,8 +122,6 @@ names back before you build.
   starts afresh and may evaluate what was tuned on: restore the history from your backup first.
 - A build updates only the OUT that it's given, so another may still have evaluation links to what's
   since been tuned on: keep one OUT, or build each again before you use it.
-- A correction to a tuning recording's description doesn't count while it's excluded, so evaluation
-  may have the room, wearer or take that you add: correct it and build before you exclude it.
 
 ## An example
     add() {
@@ -179,7 +181,7 @@ That preview puts dock-dan and dock-di in evaluation, and ends:
 
 ## What's proved
 These rules hold for any input. But they go by what the descriptions and the history say, so **none
-of them rules out the five leaks above.** Two names count as the same only if they have the same
+of them rules out the four leaks above.** Two names count as the same only if they have the same
 plain form, and working that out is only tested.
 
 **Reading**
@@ -188,8 +190,8 @@ plain form, and working that out is only tested.
 - A crop inherits every known take of the recordings that it was cut from, however many cuts away,
   and nothing else.
 - A deleted, renamed or excluded recording still passes on the takes that the history has for it,
-  until another recording has its name. An excluded one that isn't in tuning also passes on those in
-  its description.
+  until another recording has its name. An excluded one also passes on those in its description, and
+  only those if it was tuned on.
 
 **The plan,** with or without `--untangle`
 - No chain of related recordings in the split has ends on different sides. Two crops that inherit
@@ -198,11 +200,13 @@ plain form, and working that out is only tested.
 - Evaluation has no room, wearer or take that a build has recorded for tuning, even if that recording
   has since been edited, deleted or excluded. Nor does it have a take that the recording later turns
   out to be cut from.
+- The evaluation that a build links has no room, wearer or take that a tuning recording's description
+  gives, whether or not that recording is excluded.
 - A recording in evaluation stays there, as long as it's present and isn't excluded or tuned on. But
   if it shares a room, wearer or take with tuning, past or present, it goes on neither side.
 - A newcomer is held out only if it shares a room, wearer or take with each side.
-- Each name that's given with `--tuned` is in the history that a build saves, and in tuning in the
-  split that it links.
+- Each name that's given with `--tuned` is in the history that a build saves, and unless it's
+  excluded, in tuning in the split that it links.
 - A command decides on one plan, which uses no clock or outside randomness. The report that it
   prints is made from that plan, and a build links the same plan.
 
@@ -229,8 +233,8 @@ plain form, and working that out is only tested.
   file isn't there. The history's rooms, wearers and takes are put in plain form, and none is lost
   or added.
 - It saves a history that has the whole plan and what each recording was cut from, forgets no
-  placement, and puts no name on a side where the plan didn't. The saved text reads back as that
-  history. Only then does it start on the links.
+  placement, and puts no name on a side where the plan or `--tuned` didn't. The saved text reads
+  back as that history. Only then does it start on the links.
 
 **The folders**
 - When a build exits with 0, each side of its OUT has a link to each recording that's planned for

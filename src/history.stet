@@ -1,8 +1,8 @@
 // What earlier builds have placed and seen. No placement is ever removed from it.
 import json { Json }
 import ./recording {
-  Recording, Sources, Tie, are_plain_sources, extend_sources, has_takes_of_sources, inherit,
-  is_extended, plain_sources, plain_tie,
+  Recording, Sources, Tie, are_plain_sources, extend_sources, has_takes_of_sources, included_of,
+  inherit, is_extended, plain_sources, plain_tie,
 }
 import ./split { Side, Split }
 
@@ -89,9 +89,12 @@ pub spec fn History.adds_tuned(self, earlier: History, names: [Text]) -> Bool {
   }
 }
 
-// Whether each name that this history adds to an earlier one is on the same side in the split.
-pub spec fn History.adds_only(self, earlier: History, split: Split) -> Bool {
-  (every name, _ in @tuning { earlier.tuning.has(name) or split.has_named(:tuning, name) })
+// Whether each name that this history adds to an earlier one is on the same side in the split, or
+// is one of these that were tuned on.
+pub spec fn History.adds_only(self, earlier: History, split: Split, tuned: [Text]) -> Bool {
+  (every name, _ in @tuning {
+    earlier.tuning.has(name) or split.has_named(:tuning, name) or tuned.has(name)
+  })
     and every name in @evaluation {
       earlier.evaluation.has(name) or split.has_named(:evaluation, name)
     }
@@ -126,7 +129,7 @@ pub spec fn History.adds_only_ties(self, earlier: History, split: Split) -> Bool
 pub spec fn History.is_record_of(self, split: Split, earlier: History) -> Bool {
   @keeps(earlier)
     and @covers(split)
-    and @adds_only(earlier, split)
+    and @adds_only(earlier, split, [])
     and @adds_only_ties(earlier, split)
 }
 
@@ -136,7 +139,7 @@ pub fn History.record(edit self, split: Split) {
 
   for index, recording in split.recordings {
     invariant every i in 0..index { @has_placement(split.recordings[i], split.sides[i]) }
-    invariant @adds_only(old self, split), @adds_only_ties(old self, split)
+    invariant @adds_only(old self, split, []), @adds_only_ties(old self, split)
 
     match split.sides[index] {
       some(:tuning) => @mark_tuned(recording)
@@ -158,20 +161,52 @@ pub fn History.mark_tuned(edit self, recording: Recording) {
   @tuning.get_or_insert(recording.name, Set()).extend(recording.ties)
 }
 
-// Whether this is an earlier history with the takes of the excluded recordings added, apart from
-// those in tuning.
-pub spec fn History.notes_excluded(self, earlier: History, excluded: [Recording]) -> Bool {
-  identical(@tuning, earlier.tuning)
-    and identical(@evaluation, earlier.evaluation)
-    and is_extended(@sources, earlier.sources, excluded.filter(each => not @tuning.has(each.name)))
+// Whether a recording's description counts in full. Excluding one doesn't hide what was tuned on.
+pub fn History.heeds(self, recording: Recording, tuned: [Text]) -> Bool {
+  not recording.is_excluded or @tuning.has(recording.name) or tuned.has(recording.name)
 }
 
-// A crop of an excluded recording is still cut from that one's takes. But a tuning folder's new
-// take could withdraw a recording without the user's word, so it waits until the mark is off.
-pub fn History.note_excluded(edit self, excluded: [Recording]) {
-  claim @notes_excluded(old self, excluded)
+pub spec fn History.heeded_of(self, described: [Recording], tuned: [Text]) -> [Recording] {
+  opaque
+  described.filter(each => @heeds(each, tuned))
+}
 
-  extend_sources(edit @sources, excluded.filter(each => not @tuning.has(each.name)))
+pub spec fn History.unheeded_of(self, described: [Recording], tuned: [Text]) -> [Recording] {
+  opaque
+  described.filter(each => not @heeds(each, tuned))
+}
+
+// Whether this is an earlier history with the takes of these recordings added.
+pub spec fn History.notes_takes(self, earlier: History, unheeded: [Recording]) -> Bool {
+  identical(@tuning, earlier.tuning)
+    and identical(@evaluation, earlier.evaluation)
+    and is_extended(@sources, earlier.sources, unheeded)
+}
+
+// Takes out the recordings that it doesn't heed. It keeps their takes, since a crop of an excluded
+// recording is still cut from those.
+pub fn History.set_aside(edit self, edit recordings: List<Recording>, tuned: [Text]) {
+  claim @notes_takes(old self, (old self).unheeded_of(old recordings, tuned))
+  claim recordings == (old self).heeded_of(old recordings, tuned)
+  claim included_of(recordings) == included_of(old recordings)
+  claim every own in old recordings {
+    if @tuning.has(own.name) or tuned.has(own.name) { recordings.has(own) }
+  }
+
+  claim every own in recordings { (old recordings).has(own) }
+
+  unheeded = recordings.filter(each => not @heeds(each, tuned))
+  proof heeds_all_included(self, recordings, tuned)
+  recordings.retain(each => @heeds(each, tuned))
+  extend_sources(edit @sources, unheeded)
+}
+
+proof fn heeds_all_included(history: History, described: [Recording], tuned: [Text]) {
+  claim included_of(history.heeded_of(described, tuned)) == included_of(described)
+
+  if described.size > 0 {
+    heeds_all_included(history, described[..described.size - 1], tuned)
+  }
 }
 
 // Whether everything that was tuned on has the takes that it was cut from.

@@ -7,7 +7,8 @@ import ./changes
 import ./collection { Problems, problem }
 import ./history { History }
 import ./links
-import ./recording { are_traced, excluded_of, included_of, is_updated }
+import ./plan
+import ./recording { Recording, are_traced, excluded_of, included_of, is_updated }
 import ./report
 import ./split { Side, Split }
 import ./tracing
@@ -75,18 +76,27 @@ claim before decide(_, history, _, _) { has_every_source(history) }
 claim before collection.save_history(_, saved) { has_every_source(saved) }
 
 spec fn has_every_source(history: History) -> Bool {
-  last collection.read_recordings returned described
-    and any changes.find_losses(_, known, _) returned _ {
-      is_history_as_read(known)
-        and is_updated(history.sources, known.sources, included_of(described))
-    }
+  any changes.find_losses(heeded, known, _) returned _ {
+    are_heeded(heeded)
+      and is_history_as_read(known)
+      and is_updated(history.sources, known.sources, heeded)
+  }
 }
 
-// Whether this is the history that was read, with the excluded recordings' takes added.
-spec fn is_history_as_read(known: History) -> Bool {
-  last collection.read_history returned earlier
+// Whether these are the recordings that were read, less the excluded ones that weren't tuned on.
+spec fn are_heeded(recordings: [Recording]) -> Bool {
+  last cli.read<Command> returned command
+    and last collection.read_history returned earlier
     and last collection.read_recordings returned described
-    and known.notes_excluded(earlier, excluded_of(described))
+    and recordings == earlier.heeded_of(described, command.tuned())
+}
+
+// Whether this is the history that was read, with the other recordings' takes added.
+spec fn is_history_as_read(known: History) -> Bool {
+  last cli.read<Command> returned command
+    and last collection.read_history returned earlier
+    and last collection.read_recordings returned described
+    and known.notes_takes(earlier, earlier.unheeded_of(described, command.tuned()))
 }
 
 // All that a tuned recording was cut from counts as tuned on, even if that recording is gone.
@@ -113,11 +123,13 @@ claim before collection.save_history(_, saved) {
   last collection.read_history returned earlier and saved.keeps(earlier)
 }
 
-// Nor does it gain a name that the plan didn't place, so a hold-out stays a newcomer.
+// Nor does it gain a name that the plan didn't place or --tuned didn't give, so a hold-out stays a
+// newcomer.
 claim before collection.save_history(_, saved) {
-  last collection.read_history returned earlier
+  last cli.read<Command> returned command
+    and last collection.read_history returned earlier
     and last decide returned some(planned)
-    and saved.adds_only(earlier, planned.split)
+    and saved.adds_only(earlier, planned.split, command.tuned())
 }
 
 // It's the history that was planned from, with the plan's placements and no other ties.
@@ -146,7 +158,8 @@ claim before decide(_, history, _, _) {
     and history.adds_tuned(earlier, command.tuned())
 }
 
-// Each name that's given with --tuned is in the saved history, and is linked in tuning.
+// Each name that's given with --tuned is in the saved history, and is linked in tuning unless it's
+// excluded.
 claim before collection.save_history(_, saved) {
   last cli.read<Command> returned command
     and every name in command.tuned() { saved.tuning.has(name) }
@@ -154,7 +167,11 @@ claim before collection.save_history(_, saved) {
 
 claim before links.update(_, _, split) {
   last cli.read<Command> returned command
-    and every name in command.tuned() { split.has_named(:tuning, name) }
+    and last collection.read_recordings returned described
+    and every name in command.tuned() {
+      split.has_named(:tuning, name)
+        or any own in described { own.name == name and own.is_excluded }
+    }
 }
 
 // Only a recording that isn't excluded is given a link, or keeps one.
@@ -183,9 +200,8 @@ claim before links.update(_, _, _) { has_no_losses() }
 
 spec fn has_no_losses() -> Bool {
   last cli.read<Command> returned command
-    and last collection.read_recordings returned described
     and any changes.find_losses(checked, known, tuned) returned [] {
-      checked == included_of(described) and is_history_as_read(known) and tuned == command.tuned()
+      are_heeded(checked) and is_history_as_read(known) and tuned == command.tuned()
     }
 }
 
@@ -234,25 +250,25 @@ data Draft { split: Split, history: History, report: Text }
 
 fn make_draft(folder: Path, options: Options) -> Draft {
   var recordings = collection.read_recordings(folder)
-  excluded = recordings.filter(each => each.is_excluded)
-  recordings.retain(each => not each.is_excluded)
+  spec described = recordings
+  excluded = recordings.filter(each => each.is_excluded).map(each => each.name)
   targets = collection.read_targets(folder)
   var history = collection.read_history(folder)
-  history.note_excluded(excluded)
+  history.set_aside(edit recordings, options.tuned)
   losses = changes.find_losses(recordings, history, options.tuned)
   if not losses.is_empty() { fail Problems { messages: losses.map(report.describe_loss) } }
 
   tracing.trace(edit recordings, edit history, options.tuned)
+  prove tracing.has_excluded_ties(history, described)
+  prove every name in options.tuned {
+    history.tuning.has(name) and any own in described { own.name == name }
+  }
+
   Decision { split, untangling: untangled } = decide(recordings, history, targets, options.untangle)
     else fail problem(report.describe_no_split(targets))
 
-  // Each name that's given with --tuned is a recording's, so the plan has it in tuning.
-  prove every name in options.tuned {
-    history.tuning.has(name) and any recording in split.recordings { recording.name == name }
-  }
-
-  prove every name in options.tuned { split.has_named(:tuning, name) }
-  description = report.describe(split, history, targets, untangled, excluded.map(each => each.name))
+  proof plan.heeds_descriptions(split, recordings, history, described)
+  description = report.describe(split, history, targets, untangled, excluded)
 
   // Going ahead would tie the whole collection to one side for good.
   if history.has_no_placements() and not Side.all.all(side => split.sides.has(side)) {

@@ -2,10 +2,11 @@
 import ./balance
 import ./bridges
 import ./history { History }
-import ./recording { Recording, Tie }
+import ./recording { Recording, Tie, are_traced, included_of }
 import ./split { Side, Split }
 import ./tangle
 import ./targets { Targets }
+import ./tracing
 
 // Whether the recording shares a tie with one that was used for tuning, as it was described then or
 // as it's described now.
@@ -122,6 +123,28 @@ pub proof fn tuning_is_forever(
   name = first.recordings[tuned].name
   prove later.tuning.has(name)
   prove recordings[index].name == name or is_tainted(recordings[index], recordings, later)
+}
+
+// A tuning recording is in tuning unless it's excluded, and either way, evaluation has nothing that
+// its description gives.
+pub proof fn heeds_descriptions(
+  split: Split,
+  recordings: [Recording],
+  history: History,
+  described: [Recording],
+) {
+  require keeps_rules(split, recordings, history), tracing.has_excluded_ties(history, described)
+  require are_traced(recordings, included_of(described), history.sources)
+  claim every own in described {
+    if history.tuning.has(own.name) {
+      not split.is_tied_to(:evaluation, own)
+        and (own.is_excluded or split.has_named(:tuning, own.name))
+    }
+  }
+
+  prove every own in described {
+    own.is_excluded or any traced in recordings { traced.is_traced(own, history.sources) }
+  }
 }
 
 // Once a build has saved a plan, any plan of the same recordings leaves each one where it is. So
