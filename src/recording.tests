@@ -66,10 +66,10 @@ test "a recording is excluded only if its description says true" {
   expect parse_fields(usual_ties + `, "exclude": true, "exclude": false`) fails json.Error { .. }
 }
 
-test "any other value of exclude is refused, and the field is named" {
+test "any other value of exclude is refused, and the right ones are named" {
   value = each("null", `"true"`, `""`, "0", "1", "[true]", `{}`)
   _ = parse_fields(usual_ties + `, "exclude": ` + value) catch e {
-    expect "{e}".contains("exclude")
+    expect "{e}" == `"exclude": must be true or false`
     return
   }
 
