@@ -59,8 +59,13 @@ pub fn parse(name: Str, description: [u8]) -> Recording {
     ties: ties.keys(),
     lighting: read_name(document.at("lighting")),
     motion: read_name(document.at("motion")),
-    is_excluded: document.root().get("exclude") is some(mark) and mark.bool(),
+    is_excluded: document.root().get("exclude") is some(mark) and read_mark(mark),
   }
+}
+
+// `bool` would take a null for a missing field, and say that it's needed.
+fn read_mark(node: json.Node) -> Bool {
+  node.as_bool() else fail node.error("must be true or false")
 }
 
 // Reads one name, or a list of them.
