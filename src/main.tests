@@ -461,6 +461,49 @@ test "look-alike names in an older history withdraw what they tie to tuning" wit
   })
 }
 
+test "a Turkish name stays on one side in any case" with scenarios {
+  with_tool(() => {
+    (one, other) = each(("Işık", "IŞIK"), ("İpek", "ipek"))
+    describe("a", "lab", one)
+    describe("b", "hall", other)
+    describe("c", "yard", "cy")
+    write_file("in/split-targets.json", `{"evaluation": 33}`)
+    expect run_command("build in out").stdout.starts_with("New\n  tuning: a, b\n  evaluation: c\n")
+  })
+}
+
+test "Turkish names in an older history match, and are shown with i" with scenarios {
+  with_tool(() => {
+    write_file(
+      "in/split-history.json",
+      `{"tuning": {"t1": [{"room": "lab"}, {"wearer": "işık"}, {"original": "t1"}],`
+        + `"t2": [{"room": "barn"}, {"wearer": "i\u0307pek"}, {"original": "t2"}]},`
+        + `"evaluation": ["e1", "e2"]}`,
+    )
+    write_file("in/split-targets.json", `{"evaluation": 70}`)
+    describe("t1", "lab", "Işık", "dim", "fast")
+    describe("e1", "hall", "IŞIK", "dim", "fast")
+    describe("e2", "yard", "cy", "dim", "fast")
+    describe("n", "dock", "ipek", "dim", "fast")
+    expect run_command("preview in") == success("""
+      New
+        tuning: n
+
+      Balance
+                        tuning        evaluation        target
+        all recordings       2   67%           1   33%     70%
+        lighting dim         2  100%           1  100%    100%
+        motion fast          2  100%           1  100%    100%
+
+      Held out
+        e1 is withdrawn from evaluation:
+          it shares wearer "işik" with t1, which is in tuning
+
+      4 recordings: 2 for tuning and 1 for evaluation in 3 groups, and 1 held out.
+      """)
+  })
+}
+
 test "a name with nothing visible in it is blank" with scenarios {
   with_tool(() => {
     describe("a", "lab", "ann")
