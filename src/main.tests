@@ -885,11 +885,11 @@ fn describe_at_random(edit rng: random.Rng, edit model: Model, name: Text) {
   is_crop = rng.chance(0.35)
   description = Description {
     rooms: draw_names(edit rng, "room ", 16),
-    wearers: draw_names(edit rng, "wearer ", 16),
+    wearers: draw_names(edit rng, "visitor ", 16),
     takes: if is_crop {
       draw_names(edit rng, "r", folder_pool)
     } else {
-      draw_names(edit rng, "take ", 16)
+      draw_names(edit rng, "clip ", 16)
     },
   }
 

@@ -35,6 +35,9 @@ const invisibles: List<(u32, u32)> = [
   (0xe0000, 0xe0fff),
 ]
 
+// The last is how an older history has İ.
+const forms_of_i: List<Text> = ["i", "I", "ı", "İ", "i\u{307}"]
+
 fn draw_char(edit rng: random.Rng, ranges: [(u32, u32)]) -> Char {
   (first, last) = ranges[rng.below(ranges.size)]
   Char.of(u32(rng.between(first, last))) else panic("the ranges have no surrogates")
@@ -48,7 +51,11 @@ pub fn disguise(edit rng: random.Rng, name: Str) -> Text {
     for _ in 0..if letter == ' ' { rng.between(1, 3) } else { 1 } {
       if rng.chance(0.1) { written.push_char(draw_char(edit rng, invisibles)) }
       is_odd_space = letter == ' ' and rng.chance(0.5)
-      written.push_char(if is_odd_space { draw_char(edit rng, spaces) } else { letter })
+      if letter is 'i' | 'I' {
+        written.add(forms_of_i[rng.below(forms_of_i.size)])
+      } else {
+        written.push_char(if is_odd_space { draw_char(edit rng, spaces) } else { letter })
+      }
     }
   }
 
