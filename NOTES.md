@@ -17,7 +17,7 @@
 6. A build never changes my recordings, and one that's cut short adds no leak and no link that the
    history doesn't know of.
 7. Names that differ only in case, spacing or invisible characters are never on both sides, even if
-   an older history has one of them.
+   an older history has one of them. I, i, İ and ı differ only in case.
 8. A new description under a tuning recording's name never costs me an evaluation recording unless
    I've confirmed it with `--tuned`. One that would be withdrawn anyway isn't such a cost.
 9. A command that's refused for a changed folder, for having no allowed split, or because every

@@ -21,9 +21,10 @@ Each subfolder of RECORDINGS is one recording, and has a `recording.json` with t
 
 Rooms, wearers, takes and conditions are matched and shown in a plain form, whether they come from a
 description, the targets or the history. Case, outer spaces and invisible characters (Unicode's
-default ignorable ones) are ignored, and each run of white space counts as one space. "lab a",
-"lab-a" and "laba" still differ, and a description with a blank name is refused. A folder's name is
-matched that way as a take, but is shown, linked and remembered exactly as it is.
+default ignorable ones) are ignored, and each run of white space counts as one space. I, i, İ and ı
+are one letter, shown as i. "lab a", "lab-a" and "laba" still differ, and a description with a blank
+name is refused. A folder's name is matched that way as a take, but is shown, linked and remembered
+exactly as it is.
 
 By default, evaluation gets 20% of the recordings, in the same mix as the whole collection. To
 change that, add `RECORDINGS/split-targets.json`. This asks for 30%, of which half should be dim and

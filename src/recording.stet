@@ -31,7 +31,23 @@ pub fn name_of(written: Str) -> Text {
   }
 
   visible = unicode.split_where(written, unicode.is_default_ignorable).join("")
-  unicode.name_key(unicode.words(visible).join(" "))
+  with_plain_i(unicode.name_key(unicode.words(visible).join(" ")))
+}
+
+const dot_above = '\u{307}'
+
+// Turkish pairs I with ı and İ with i, so all four count as i. A key has İ as an i with a dot
+// above, which may come after the letter's other accents.
+fn with_plain_i(take key: Text) -> Text {
+  if not key.contains("ı") and not key.contains("{dot_above}") { return key }
+
+  var plain = "", is_on_i = false
+  for char in unicode.nfd(key.replace("ı", "i")).chars {
+    if unicode.category(char) is not :nonspacing_mark { is_on_i = char == 'i' }
+    if not (is_on_i and char == dot_above) { plain.push_char(char) }
+  }
+
+  unicode.nfc(plain)
 }
 
 pub table plain_tie(tie: Tie) -> Tie {

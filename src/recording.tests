@@ -50,7 +50,10 @@ test "every letter has one plain form in any case, with or without accents" {
     letter = Char.of(u32(code)) else panic("it has a case")
     name = unicode.nfd("a{letter}{accents}z")
     plain = name_of(name)
-    for written in cases_of(name) + cases_of(unicode.nfc(name)) + [plain] {
+
+    // The capital of a composed iota subscript is a letter of its own, which takes the accent.
+    composed = if name.contains("\u{345}") { [] } else { cases_of(unicode.nfc(name)) }
+    for written in cases_of(name) + composed + [unicode.nfc(name), plain] {
       expect name_of(written) == plain
     }
   }
