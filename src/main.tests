@@ -1884,3 +1884,50 @@ test "the visited site that fits is evaluated, and each hold-out is explained" w
     expect linked("evaluation") == ["barn-1", "barn-2", "barn-3", "barn-4", "barn-bob", "e"]
   })
 }
+
+fn long_chain_refusal(name: Str) -> CommandResult {
+  refusal(
+    "{name} inherits a take only by way of more than 100 other recordings, so the folders may "
+      + "have been renumbered. Put their names back, or give the original take in its description"
+  )
+}
+
+test "a take may be inherited by way of 100 other recordings, and no more" with scenarios {
+  run_as_written()
+  with_tool(() => {
+    describe("other", "hall", "bob")
+    for number in 1..=101 {
+      describe_crop("rec-{number}", "lab", "ann", "rec-{number + 1}")
+    }
+
+    expect run_command("preview in").stdout.contains(`101 share take "rec-101"`)
+
+    describe_crop("rec-102", "lab", "ann", "rec-103")
+    disk = snapshot(".")
+    for command in ["preview in", "build in out", "build in out --untangle 1 --tuned other"] {
+      expect run_command(command) == long_chain_refusal("rec-1")
+    }
+
+    expect snapshot(".") == disk
+  })
+}
+
+test "a long renumbering is refused, until the names are put back" with scenarios {
+  run_as_written()
+  with_tool(() => {
+    for number in 1..=150 {
+      describe("rec-{number}", "room {number / 10}", "wearer {number}")
+    }
+
+    expect run_command("build in out").exit_code == 0
+
+    io.remove_tree("in/rec-1")
+    for number in 2..=150 { io.rename("in/rec-{number}", "in/rec-{number - 1}") }
+    disk = snapshot(".")
+    expect run_command("build in out") == long_chain_refusal("rec-1")
+    expect snapshot(".") == disk
+
+    for number in reverse 2..151 { io.rename("in/rec-{number - 1}", "in/rec-{number}") }
+    expect run_command("build in out").stdout.ends_with("and 0 held out.\n")
+  })
+}
