@@ -893,6 +893,11 @@ fn describe_at_random(edit rng: random.Rng, edit model: Model, name: Text) {
     },
   }
 
+  write_description(edit rng, name, description)
+  model.present[name] = description
+}
+
+fn write_description(edit rng: random.Rng, name: Text, description: Description) {
   write_file(
     "in/{name}/recording.json",
     """
@@ -902,8 +907,6 @@ fn describe_at_random(edit rng: random.Rng, edit model: Model, name: Text) {
        "lighting": "{rng.below(3)}", "motion": "{rng.below(2)}"}
       """,
   )
-
-  model.present[name] = description
 }
 
 fn saved_history() -> History { json.decode_saved<History>(io.read("in/split-history.json")) }
@@ -1929,5 +1932,53 @@ test "a long renumbering is refused, until the names are put back" with scenario
 
     for number in reverse 2..151 { io.rename("in/rec-{number - 1}", "in/rec-{number}") }
     expect run_command("build in out").stdout.ends_with("and 0 held out.\n")
+  })
+}
+
+// Each is cut from the next, and the last from the first or from an outside take. A few skip one,
+// or also have a shorter way. Any may be excluded, deleted or in tuning.
+fn describe_chain_at_random(edit rng: random.Rng, edit model: Model) {
+  (length, is_loop) = (rng.between(101, 106), rng.chance(0.3))
+  var history = History()
+  for at in 0..length {
+    steps: List<Int> = if rng.chance(0.98) { [1] } else if rng.chance(0.5) { [2] } else { [1, 3] }
+    takes = steps.map(step => "r{if is_loop { (at + step) % length } else { at + step }}")
+    (name, description) = ("r{at}", Description { rooms: ["lab"], wearers: ["ann"], takes })
+    if rng.chance(0.3) {
+      history.tuning[name] = Set.of([Tie.original(name)])
+      model.tuned[name] = history.tuning[name]
+    }
+
+    if rng.chance(0.3) {
+      history.sources[name] = takes
+      model.seen[name] = description
+      continue
+    }
+
+    write_description(edit rng, name, description)
+    if rng.chance(0.4) {
+      exclude(name)
+      model.excluded[name] = description
+    } else {
+      model.present[name] = description
+    }
+  }
+
+  write_file("in/split-history.json", json.encode(history))
+}
+
+test "a chain of cuts is refused just when it's too long, and then nothing changes" with scenarios {
+  run_as_written()
+  set_time_limit(120s)
+  with_tool(() => {
+    var rng = random.new(each(0..24)), model = Model {}
+    describe_chain_at_random(edit rng, edit model)
+    (too_far, disk) = (model.too_far_from_takes(), snapshot("."))
+    result = run_command("build in out")
+    if too_far.is_empty() {
+      expect result.exit_code == 0
+    } else {
+      expect too_far.any(name => result == long_chain_refusal(name)) and snapshot(".") == disk
+    }
   })
 }

@@ -76,6 +76,24 @@ pub fn Model.refuses(self, named: [Text], is_untangling: Bool) -> Bool {
   is_first and not is_untangling and @is_one_group()
 }
 
+// The recordings that inherit some take only by way of more than 100 others. An excluded one only
+// inherits anything if it was tuned on.
+pub fn Model.too_far_from_takes(self) -> List<Text> {
+  known = @known()
+  @folders().filter(name => {
+    var takes = Set.of(@description_of(name).takes + [name]), counts = List<Int>()
+    for _ in 1..=101 {
+      for crop in takes.keys() {
+        if known.get(crop) is some(description) { takes.extend(description.takes) }
+      }
+
+      counts.push(takes.size)
+    }
+
+    counts[100] > counts[99] and (@present.has(name) or @tuned.has(name))
+  })
+}
+
 fn Model.tune(edit self, name: Text) {
   ties = @ties_of(name)
   @tuned.get_or_insert(name, Set()).add_all(ties)

@@ -8,6 +8,7 @@ import os
 import pathlib
 import random
 import re
+import shutil
 import subprocess
 import sys
 import time
@@ -108,3 +109,22 @@ assert (refused.returncode, refused.stdout) == (1, "")
 assert re.findall("--tuned (.*)", refused.stderr) == reused
 assert pathlib.Path("in/split-history.json").read_bytes() == history
 assert set(os.listdir("out/evaluation")) == later_evaluation
+
+# Last, in a new collection, the first folder is deleted and the rest are renumbered.
+shutil.rmtree("in")
+shutil.rmtree("out")
+for number in range(COUNT):
+    describe(f"rec-{number}", f"{number // 20}", f"{number // 20}")
+
+run("build", "in", "out")
+history = pathlib.Path("in/split-history.json").read_bytes()
+shutil.rmtree("in/rec-0")
+for number in range(1, COUNT):
+    os.rename(f"in/rec-{number}", f"in/rec-{number - 1}")
+
+start = time.monotonic()
+command = [PROGRAM, "build", "in", "out"]
+refused = subprocess.run(command, capture_output=True, text=True, timeout=30)
+print(f"A renumbering is refused. {time.monotonic() - start:.1f} s")
+assert (refused.returncode, refused.stdout) == (1, "") and "renumbered" in refused.stderr
+assert pathlib.Path("in/split-history.json").read_bytes() == history
