@@ -4,6 +4,9 @@
 - **If no share is within 5 points, is "the nearest" judged after rounding?** It's judged by the
   Balance table's points, and then exactly. So 30.1% beats 30.4% for a target of 20%, even with a
   worse balance.
+- **Should a deleted or excluded recording be refused for its own long chain of cuts?** Only an
+  excluded one that was tuned on is, since the others count as if their folders weren't there. Any
+  of them counts as a step in another recording's chain.
 
 ## Rules that must always hold
 1. No room, wearer or original take is on both sides, so related recordings never straddle the
@@ -20,8 +23,8 @@
    an older history has one of them. I, i, İ and ı differ only in case.
 8. A new description under a tuning recording's name never costs me an evaluation recording unless
    I've confirmed it with `--tuned`. One that would be withdrawn anyway isn't such a cost.
-9. A command that's refused for a changed folder, for having no allowed split, or because every
-   recording is excluded, changes nothing.
+9. A command that's refused for a changed folder, for too long a chain of cuts, for having no allowed
+   split, or because every recording is excluded, changes nothing.
 10. A command that succeeds with `--untangle N` holds out at most N more than it would without it,
     and evaluation's share is within 5 points of its target.
 11. Untangling never moves or holds out a recording that was already placed or tuned on, and each
@@ -56,7 +59,10 @@
 - "Would otherwise stay" means with the changed folders' new rooms, wearers and takes left out, and
   with all else as it is now, including `--tuned`. Each folder that would alone cause a withdrawal
   is to blame, but not one that only inherits another changed folder's new take.
-- Renumbering isn't refused if the evaluation folders would be withdrawn anyway, as edited ones.
+- Renumbering isn't refused for changed folders if the evaluation folders would be withdrawn anyway,
+  as edited ones.
+- Too long a chain of cuts is reported before any changed folder, and names the first such recording
+  in order of name.
 - A folder whose name differs from a tuning one's only in case, spacing or invisible characters is a
   newcomer, and not a changed folder. The two are one take, so it can reveal a shared take.
 - An evaluation recording whose edited description ties it to tuning is withdrawn, and goes on

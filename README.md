@@ -114,6 +114,11 @@ evaluation folders holding recordings that are tied to tuning, it counts as edit
 can go ahead and lose them for good. If a preview shows withdrawals that you don't expect, put the
 names back before you build.
 
+Where takes are folders' names, renumbering also makes each recording look like a crop of the next.
+So **a recording may inherit a take by way of at most 100 others,** counting the shortest way, and
+any that are excluded or deleted. Beyond that, `preview` and `build` name one such recording, exit
+with 1, print no report and change nothing. Put the names back, or give the original take.
+
 ## Four ways that it can still leak
 - A take may name no known recording, so a crop loses its tie if its take is misspelled or its
   source is deleted before a build has seen it: check the spelling, and build before you delete one.
@@ -228,6 +233,10 @@ plain form, and working that out is only tested.
   in evaluation. Finding those recordings, and following a new take to its sources, is only tested.
 - **The check doesn't protect an evaluation recording that's excluded or moved away.** A change can
   go ahead meanwhile, and that recording is then withdrawn when it comes back.
+
+**Long chains of cuts**
+- If a chain is found to be too long, no takes are inherited, no report is printed, no history is
+  saved and OUT isn't touched. That check is never skipped. Measuring the chains is only tested.
 
 **The history**
 - A build plans from the history and the targets in RECORDINGS, and only does without one if its

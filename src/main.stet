@@ -205,6 +205,20 @@ spec fn has_no_losses() -> Bool {
     }
 }
 
+// Nothing is traced, printed or changed until the folders, as they were read, have been found to
+// have no chain of cuts that's too long.
+claim before recording.inherit(_, _) { has_no_long_chain() }
+claim before io.write_stdout(_) { has_no_long_chain() }
+claim before collection.save_history(_, _) { has_no_long_chain() }
+claim before links.prepare(_, _) { has_no_long_chain() }
+claim before links.update(_, _, _) { has_no_long_chain() }
+
+spec fn has_no_long_chain() -> Bool {
+  last tracing.find_long_chain(checked, known) returned none
+    and are_heeded(checked)
+    and is_history_as_read(known)
+}
+
 // With no allowed split, no folder is made. Saving, linking and printing have their own claims.
 claim before links.prepare(_, _) { last decide returned some(_) }
 
@@ -255,6 +269,10 @@ fn make_draft(folder: Path, options: Options) -> Draft {
   targets = collection.read_targets(folder)
   var history = collection.read_history(folder)
   history.set_aside(edit recordings, options.tuned)
+  if tracing.find_long_chain(recordings, history) is some(name) {
+    fail problem(report.describe_long_chain(name))
+  }
+
   losses = changes.find_losses(recordings, history, options.tuned)
   if not losses.is_empty() { fail Problems { messages: losses.map(report.describe_loss) } }
 

@@ -280,6 +280,24 @@ pub proof fn crops_have_every_take(ties: [Tie], sources: Sources, chain: [Text])
   }
 }
 
+// Whether some take is only inherited by way of more than `most` other recordings.
+pub fn inherits_too_far(ties: [Tie], sources: Sources, most: Int) -> Bool {
+  var farthest = takes_in(ties), seen = Set.of(farthest)
+  for _ in 0..=most {
+    var next = List<Text>()
+    for name in farthest {
+      for original in sources.get(name) else continue {
+        if seen.add(original) { next.push(original) }
+      }
+    }
+
+    if next.is_empty() { return false }
+    farthest = next
+  }
+
+  true
+}
+
 // Adds every take that these ties' takes were cut from.
 pub fn inherit(edit ties: List<Tie>, sources: Sources) {
   claim has_inherited(ties, old ties, sources)

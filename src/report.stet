@@ -10,6 +10,7 @@ import ./recording { Tie }
 import ./split { Side, Split }
 import ./tally { share_points }
 import ./targets { Condition, Goal, Targets, conditions_of, hundredths, nearest_percent }
+import ./tracing { max_recordings_between }
 import ./untangling { Untangling }
 
 // The number of ties that are blamed for an oversized group.
@@ -179,6 +180,13 @@ pub fn describe_no_split(targets: Targets) -> Text {
   "found no allowed split with recordings on both sides and evaluation within {share_points} "
     + "points of {targets.evaluation}%. Give a larger --untangle, set another target in "
     + "split-targets.json, or leave the option out"
+}
+
+// Says that a recording's chain of cuts is too long, and how to go on.
+pub fn describe_long_chain(name: Str) -> Text {
+  "{name} inherits a take only by way of more than {max_recordings_between} other recordings, so "
+    + "the folders may have been renumbered. "
+    + "Put their names back, or give the original take in its description"
 }
 
 // Says why a changed folder stops the command, and how to go on.

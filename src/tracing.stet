@@ -1,7 +1,20 @@
 // Brings the recordings and the history up to date with each other, so that they can be planned.
 import ./collection { problem }
 import ./history { History }
-import ./recording { Recording, are_traced, included_of, inherit_takes, is_updated, update_sources }
+import ./recording {
+  Recording, are_traced, included_of, inherit_takes, inherits_too_far, is_updated, update_sources,
+}
+
+// Nobody crops a crop more often than this. But after a renumbering, each folder may seem to be cut
+// from the next, and tracing them all would take quadratic time and space.
+pub const max_recordings_between = 100
+
+// Returns the name of a recording whose chain of cuts is too long to trace, if there is one.
+pub fn find_long_chain(described: [Recording], earlier: History) -> Text? {
+  var sources = copy earlier.sources
+  update_sources(edit sources, described)
+  described.first_where(own => inherits_too_far(own.ties, sources, max_recordings_between))?.name
+}
 
 // Follows every take to its sources, and marks the recordings that were named with --tuned. The
 // excluded ones are taken out, once the history has what they say of tuning.
