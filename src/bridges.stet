@@ -38,7 +38,8 @@ fn exit_node(index: Size) -> Int { 3 + 2 * index }
 // room on leads out of tuning. So the pieces are the strongly connected components of those edges.
 pub fn find(tangle: Tangle) -> Ways {
   room_left = residual_graph(tangle)
-  (is_tuning, is_evaluation) = (room_left.reached([source]), room_left.reversed().reached([sink]))
+  is_tuning = room_left.descendants(List.filled_by(room_left.node_count, node => node == source))
+  is_evaluation = room_left.ancestors(List.filled_by(room_left.node_count, node => node == sink))
   components = room_left.strongly_connected_components()
   var settled = List<Side?>.filled(tangle.bundles.size, none), pieces = Map<Int, Piece>()
   for index in 0..tangle.bundles.size {

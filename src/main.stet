@@ -277,6 +277,9 @@ fn make_draft(folder: Path, options: Options) -> Draft {
   if not losses.is_empty() { fail Problems { messages: losses.map(report.describe_loss) } }
 
   tracing.trace(edit recordings, edit history, options.tuned)
+
+  // Each name that's given with --tuned is a folder's, and the history has what an excluded one
+  // says.
   prove tracing.has_excluded_ties(history, described)
   prove every name in options.tuned {
     history.tuning.has(name) and any own in described { own.name == name }

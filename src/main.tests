@@ -1938,7 +1938,7 @@ test "a long renumbering is refused, until the names are put back" with scenario
 // Each is cut from the next, and the last from the first or from an outside take. A few skip one,
 // or also have a shorter way. Any may be excluded, deleted or in tuning.
 fn describe_chain_at_random(edit rng: random.Rng, edit model: Model) {
-  (length, is_loop) = (rng.between(101, 106), rng.chance(0.3))
+  (length, is_loop) = (rng.between(101, 110), rng.chance(0.3))
   var history = History()
   for at in 0..length {
     steps: List<Int> = if rng.chance(0.98) { [1] } else if rng.chance(0.5) { [2] } else { [1, 3] }

@@ -110,6 +110,25 @@ assert re.findall("--tuned (.*)", refused.stderr) == reused
 assert pathlib.Path("in/split-history.json").read_bytes() == history
 assert set(os.listdir("out/evaluation")) == later_evaluation
 
+# In a new collection, both sides visit many sites, and one long route leads from one to the other.
+shutil.rmtree("in")
+shutil.rmtree("out")
+describe("t", "lab", "ann")
+describe("e", "hall", "bob")
+run("build", "in", "out", "--tuned", "t")
+for site in range(SITES // 2):
+    for number, wearer in enumerate(["ann", "bob"] + [f"host-{site}"] * 18):
+        describe(f"site-{site}-{number}", f"site-{site}", wearer)
+
+route = ["ann"] + [f"walker-{number}" for number in range(COUNT // 4)] + ["bob"]
+for stop in range(len(route) - 1):
+    describe(f"to-{stop}", f"stop-{stop}", route[stop])
+    describe(f"from-{stop}", f"stop-{stop}", route[stop + 1])
+
+report, tuning, evaluation = build({"t"}, {"e"})
+assert report.count("would join the two sides") == SITES // 2 + 1
+assert abs(len(evaluation) / len(tuning | evaluation) - 0.2) < 0.01
+
 # Last, in a new collection, the first folder is deleted and the rest are renumbered.
 shutil.rmtree("in")
 shutil.rmtree("out")
