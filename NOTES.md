@@ -23,8 +23,8 @@
    an older history has one of them. I, i, İ and ı differ only in case.
 8. A new description under a tuning recording's name never costs me an evaluation recording unless
    I've confirmed it with `--tuned`. One that would be withdrawn anyway isn't such a cost.
-9. A command that's refused for a changed folder, for too long a chain of cuts, for having no allowed
-   split, or because every recording is excluded, changes nothing.
+9. A command that's refused for a changed folder, for too long a chain of cuts, for having no
+   allowed split, or because every recording is excluded, changes nothing.
 10. A command that succeeds with `--untangle N` holds out at most N more than it would without it,
     and evaluation's share is within 5 points of its target.
 11. Untangling never moves or holds out a recording that was already placed or tuned on, and each
@@ -87,7 +87,7 @@
   takes that it inherits come last.
 - The targets describe evaluation, and tuning gets the rest. Those that can't be met are shown and
   not refused. If they name a condition that no recording has, or name them all and add up to less
-  than 100, evaluation comes out smaller than was asked, by up to the 5 points that are allowed.
+  than 100, evaluation leans toward the low end of its 5 points.
 - Changing the targets only affects newcomers. Targets are whole percentages, and conditions that
   have none divide what's left in proportion to their numbers.
 - The balance counts recordings and not their lengths, and a miss in a rare condition weighs more

@@ -137,6 +137,7 @@ with 1, print no report and change nothing. Put the names back, or give the orig
     }
     add lab ann dim fast; add lab amy bright slow; add yard amy bright fast
     add attic cy dim slow; add hall bob dim fast; add hall bea bright slow
+    echo '{"evaluation": 30}' > recordings/split-targets.json
     splitter build recordings split
 
     add lab bob dim slow    # Bob is in evaluation, and the lab is in tuning.
@@ -146,7 +147,7 @@ The preview prints:
 
     Balance
                        tuning       evaluation       target
-      all recordings        4  67%           2  33%     20%
+      all recordings        4  67%           2  33%     30%
       lighting bright       2  50%           1  50%     50%
       lighting dim          2  50%           1  50%     50%
       motion fast           2  50%           1  50%     50%
@@ -206,8 +207,8 @@ plain form, and working that out is only tested.
 - Evaluation has no room, wearer or take that a build has recorded for tuning, even if that recording
   has since been edited, deleted or excluded. Nor does it have a take that the recording later turns
   out to be cut from.
-- The evaluation that a build links has no room, wearer or take that a tuning recording's description
-  gives, whether or not that recording is excluded.
+- The evaluation that a build links has no room, wearer or take that a tuning recording's
+  description gives, whether or not that recording is excluded.
 - A recording in evaluation stays there, as long as it's present and isn't excluded or tuned on. But
   if it shares a room, wearer or take with tuning, past or present, it goes on neither side.
 - A newcomer is held out only if it shares a room, wearer or take with each side.
@@ -280,7 +281,8 @@ the disk to do what's asked, and suppose that no other program changes the folde
 
 One test runs the whole command against a plain model of the rules, through random additions, crops,
 edits, renames, deletions, spellings and uses of `--tuned`, and checks the links, the history and
-any refusal at each build. Another does so with `--untangle` too, and a third with exclusions.
+any refusal at each build. Another does so with `--untangle` too, and a third with exclusions. A
+fourth draws chains of cuts near the limit, and checks which are refused.
 
 A build of 300,000 recordings takes about 15 seconds. Untangling 600 from 10 sites takes 1 to 4, and
 100,000 from 100 sites about 5 more than without the option.
