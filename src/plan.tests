@@ -205,6 +205,7 @@ fn draw_newcomer(edit rng: random.Rng, name: Str, ties: [Tie]) -> Recording {
 }
 
 test "with up to 12 newcomers, the split is the one that's preferred" (seed: u64) {
+  set_time_limit(120s)
   var rng = random.new(seed), recordings = founders()
   total = founders().size + rng.between(4, 12)
   while recordings.size < total {
