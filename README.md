@@ -9,7 +9,8 @@ Build it with `stet release -o out/splitter`, and put `out/` on your PATH.
     splitter build RECORDINGS OUT    # records it, and fills OUT/tuning and OUT/evaluation with links
 
 Run `build` again whenever the recordings change. It exits with 1 if it refuses or fails, and with 2
-for a wrong command line.
+for a wrong command line. If a first split would be all one group, it's reported and refused, with a
+suggestion of `--untangle`.
 
 ## Describing recordings
 Each subfolder of RECORDINGS is one recording, and has a `recording.json` with these five fields:
@@ -17,7 +18,8 @@ Each subfolder of RECORDINGS is one recording, and has a `recording.json` with t
     {"room": "lab", "wearer": "ann", "take": "lab-ann", "lighting": "dim", "motion": "fast"}
 
 `take` names the original take, or the recording that this one was cut from. `room`, `wearer` and
-`take` may each be a list. Recordings that share any of them are related.
+`take` may each be a list. Recordings that share any of them are related. A recording's
+folder name counts as one of its takes. Unknown fields are ignored.
 
 Rooms, wearers, takes and conditions are matched and shown in a plain form, whether they come from a
 description, the targets or the history. Case, outer spaces and invisible characters (Unicode's
@@ -45,7 +47,8 @@ the fewest.
 
 `RECORDINGS/split-history.json` is where builds remember what they've placed, and what each
 recording was cut from. **Back it up with the recordings,** since it's the only record of what was
-tuned on. If you've tuned on a recording that no build put in tuning, say so once, with
+tuned on. It goes by folder name, so a renamed recording is a newcomer. Correcting a tuning
+recording's description adds to what's remembered, and removes nothing. If you've tuned on a recording that no build put in tuning, say so once, with
 `splitter build RECORDINGS OUT --tuned NAME`. Tuning can't be undone, so preview first.
 
 ## Excluding a bad recording
@@ -63,7 +66,8 @@ like a folder that has been put back. The report lists each one, just before the
       dock-di
       lab-bob
 
-If every recording is excluded, the command exits with 1, prints no report and changes nothing.
+If every recording is excluded, the command exits with 1, prints no report and changes nothing,
+even with `--tuned`.
 
 **Excluding doesn't hide what was tuned on.** An excluded tuning recording's description counts like
 any other's: its relatives stay out of evaluation, corrections are remembered, and a changed folder
