@@ -123,7 +123,7 @@ So **a recording may inherit a take by way of at most 100 others,** counting the
 any that are excluded or deleted. Beyond that, `preview` and `build` name one such recording, exit
 with 1, print no report and change nothing. Put the names back, or give the original take.
 
-## Four ways that it can still leak
+## Ways that it can still leak
 - A take may name no known recording, so a crop loses its tie if its take is misspelled or its
   source is deleted before a build has seen it: check the spelling, and build before you delete one.
 - A crop loses its source's takes if the source is deleted, renamed or excluded, and another
@@ -132,6 +132,17 @@ with 1, print no report and change nothing. Put the names back, or give the orig
   starts afresh and may evaluate what was tuned on: restore the history from your backup first.
 - A build updates only the OUT that it's given, so another may still have evaluation links to what's
   since been tuned on: keep one OUT, or build each again before you use it.
+- Moving out a source that no build has saved, as the refusal of one group advises, cuts its crops'
+  tie: exclude it instead, which doesn't.
+- A recording inside another's folder isn't read, and is linked with the outer one: give each
+  recording its own subfolder of RECORDINGS.
+- After an older history is restored, a deleted tuning recording that it lacks can't be named with
+  `--tuned`: back up the history after every build.
+
+## Other limits
+- `"Exclude"` is an unknown field, so it's ignored.
+- ' and ’ differ, so O'Neil and O’Neil are two wearers.
+- A `lost+found` folder in RECORDINGS stops every command, as a recording with no description.
 
 ## An example
     add() {
@@ -192,7 +203,7 @@ That preview puts dock-dan and dock-di in evaluation, and ends:
 
 ## What's proved
 These rules hold for any input. But they go by what the descriptions and the history say, so **none
-of them rules out the four leaks above.** Two names count as the same only if they have the same
+of them rules out the leaks above.** Two names count as the same only if they have the same
 plain form, and working that out is only tested.
 
 **Reading**
