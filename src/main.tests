@@ -6,11 +6,8 @@ import random
 import server/scenarios {
   CommandResult, check_all_or_nothing, check_concurrent, read_file, run_command, write_file,
 }
-import ./model { Description, Model }
-import ./recording { Tie }
-import ./spellings { disguise }
 
-fn with_tool(scene: fn()) { scenarios.run(main, autostart: false, scene) }
+pub fn with_tool(scene: fn()) { scenarios.run(main, autostart: false, scene) }
 
 // Adds a recording that's its own take to the folder "in", or describes it again.
 fn describe(name: Str, room: Str, wearer: Str, lighting: Str = "bright", motion: Str = "slow") {
@@ -34,10 +31,102 @@ fn describe_crop(
   )
 }
 
+// Describes fast recordings such as lab-ann-1 and lab-ann-2, one for each word of `lightings`.
+fn describe_session(room: Str, wearer: Str, lightings: Str) {
+  for at, lighting in lightings.words().list() {
+    describe("{room}-{wearer}-{at + 1}", room, wearer, lighting, "fast")
+  }
+}
+
+// Describes fast recordings such as dock-1 and dock-2, in a room and by a wearer of their own.
+fn describe_site(site: Str, count: Int, lighting: Str = "dim") {
+  for number in 1..=count {
+    describe("{site}-{number}", site, "{site}-host", lighting, "fast")
+  }
+}
+
+// Gives a recording's description the field "exclude", which it mustn't have yet.
+pub fn exclude(name: Str, value: Str = "true") {
+  path = "in/{name}/recording.json"
+  description = read_file(path) else panic("{name} isn't described")
+  write_file(path, "{description.trim_suffix("}")}, \"exclude\": {value}}")
+}
+
+// The first two go to tuning, and the last to evaluation.
+fn describe_founders() {
+  describe("t1", "lab", "ann")
+  describe("t2", "lab", "amy")
+  describe("e1", "hall", "bob")
+}
+
+fn build_founders() {
+  describe_founders()
+  expect run_command("build in out").exit_code == 0
+}
+
+// Puts t1 in tuning, and e1 and e2 in evaluation.
+fn build_before_changes(source: Str = "t1") {
+  write_file("in/split-targets.json", `{"evaluation": 67}`)
+  describe_crop("t1", "lab a", "ann", source)
+  describe("e1", "hall", "bob", "dim", "fast")
+  describe("e2", "yard", "cy", "bright", "fast")
+  expect run_command("build in out --tuned t1").exit_code == 0
+  expect linked("evaluation") == ["e1", "e2"]
+  io.remove("in/split-targets.json")
+}
+
 fn success(report: Str) -> CommandResult { CommandResult { stdout: "{report}\n" } }
 
 fn refusal(message: Str) -> CommandResult {
   CommandResult { exit_code: 1, stderr: "splitter: {message}\n" }
+}
+
+// What standard error says of each folder, given its new tie and what that would withdraw.
+pub fn blaming(changes: [(Str, Str, Str)]) -> CommandResult {
+  lines = changes.map(((folder, tie, withdrawn)) => {
+    "{folder} is in tuning, and its new {tie} would withdraw {withdrawn} from evaluation. "
+      + "If it's a different recording, rename the folder. "
+      + "If it's the one that was tuned on, give --tuned {folder}"
+  })
+
+  refusal(lines.join("\nsplitter: "))
+}
+
+pub fn long_chain_refusal(name: Str) -> CommandResult {
+  refusal(
+    "{name} inherits a take only by way of more than 100 other recordings, so the folders may "
+      + "have been renumbered. Put their names back, or give the original take in its description"
+  )
+}
+
+pub fn linked(side: Str, out: Str = "out") -> List<Text> {
+  io.list_names("./{out}/{side}") catch io.Error { reason: :missing, .. } { [] }
+}
+
+pub fn saved_history() -> History { json.decode_saved<History>(io.read("in/split-history.json")) }
+
+// A file, a folder or a link, with all that a change to it would show in.
+pub data Trace { stat: io.Stat, mode: Int?, contents: List<u8> }
+
+// Returns everything on the disk below a folder, by its path there.
+pub fn snapshot(folder: Path) -> Map<Text, Trace> {
+  Map.of(io.walk(folder, _ => true), entry => {
+    contents = match entry.stat.kind {
+      :file => io.read(entry.path)
+      :link => file_details.link_target(entry.path)
+      else => []
+    }
+
+    mode = file_details.metadata(entry.path, follow: false)?.mode
+    (entry.name, Trace { stat: entry.stat, mode, contents })
+  })
+}
+
+// A save that's cut short may leave its hidden draft of the history behind.
+pub fn snapshot_of_recordings() -> Map<Text, Trace> {
+  var traces = snapshot("in")
+  traces.retain((name, _) => not name.contains("split-history.json"))
+  traces
 }
 
 test "each subfolder that isn't hidden is a recording" with scenarios {
@@ -71,13 +160,6 @@ test "a folder that's missing or has no recordings is refused" with scenarios {
   })
 }
 
-// The first two go to tuning, and the last to evaluation.
-fn describe_founders() {
-  describe("t1", "lab", "ann")
-  describe("t2", "lab", "amy")
-  describe("e1", "hall", "bob")
-}
-
 test "a preview follows the targets" with scenarios {
   with_tool(() => {
     describe_founders()
@@ -103,15 +185,6 @@ test "a preview follows the history, and refuses a damaged one" with scenarios {
       `in/split-history.json is damaged, so restore it from a backup: "evaluation": is needed`
     )
   })
-}
-
-fn linked(side: Str, out: Str = "out") -> List<Text> {
-  io.list_names("./{out}/{side}") catch io.Error { reason: :missing, .. } { [] }
-}
-
-fn build_founders() {
-  describe_founders()
-  expect run_command("build in out").exit_code == 0
 }
 
 test "a build does what its preview showed, and the links lead to the recordings" with scenarios {
@@ -524,28 +597,6 @@ test "a folder's name is plain as a take, and is otherwise kept as it is" with s
   })
 }
 
-// Puts t1 in tuning, and e1 and e2 in evaluation.
-fn build_before_changes(source: Str = "t1") {
-  write_file("in/split-targets.json", `{"evaluation": 67}`)
-  describe_crop("t1", "lab a", "ann", source)
-  describe("e1", "hall", "bob", "dim", "fast")
-  describe("e2", "yard", "cy", "bright", "fast")
-  expect run_command("build in out --tuned t1").exit_code == 0
-  expect linked("evaluation") == ["e1", "e2"]
-  io.remove("in/split-targets.json")
-}
-
-// What standard error says of each folder, given its new tie and what that would withdraw.
-fn blaming(changes: [(Str, Str, Str)]) -> CommandResult {
-  lines = changes.map(((folder, tie, withdrawn)) => {
-    "{folder} is in tuning, and its new {tie} would withdraw {withdrawn} from evaluation. "
-      + "If it's a different recording, rename the folder. "
-      + "If it's the one that was tuned on, give --tuned {folder}"
-  })
-
-  refusal(lines.join("\nsplitter: "))
-}
-
 test "a changed folder that would withdraw a recording is refused, and nothing changes"
     with scenarios {
   with_tool(() => {
@@ -763,30 +814,6 @@ test "two commands at once act as if one ran after the other" with scenarios {
   })
 }
 
-// A file, a folder or a link, with all that a change to it would show in.
-data Trace { stat: io.Stat, mode: Int?, contents: List<u8> }
-
-// Returns everything on the disk below a folder, by its path there.
-fn snapshot(folder: Path) -> Map<Text, Trace> {
-  Map.of(io.walk(folder, _ => true), entry => {
-    contents = match entry.stat.kind {
-      :file => io.read(entry.path)
-      :link => file_details.link_target(entry.path)
-      else => []
-    }
-
-    mode = file_details.metadata(entry.path, follow: false)?.mode
-    (entry.name, Trace { stat: entry.stat, mode, contents })
-  })
-}
-
-// A save that's cut short may leave its hidden draft of the history behind.
-fn snapshot_of_recordings() -> Map<Text, Trace> {
-  var traces = snapshot("in")
-  traces.retain((name, _) => not name.contains("split-history.json"))
-  traces
-}
-
 // The next build has to keep a link, add some, remove some, and mend one that leads to the wrong
 // recording.
 fn prepare_relinking() {
@@ -867,243 +894,6 @@ test "recordings that are kept where a side's links would go are refused" with s
   })
 }
 
-// Drawn lists lean toward the same few values, which would join everything into one group. So a
-// seed draws the steps, from pools that leave some recordings related and others not.
-fn draw_names(edit rng: random.Rng, prefix: Str, pool: Int) -> List<Text> {
-  List.filled_by(if rng.chance(0.2) { 2 } else { 1 }, _ => "{prefix}{rng.below(pool)}")
-}
-
-// Writes names as a person might: alone or in a list, and in any spelling.
-fn spell(edit rng: random.Rng, names: [Text]) -> Text {
-  written = names.map(name => disguise(edit rng, name))
-  if written.size == 1 and rng.chance(0.8) { json.encode(written[0]) } else { json.encode(written) }
-}
-
-const folder_pool = 10
-
-fn describe_at_random(edit rng: random.Rng, edit model: Model, name: Text) {
-  is_crop = rng.chance(0.35)
-  description = Description {
-    rooms: draw_names(edit rng, "room ", 16),
-    wearers: draw_names(edit rng, "visitor ", 16),
-    takes: if is_crop {
-      draw_names(edit rng, "r", folder_pool)
-    } else {
-      draw_names(edit rng, "clip ", 16)
-    },
-  }
-
-  write_description(edit rng, name, description)
-  model.present[name] = description
-}
-
-fn write_description(edit rng: random.Rng, name: Text, description: Description) {
-  write_file(
-    "in/{name}/recording.json",
-    """
-      \{"room": {spell(edit rng, description.rooms)},
-       "wearer": {spell(edit rng, description.wearers)},
-       "take": {spell(edit rng, description.takes)},
-       "lighting": "{rng.below(3)}", "motion": "{rng.below(2)}"}
-      """,
-  )
-}
-
-fn saved_history() -> History { json.decode_saved<History>(io.read("in/split-history.json")) }
-
-// An older build kept odd spaces and invisible characters, so one name could have several entries.
-fn disguise_history(edit rng: random.Rng) {
-  saved = saved_history()
-  var older = History { tuning: Map(), evaluation: saved.evaluation }
-  for name, ties in saved.tuning {
-    older.tuning[name] = Set.of(ties.map(tie => match tie {
-      :room(room) => Tie.room(disguise(edit rng, room))
-      :wearer(wearer) => :wearer(disguise(edit rng, wearer))
-      :original(original) => :original(disguise(edit rng, original))
-    }))
-  }
-
-  for name, takes in saved.sources {
-    for original in takes {
-      older.sources.get_or_insert(disguise(edit rng, name), []).push(disguise(edit rng, original))
-    }
-  }
-
-  write_file("in/split-history.json", json.encode(older))
-}
-
-// Checks that each folder that's to blame has one true line, and returns their names.
-fn check_blames(model: Model, named: [Text], stderr: Str) -> List<Text> {
-  blames = model.blames(named)
-  folders = Set.of(blames.map(blame => copy blame.0)).keys().sorted()
-  expect stderr.lines().size == folders.size
-  for at, line in stderr.lines() {
-    expect blames.any(((folder, tie, withdrawn)) => {
-      shown = match tie {
-        :room(name) => "room \"{name}\""
-        :wearer(name) => "wearer \"{name}\""
-        :original(name) => "take \"{name}\""
-      }
-
-      folder == folders[at] and blaming([(folder, shown, withdrawn)]).stderr == "{line}\n"
-    })
-  }
-
-  folders
-}
-
-// What a report shows: the number held out, evaluation's share, and whether that's an allowed one.
-fn overview_of(report: Str) -> (Int, Int?, Bool) {
-  row = report.lines().first_where(line => line.contains("all recordings")) else panic("no table")
-  numbers = row.words().map(word => word.trim_suffix("%").to_int())
-  is_near = numbers[5] is some(share) and numbers[6] is some(target) and (share - target).abs() <= 5
-  (
-    report.count("would join the two sides"),
-    numbers[5],
-    is_near and numbers[2] != 0 and numbers[4] != 0,
-  )
-}
-
-// Compares a command that has --untangle with the same one without it.
-fn check_untangling(untangled: CommandResult, usual: CommandResult, allowance: Int) {
-  if usual.stdout == "" {
-    expect untangled == usual
-    return
-  }
-
-  (usual_held, usual_share, was_allowed) = overview_of(usual.stdout)
-  if untangled.exit_code != 0 {
-    expect not was_allowed
-    return
-  }
-
-  (held, share, is_allowed) = overview_of(untangled.stdout)
-  expect is_allowed and usual_held <= held <= usual_held + allowance
-  expect untangled.stdout.contains(
-    "Held out {held - usual_held} more, of {allowance} allowed. "
-      + "Evaluation goes from {usual_share else panic("nothing is placed")}% to {share else never}%."
-  )
-}
-
-// Returns the changed folders that the build was refused for, if any.
-fn check_build(edit model: Model, out: Str, named: [Text], allowance: Int? = none) -> List<Text> {
-  tuned = named.map(name => " --tuned {name}").join("")
-  options = tuned + (allowance.map(most => " --untangle {most}") else "")
-  (disk, recordings) = (snapshot("."), snapshot_of_recordings())
-  preview = run_command("preview in" + options)
-  if allowance is some(most) {
-    check_untangling(preview, run_command("preview in" + tuned), most)
-  }
-
-  expect run_command("build in {out}{options}") == preview
-  if model.refuses(named, is_untangling: allowance is not none) {
-    expect preview.exit_code == 1 and snapshot(".") == disk
-    return []
-  }
-
-  if model.has_costly_changes(named) {
-    expect preview.exit_code == 1 and preview.stdout == "" and snapshot(".") == disk
-    return check_blames(model, named, preview.stderr)
-  }
-
-  // Whether there really is none is checked in untangling.tests.
-  if allowance is not none and preview.stderr.contains("found no allowed split") {
-    expect preview.exit_code == 1 and preview.stdout == "" and snapshot(".") == disk
-    return []
-  }
-
-  expect preview.exit_code == 0 and snapshot_of_recordings() == recordings
-  model.check_build(named, linked("tuning", out), linked("evaluation", out), preview.stdout)
-  history = saved_history()
-  expect history.tuning == model.tuned and history.evaluation == model.evaluated
-  expect Map.of_pairs(history.sources.map((name, takes) => (copy name, Set.of(takes))))
-    == Map.of_pairs(model.seen.map((name, seen) => (copy name, Set.of(seen.takes + [name]))))
-  for side in Side.all {
-    for name in linked(side.name, out) {
-      target = file_details.link_target("./{out}/{side.name}/{name}")
-      expect target == io.real_path("in/{name}").bytes
-    }
-  }
-
-  if allowance is not none {
-    untangled = Side.all.map(side => linked(side.name, out))
-    expect check_build(edit model, out, []) == []
-    expect Side.all.map(side => linked(side.name, out)) == untangled
-  }
-
-  []
-}
-
-// Takes every mark off, and returns the names that had one.
-fn include_all(edit model: Model) -> List<Text> {
-  names = model.excluded.keys()
-  for name in names {
-    path = "in/{name}/recording.json"
-    write_file(path, (read_file(path) else never).replace(`, "exclude": true`, ""))
-    model.present[name] = model.excluded.swap_remove(name) else never
-  }
-
-  names
-}
-
-// A recording that was excluded from the last build is likely to be again.
-fn exclude_at_random(edit rng: random.Rng, edit model: Model, earlier: [Text]) {
-  for name in model.present.keys() {
-    if not rng.chance(if earlier.has(name) { 0.6 } else { 0.25 }) { continue }
-    exclude(name)
-    model.excluded[name] = model.present.swap_remove(name) else never
-  }
-}
-
-fn check_random_changes(seed: u64, is_untangling: Bool, is_excluding: Bool = false) {
-  with_tool(() => {
-    var rng = random.new(seed), model = Model {}
-    io.make_folders("in")
-    for _ in 0..5 {
-      marked = include_all(edit model)
-      for _ in 0..rng.below(7) {
-        (name, other) = ("r{rng.below(folder_pool)}", "r{rng.below(folder_pool)}")
-        if not model.present.has(name) or rng.chance(0.5) {
-          describe_at_random(edit rng, edit model, name)
-        } else if model.present.has(other) {
-          io.remove_tree("in/{name}")
-          _ = model.present.swap_remove(name)
-        } else {
-          io.rename("in/{name}", "in/{other}")
-          model.present[other] = model.present.swap_remove(name) else never
-        }
-      }
-
-      if is_excluding { exclude_at_random(edit rng, edit model, marked) }
-      if io.exists("in/split-history.json") and rng.chance(0.3) { disguise_history(edit rng) }
-      write_file("in/split-targets.json", "\{\"evaluation\": {rng.between(20, 80)}}")
-      named = if rng.chance(0.3) { draw_names(edit rng, "r", folder_pool) } else { [] }
-      out = if rng.chance(0.8) { "out" } else { "other" }
-      allowance = if is_untangling and rng.chance(0.7) { some(rng.below(4)) } else { none }
-      blamed = check_build(edit model, out, named, allowance)
-
-      // Confirming the folders that were named is enough.
-      if not blamed.is_empty() and rng.chance(0.7) {
-        expect check_build(edit model, out, named + blamed, allowance) == []
-      }
-    }
-  })
-}
-
-test "the command keeps the rules through any crops, edits, renames and uses of --tuned" (seed: u64)
-    with scenarios {
-  check_random_changes(seed, is_untangling: false)
-}
-
-test "the command keeps the rules when builds are untangled too" (seed: u64) with scenarios {
-  check_random_changes(seed, is_untangling: true)
-}
-
-test "the command keeps the rules as recordings are excluded and put back" (seed: u64)
-    with scenarios {
-  check_random_changes(seed, is_untangling: each(false, true), is_excluding: true)
-}
-
 // Returns the newcomers that a report announces for a side.
 fn announced(report: Str, side: Side) -> List<Text> {
   lines = report.lines().filter_map(line => line.strip_prefix("  {side.name}: "))
@@ -1134,13 +924,6 @@ test "a build does what its preview showed when there are many groups" with scen
       expect Side.all.map(side => linked(side.name)) == expected
     }
   })
-}
-
-// Describes fast recordings such as lab-ann-1 and lab-ann-2, one for each word of `lightings`.
-fn describe_session(room: Str, wearer: Str, lightings: Str) {
-  for at, lighting in lightings.words().list() {
-    describe("{room}-{wearer}-{at + 1}", room, wearer, lighting, "fast")
-  }
 }
 
 // Bob's visit to the lab and its crop make these one group.
@@ -1423,13 +1206,6 @@ test "a changed folder is refused with --untangle too" with scenarios {
     describe("t1", "hall", "di")
     expect run_command("build in out --untangle 3") == blaming([("t1", `room "hall"`, "e1")])
   })
-}
-
-// Gives a recording's description the field "exclude", which it mustn't have yet.
-fn exclude(name: Str, value: Str = "true") {
-  path = "in/{name}/recording.json"
-  description = read_file(path) else panic("{name} isn't described")
-  write_file(path, "{description.trim_suffix("}")}, \"exclude\": {value}}")
 }
 
 test "a build unlinks an excluded recording, which returns once the mark is off" with scenarios {
@@ -1791,13 +1567,6 @@ test "a changed folder is blamed for a take that leads through an excluded one" 
   })
 }
 
-// Describes fast recordings such as dock-1 and dock-2, in a room and by a wearer of their own.
-fn describe_site(site: Str, count: Int, lighting: Str = "dim") {
-  for number in 1..=count {
-    describe("{site}-{number}", site, "{site}-host", lighting, "fast")
-  }
-}
-
 test "a room is evaluated, though a stray recording alone would be a better balance"
     with scenarios {
   with_tool(() => {
@@ -1888,13 +1657,6 @@ test "the visited site that fits is evaluated, and each hold-out is explained" w
   })
 }
 
-fn long_chain_refusal(name: Str) -> CommandResult {
-  refusal(
-    "{name} inherits a take only by way of more than 100 other recordings, so the folders may "
-      + "have been renumbered. Put their names back, or give the original take in its description"
-  )
-}
-
 test "a take may be inherited by way of 100 other recordings, and no more" with scenarios {
   run_as_written()
   with_tool(() => {
@@ -1932,53 +1694,5 @@ test "a long renumbering is refused, until the names are put back" with scenario
 
     for number in reverse 2..151 { io.rename("in/rec-{number - 1}", "in/rec-{number}") }
     expect run_command("build in out").stdout.ends_with("and 0 held out.\n")
-  })
-}
-
-// Each is cut from the next, and the last from the first or from an outside take. A few skip one,
-// or also have a shorter way. Any may be excluded, deleted or in tuning.
-fn describe_chain_at_random(edit rng: random.Rng, edit model: Model) {
-  (length, is_loop) = (rng.between(101, 110), rng.chance(0.3))
-  var history = History()
-  for at in 0..length {
-    steps: List<Int> = if rng.chance(0.98) { [1] } else if rng.chance(0.5) { [2] } else { [1, 3] }
-    takes = steps.map(step => "r{if is_loop { (at + step) % length } else { at + step }}")
-    (name, description) = ("r{at}", Description { rooms: ["lab"], wearers: ["ann"], takes })
-    if rng.chance(0.3) {
-      history.tuning[name] = Set.of([Tie.original(name)])
-      model.tuned[name] = history.tuning[name]
-    }
-
-    if rng.chance(0.3) {
-      history.sources[name] = takes
-      model.seen[name] = description
-      continue
-    }
-
-    write_description(edit rng, name, description)
-    if rng.chance(0.4) {
-      exclude(name)
-      model.excluded[name] = description
-    } else {
-      model.present[name] = description
-    }
-  }
-
-  write_file("in/split-history.json", json.encode(history))
-}
-
-test "a chain of cuts is refused just when it's too long, and then nothing changes" with scenarios {
-  run_as_written()
-  set_time_limit(120s)
-  with_tool(() => {
-    var rng = random.new(each(0..24)), model = Model {}
-    describe_chain_at_random(edit rng, edit model)
-    (too_far, disk) = (model.too_far_from_takes(), snapshot("."))
-    result = run_command("build in out")
-    if too_far.is_empty() {
-      expect result.exit_code == 0
-    } else {
-      expect too_far.any(name => result == long_chain_refusal(name)) and snapshot(".") == disk
-    }
   })
 }
