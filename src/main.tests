@@ -2,15 +2,12 @@
 import file_details
 import io
 import json
-import random
-import server/scenarios {
-  CommandResult, check_all_or_nothing, check_concurrent, read_file, run_command, write_file,
-}
+import server/scenarios { CommandResult, read_file, run_command, write_file }
 
 pub fn with_tool(scene: fn()) { scenarios.run(main, autostart: false, scene) }
 
 // Adds a recording that's its own take to the folder "in", or describes it again.
-fn describe(name: Str, room: Str, wearer: Str, lighting: Str = "bright", motion: Str = "slow") {
+pub fn describe(name: Str, room: Str, wearer: Str, lighting: Str = "bright", motion: Str = "slow") {
   describe_crop(name, room, wearer, name, lighting, motion)
 }
 
@@ -53,13 +50,13 @@ pub fn exclude(name: Str, value: Str = "true") {
 }
 
 // The first two go to tuning, and the last to evaluation.
-fn describe_founders() {
+pub fn describe_founders() {
   describe("t1", "lab", "ann")
   describe("t2", "lab", "amy")
   describe("e1", "hall", "bob")
 }
 
-fn build_founders() {
+pub fn build_founders() {
   describe_founders()
   expect run_command("build in out").exit_code == 0
 }
@@ -77,7 +74,7 @@ fn build_before_changes(source: Str = "t1") {
 
 fn success(report: Str) -> CommandResult { CommandResult { stdout: "{report}\n" } }
 
-fn refusal(message: Str) -> CommandResult {
+pub fn refusal(message: Str) -> CommandResult {
   CommandResult { exit_code: 1, stderr: "splitter: {message}\n" }
 }
 
@@ -129,90 +126,6 @@ pub fn snapshot_of_recordings() -> Map<Text, Trace> {
   traces
 }
 
-test "each subfolder that isn't hidden is a recording" with scenarios {
-  with_tool(() => {
-    describe("a", "lab", "ann")
-    describe("b", "hall", "bob")
-    write_file("in/notes.txt", "")
-    write_file("in/.cache/index", "")
-    expect run_command("preview in").stdout.contains("\n2 recordings:")
-  })
-}
-
-test "every description that can't be read is named" with scenarios {
-  with_tool(() => {
-    describe("a", "lab", " ")
-    describe("b", "hall", "bob")
-    write_file("in/c/imu.csv", "")
-    expect run_command("preview in") == refusal("""
-      in/a/recording.json: "wearer": can't be blank
-      splitter: in/c/recording.json: no such file or folder
-      """)
-  })
-}
-
-test "a folder that's missing or has no recordings is refused" with scenarios {
-  with_tool(() => {
-    expect run_command("preview in") == refusal("in: no such file or folder")
-    write_file("in/notes.txt", "")
-    expect run_command("preview in") == refusal("in: no subfolders with a recording.json")
-    expect run_command("preview").exit_code == 2
-  })
-}
-
-test "a preview follows the targets" with scenarios {
-  with_tool(() => {
-    describe_founders()
-    expect run_command("preview in").stdout.starts_with("New\n  tuning: t1, t2\n  evaluation: e1\n")
-    write_file("in/split-targets.json", `{"evaluation": 70}`)
-    expect run_command("preview in").stdout.starts_with("New\n  tuning: e1\n  evaluation: t1, t2\n")
-    write_file("in/split-targets.json", `{"evaluation": 100}`)
-    expect run_command("preview in")
-      == refusal(`in/split-targets.json: "evaluation": must be 1 to 99`)
-  })
-}
-
-test "a preview follows the history, and refuses a damaged one" with scenarios {
-  with_tool(() => {
-    describe_founders()
-    write_file(
-      "in/split-history.json",
-      `{"tuning": {"old": [{"wearer": "bob"}]}, "evaluation": []}`,
-    )
-    expect run_command("preview in").stdout.starts_with("New\n  tuning: e1\n  evaluation: t1, t2\n")
-    write_file("in/split-history.json", `{"tuning": {}}`)
-    expect run_command("preview in") == refusal(
-      `in/split-history.json is damaged, so restore it from a backup: "evaluation": is needed`
-    )
-  })
-}
-
-test "a build does what its preview showed, and the links lead to the recordings" with scenarios {
-  with_tool(() => {
-    describe_founders()
-    preview = run_command("preview in")
-    expect io.list_names("in") == ["e1", "t1", "t2"]
-    expect run_command("build in out") == preview
-    expect linked("tuning") == ["t1", "t2"] and linked("evaluation") == ["e1"]
-    expect io.real_path("out/evaluation/e1") == io.real_path("in/e1")
-  })
-}
-
-test "a later build adds newcomers, and unlinks what's deleted or withdrawn" with scenarios {
-  with_tool(() => {
-    build_founders()
-    describe("bridge", "lab", "bob")
-    describe("e2", "hall", "cy")
-    expect run_command("build in out").stdout.contains("bridge would join the two sides")
-    expect linked("tuning") == ["t1", "t2"] and linked("evaluation") == ["e1", "e2"]
-
-    io.remove_tree("in/t2")
-    describe("e2", "hall", "amy")
-    expect run_command("build in out").stdout.contains("e2 is withdrawn from evaluation")
-    expect linked("tuning") == ["t1"] and linked("evaluation") == ["e1"]
-  })
-}
-
 test "tuning is remembered after a rename, with new targets and a new output folder"
     with scenarios {
   with_tool(() => {
@@ -223,106 +136,6 @@ test "tuning is remembered after a rename, with new targets and a new output fol
     write_file("in/split-targets.json", `{"evaluation": 99}`)
     expect run_command("build in out").exit_code == 0
     expect linked("tuning") == ["renamed"] and linked("evaluation") == ["e1"]
-  })
-}
-
-test "links are mended after the recordings move" with scenarios {
-  with_tool(() => {
-    build_founders()
-    io.rename("in", "moved")
-    expect run_command("build moved out").exit_code == 0
-    expect io.real_path("out/tuning/t1") == io.real_path("moved/t1")
-  })
-}
-
-test "a build is refused if the links show that the history was lost" with scenarios {
-  with_tool(() => {
-    build_founders()
-    io.remove("in/split-history.json")
-    result = run_command("build in out")
-    expect result.exit_code == 1
-    expect result.stderr.starts_with("splitter: out/tuning/t1 isn't in the history.")
-    expect read_file("in/split-history.json") is none and linked("tuning") == ["t1", "t2"]
-  })
-}
-
-test "the user's own files in the output are left alone" with scenarios {
-  with_tool(() => {
-    describe_founders()
-    write_file("out/tuning/.DS_Store", "")
-    write_file("out/tuning/t1", "mine")
-    expect run_command("build in out")
-      == refusal("out/tuning/t1 isn't a link, so move it elsewhere")
-    io.rename("out/tuning/t1", "out/t1")
-    expect run_command("build in out").exit_code == 0
-    expect read_file("out/t1") == "mine" and linked("tuning") == [".DS_Store", "t1", "t2"]
-  })
-}
-
-test "a link that the history doesn't have on that side is refused" with scenarios {
-  with_tool(() => {
-    build_founders()
-    (side, name, remedy) =
-      each(("tuning", "e1", "name it with --tuned"), ("evaluation", "t1", "remove the link"))
-
-    file_details.make_symlink("../../in", "out/{side}/{name}")
-    disk = snapshot(".")
-    expect run_command("build in out")
-      == refusal("out/{side}/{name} isn't in the history. Restore split-history.json, or {remedy}")
-    expect snapshot(".") == disk
-  })
-}
-
-test "a copy of a recording in place of its link is refused before anything changes"
-    with scenarios {
-  with_tool(() => {
-    build_founders()
-    io.remove("out/evaluation/e1")
-    write_file("out/evaluation/e1/imu.csv", "mine")
-    describe("e2", "hall", "cy")
-    disk = snapshot(".")
-    expect run_command("build in out")
-      == refusal("out/evaluation/e1 isn't a link, so move it elsewhere")
-    expect snapshot(".") == disk
-  })
-}
-
-test "targets that can't be read aren't taken for the default ones" with scenarios {
-  with_tool(() => {
-    describe_founders()
-    io.make_folders("in/.targets")
-    file_details.make_symlink(".targets", "in/split-targets.json")
-    expect run_command("build in out") == refusal("in/split-targets.json: it's a folder")
-    expect not io.exists("out")
-  })
-}
-
-test "a broken link to the targets isn't taken for the default ones" with scenarios {
-  with_tool(() => {
-    describe_founders()
-    file_details.make_symlink("gone", "in/split-targets.json")
-    expect run_command("build in out") == refusal("in/split-targets.json: no such file or folder")
-    expect not io.exists("out") and not io.exists("in/split-history.json")
-  })
-}
-
-test "links to the targets and the history are followed, and not called skipped" with scenarios {
-  with_tool(() => {
-    describe_founders()
-    write_file("in/.targets", `{"evaluation": 70}`)
-    write_file("in/.history", `{"tuning": {}, "evaluation": []}`)
-    file_details.make_symlink(".targets", "in/split-targets.json")
-    file_details.make_symlink(".history", "in/split-history.json")
-    expect run_command("build in out").stderr == ""
-    expect linked("evaluation") == ["t1", "t2"]
-  })
-}
-
-test "the output can't be among the recordings" with scenarios {
-  with_tool(() => {
-    describe_founders()
-    expect run_command("build in " + each("in", "in/out", "in/t1/../t2"))
-      == refusal("the output can't be inside the folder of recordings")
   })
 }
 
@@ -746,183 +559,6 @@ test "a take that a tuning recording only inherits doesn't make it changed" with
 
       4 recordings: 2 for tuning and 1 for evaluation in 2 groups, and 1 held out.
       """)
-  })
-}
-
-test "a link among the recordings is skipped, with a warning" with scenarios {
-  with_tool(() => {
-    describe_founders()
-    file_details.make_symlink("t1", "in/latest")
-    expect run_command("build in out").stderr == "splitter: skipped latest, which is a link\n"
-    expect linked("tuning") == ["t1", "t2"] and linked("evaluation") == ["e1"]
-  })
-}
-
-test "a broken link to the history isn't taken for an empty history" with scenarios {
-  with_tool(() => {
-    describe_founders()
-    file_details.make_symlink("gone", "in/split-history.json")
-    expect run_command("build in out") == refusal("in/split-history.json: no such file or folder")
-    expect not io.exists("out")
-  })
-}
-
-// After this, a build with --tuned t1 has to unlink e1, whose wearer is now t1's and the newcomer
-// t3's.
-fn prepare_withdrawal() {
-  build_founders()
-  describe("t1", "lab", "bob")
-  describe("t3", "lab", "bob")
-  describe("e2", "yard", "cy")
-  io.remove_tree("in/t2")
-}
-
-test "whatever fails, the history is the old one or the new one, and a rerun finishes"
-    with scenarios {
-  with_tool(() => {
-    prepare_withdrawal()
-    check_all_or_nothing("build in out --tuned t1", reads: ["preview in --tuned t1"])
-  })
-}
-
-test "a build that's cut short leaves no leak, and no link that isn't recorded" with scenarios {
-  with_tool(() => {
-    prepare_withdrawal()
-    _ = simulate(() => run_command("build in out --tuned t1"))
-    expect not (linked("tuning").has("t3") and linked("evaluation").has("e1"))
-    history = collection.read_history("in")
-    expect linked("tuning").all(name => history.tuning.has(name))
-
-    expect run_command("build in out --tuned t1").exit_code == 0
-    expect linked("tuning") == ["t1", "t3"] and linked("evaluation") == ["e2"]
-  })
-}
-
-test "two commands at once act as if one ran after the other" with scenarios {
-  with_tool(() => {
-    prepare_withdrawal()
-    (first, second) = each(
-      ("build in out --tuned t1", "build in out --tuned t1"),
-      ("build in out --tuned t1", "build in other --tuned t1"),
-      ("build in out --tuned t1", "build in out --tuned t1 --tuned e2"),
-      ("build in out --tuned t1", "preview in --tuned t1"),
-      ("preview in --tuned t1", "build in out --tuned t1"),
-      ("build in out --tuned t1", "build in other"),
-    )
-
-    check_concurrent(first, second)
-  })
-}
-
-// The next build has to keep a link, add some, remove some, and mend one that leads to the wrong
-// recording.
-fn prepare_relinking() {
-  describe("kept", "lab", "al")
-  describe("moved", "lab", "al")
-  prepare_withdrawal()
-  io.remove("out/tuning/moved")
-  file_details.make_symlink("../../in/e1", "out/tuning/moved")
-  for name in ["kept", "moved", "t1", "t3", "e1", "e2"] {
-    write_file("in/{name}/frames/0001.raw", "seen by {name}")
-  }
-
-  write_file("in/split-targets.json", `{"evaluation": 20}`)
-  file_details.make_symlink("t1", "in/latest")
-
-  // Otherwise a simulated power cut could undo the links that were made here.
-  io.sync_all(["in", "out/tuning"])
-}
-
-test "a build leaves the recordings as they were, and a preview the whole disk" with scenarios {
-  with_tool(() => {
-    prepare_relinking()
-    (disk, recordings) = (snapshot("."), snapshot_of_recordings())
-    options = " --tuned t1" + each("", " --tuned e1")
-    expect run_command("preview in" + options).exit_code == 0
-    expect snapshot(".") == disk
-
-    out = each("out", "other", ".")
-    expect run_command("build in {out}{options}").exit_code == 0
-    expect snapshot_of_recordings() == recordings
-  })
-}
-
-test "a build that's cut short leaves the recordings as they were" with scenarios {
-  with_tool(() => {
-    prepare_relinking()
-    recordings = snapshot_of_recordings()
-    _ = simulate(() => run_command("build in out --tuned t1"))
-    expect snapshot_of_recordings() == recordings
-  })
-}
-
-test "an output that leads to the recordings by a link or by .. is refused" with scenarios {
-  with_tool(() => {
-    prepare_relinking()
-    file_details.make_symlink("in/t1", "alias")
-    file_details.make_symlink("in/new", "broken")
-    for side in Side.all {
-      io.make_folders("./{side.name}-linked")
-      file_details.make_symlink("../in/t1", "./{side.name}-linked/{side.name}")
-    }
-
-    recordings = snapshot("in")
-    out = each(
-      "alias",
-      "alias/split",
-      "broken",
-      "out/tuning/t1",
-      "new/../in/t1",
-      "in/new/../../other",
-      "tuning-linked",
-      "evaluation-linked",
-    )
-
-    expect run_command("build in {out} --tuned t1").exit_code == 1
-    expect snapshot("in") == recordings
-  })
-}
-
-test "recordings that are kept where a side's links would go are refused" with scenarios {
-  with_tool(() => {
-    describe_founders()
-    folder: Path = "./{each(Side.all).name}"
-    io.rename("in", folder)
-    recordings = snapshot(folder)
-    expect run_command("build {folder.display()} .").exit_code == 1
-    expect snapshot(folder) == recordings
-  })
-}
-
-// Returns the newcomers that a report announces for a side.
-fn announced(report: Str, side: Side) -> List<Text> {
-  lines = report.lines().filter_map(line => line.strip_prefix("  {side.name}: "))
-  lines.flat_map(line => line.split_text(", ").map(name => Text(name)))
-}
-
-// Up to 20 free groups, every split is tried. Beyond that, the search makes random choices.
-test "a build does what its preview showed when there are many groups" with scenarios {
-  run_as_written()
-  with_tool(() => {
-    var rng = random.new(1)
-    group_count = each(20, 21, 60)
-    for round in 0..2 {
-      for group in round * group_count..(round + 1) * group_count {
-        for member in 0..rng.between(1, 3) {
-          (lighting, motion) = ("{rng.below(3)}", "{rng.below(2)}")
-          describe("r{group}-{member}", "room{group}", "wearer{group}", lighting, motion)
-        }
-      }
-
-      preview = run_command("preview in")
-      expect preview.stdout.contains("in {(round + 1) * group_count} groups, and 0 held out")
-      expected =
-        Side.all.map(side => (linked(side.name) + announced(preview.stdout, side)).sorted())
-
-      scenarios.wait(1h)
-      expect run_command("build in out") == preview
-      expect Side.all.map(side => linked(side.name)) == expected
-    }
   })
 }
 
