@@ -11,7 +11,7 @@ pub fn describe(name: Str, room: Str, wearer: Str, lighting: Str = "bright", mot
   describe_crop(name, room, wearer, name, lighting, motion)
 }
 
-fn describe_crop(
+pub fn describe_crop(
   name: Str,
   room: Str,
   wearer: Str,
@@ -72,7 +72,7 @@ fn build_before_changes(source: Str = "t1") {
   io.remove("in/split-targets.json")
 }
 
-fn success(report: Str) -> CommandResult { CommandResult { stdout: "{report}\n" } }
+pub fn success(report: Str) -> CommandResult { CommandResult { stdout: "{report}\n" } }
 
 pub fn refusal(message: Str) -> CommandResult {
   CommandResult { exit_code: 1, stderr: "splitter: {message}\n" }
@@ -126,40 +126,6 @@ pub fn snapshot_of_recordings() -> Map<Text, Trace> {
   traces
 }
 
-test "tuning is remembered after a rename, with new targets and a new output folder"
-    with scenarios {
-  with_tool(() => {
-    build_founders()
-    io.remove_tree("out")
-    io.remove_tree("in/t1")
-    io.rename("in/t2", "in/renamed")
-    write_file("in/split-targets.json", `{"evaluation": 99}`)
-    expect run_command("build in out").exit_code == 0
-    expect linked("tuning") == ["renamed"] and linked("evaluation") == ["e1"]
-  })
-}
-
-test "a recording that was tuned on before the first build stays in tuning" with scenarios {
-  with_tool(() => {
-    describe_founders()
-    expect run_command("build in out --tuned e1").exit_code == 0
-    expect run_command("build in out").exit_code == 0
-    expect linked("tuning") == ["e1"] and linked("evaluation") == ["t1", "t2"]
-  })
-}
-
-test "tuning on an evaluation recording moves it, and withdraws its relatives" with scenarios {
-  with_tool(() => {
-    build_founders()
-    describe("e2", "hall", "cy")
-    expect run_command("build in out").exit_code == 0
-    expect run_command("build in out --tuned e3")
-      == refusal("--tuned e3: no recording has that name")
-    expect run_command("build in out --tuned e1").stdout.contains("e2 is withdrawn")
-    expect linked("tuning") == ["e1", "t1", "t2"] and linked("evaluation") == []
-  })
-}
-
 test "a first split with an empty side is shown, and refused" with scenarios {
   with_tool(() => {
     describe("a", "lab", "ann")
@@ -169,244 +135,6 @@ test "a first split with an empty side is shown, and refused" with scenarios {
     expect result.stderr.contains("--untangle")
     expect result.stdout.contains(`2 share room "lab"`)
     expect read_file("in/split-history.json") is none and not io.exists("out")
-  })
-}
-
-test "a crop of a held-out crop of a tuning take isn't evaluated" with scenarios {
-  with_tool(() => {
-    build_founders()
-    fields = `{"room": "hall", "wearer": "bob", "lighting": "dim", "motion": "slow", "take": `
-    write_file("in/crop/recording.json", fields + `"t1"}`)
-    write_file("in/recrop/recording.json", fields + `"crop"}`)
-    expect run_command("build in out").stdout.contains("recrop would join the two sides")
-    expect linked("evaluation") == ["e1"]
-  })
-}
-
-test "a crop of a tuning take isn't evaluated once the crop between them is deleted or renamed"
-    with scenarios {
-  with_tool(() => {
-    build_founders()
-    describe_crop("crop", "hall", "bob", "t1")
-    describe_crop("recrop", "hall", "bob", "crop")
-    expect run_command("build in out").exit_code == 0
-
-    if each(true, false) { io.remove_tree("in/crop") } else { io.rename("in/crop", "in/renamed") }
-    expect run_command("build in out").stdout.contains("recrop would join the two sides")
-    expect linked("evaluation") == ["e1"]
-  })
-}
-
-test "a renamed evaluation recording stays on the side of its crop" with scenarios {
-  with_tool(() => {
-    describe("t", "lab", "ann")
-    describe_crop("source", "hall", "bob", "original")
-    describe_crop("crop", "yard", "cy", "source")
-    expect run_command("build in out --tuned t").exit_code == 0
-    expect linked("evaluation") == ["crop", "source"]
-
-    io.rename("in/source", "in/renamed")
-    expect run_command("build in out").exit_code == 0
-    expect linked("evaluation") == ["crop", "renamed"]
-  })
-}
-
-test "correcting a wrong take frees a recording and its crops" with scenarios {
-  with_tool(() => {
-    build_founders()
-    describe_crop("crop", "hall", "bob", "t1")
-    describe_crop("recrop", "hall", "bob", "crop")
-    expect run_command("build in out").stdout.contains("and 2 held out")
-
-    describe_crop("crop", "hall", "bob", "e1")
-    expect run_command("build in out").exit_code == 0
-    expect linked("evaluation") == ["crop", "e1", "recrop"]
-  })
-}
-
-test "a newcomer that reveals a take on both sides withdraws the evaluation recording"
-    with scenarios {
-  with_tool(() => {
-    // One side's recording names the original, and the other's names a crop that isn't there yet.
-    (tuned, evaluated) = each(("original", "middle"), ("middle", "original"))
-    describe_crop("t", "lab", "ann", tuned)
-    describe_crop("e", "hall", "bob", evaluated)
-    expect run_command("build in out --tuned t").exit_code == 0
-    expect linked("evaluation") == ["e"]
-
-    describe_crop("middle", "yard", "cy", "original")
-    expect run_command("build in out").stdout.contains(`it shares take "original" with t`)
-    expect linked("tuning") == ["middle", "t"] and linked("evaluation") == []
-  })
-}
-
-test "the original of a deleted tuning crop is withdrawn once the crop between them arrives"
-    with scenarios {
-  with_tool(() => {
-    describe_crop("t", "lab", "ann", "middle")
-    describe("original", "hall", "bob")
-    expect run_command("build in out --tuned t").exit_code == 0
-    expect linked("evaluation") == ["original"]
-
-    io.remove_tree("in/t")
-    describe_crop("middle", "hall", "bob", "original")
-    expect run_command("build in out").stdout.contains("""
-        original is withdrawn from evaluation:
-          it shares take "original" with t, as it was when it was used for tuning
-      """)
-    expect linked("tuning") == ["middle"] and linked("evaluation") == []
-  })
-}
-
-test "a room that's pasted with odd spaces or invisible characters stays on one side"
-    with scenarios {
-  with_tool(() => {
-    for at, room in ["lab a", "lab  a", "lab\u{a0}a", "lab a\u{200b}"] {
-      describe("r{at}", room, "wearer {at}")
-    }
-
-    describe("unrelated", "hall", "bob")
-    expect run_command("build in out").exit_code == 0
-    expect linked("tuning") == ["r0", "r1", "r2", "r3"] and linked("evaluation") == ["unrelated"]
-  })
-}
-
-test "look-alike names match in descriptions and targets, and are shown plainly" with scenarios {
-  with_tool(() => {
-    write_file(
-      "in/split-history.json",
-      `{"tuning": {"t1": [{"room": "lab a"}, {"wearer": "ann"}, {"original": "t1"}]},`
-        + `"evaluation": ["e1"], "sources": {"t1": ["t1"], "e1": ["e1"]}}`,
-    )
-    write_file("in/split-targets.json", `{"lighting": {"Low\u00a0light": 40}}`)
-    describe("t1", "lab a", "ann", "low light", "fast")
-    describe("e1", "hall", "bob", "low  light", "fast")
-    describe("n1", "lab  a", "bob", "dim", "fast")
-    describe("n2", "Lab\u{a0}A", "di", "dim", "fast")
-    describe("n3", "lab a\u{200b}", "b\u{ad}ob", "dim", "fast")
-    describe("n4", "lab-a", "bob", "dim", "fast")
-    describe("n5", "laba", "bob", "dim", "fast")
-    expect run_command("preview in") == success("""
-      New
-        tuning: n2
-        evaluation: n4, n5
-
-      Balance
-                            tuning        evaluation        target
-        all recordings           2   40%           3   60%     20%
-        lighting dim             1   50%           2   67%     60%
-        lighting low light       1   50%           1   33%     40%
-        motion fast              2  100%           3  100%    100%
-
-      Oversized groups
-        e1 and 2 more, in evaluation. The smaller side has room for 1.
-          3 share wearer "bob"
-        n2 and 1 more, in tuning. The smaller side has room for 1.
-          2 share room "lab a"
-
-      Held out
-        n1 would join the two sides:
-          it shares room "lab a" with t1, which is in tuning
-          it shares wearer "bob" with e1, which is in evaluation
-        n3 would join the two sides:
-          it shares room "lab a" with t1, which is in tuning
-          it shares wearer "bob" with e1, which is in evaluation
-
-      7 recordings: 2 for tuning and 3 for evaluation in 2 groups, and 2 held out.
-      """)
-  })
-}
-
-test "look-alike names in an older history withdraw what they tie to tuning" with scenarios {
-  with_tool(() => {
-    write_file(
-      "in/split-history.json",
-      `{"tuning": {"t1": [{"room": "lab\u00a0a"}, {"wearer": "ann"}, {"original": "t1"}],`
-        + `"t0": [{"room": "attic"}, {"wearer": "c\u200by"}, {"original": "t0"}]},`
-        + `"evaluation": ["e1", "e2", "e3"]}`,
-    )
-    describe("t1", "lab\u{a0}a", "ann", "dim", "fast")
-    describe("e1", "lab a", "bob", "dim", "fast")
-    describe("e2", "yard", "cy", "dim", "fast")
-    describe("e3", "hall", "di", "dim", "fast")
-    expect run_command("build in out") == success("""
-      Balance
-                        tuning        evaluation        target
-        all recordings       1   50%           1   50%     20%
-        lighting dim         1  100%           1  100%    100%
-        motion fast          1  100%           1  100%    100%
-
-      Held out
-        e1 is withdrawn from evaluation:
-          it shares room "lab a" with t1, which is in tuning
-        e2 is withdrawn from evaluation:
-          it shares wearer "cy" with t0, as it was when it was used for tuning
-
-      4 recordings: 1 for tuning and 1 for evaluation in 2 groups, and 2 held out.
-      """)
-  })
-}
-
-test "a Turkish name stays on one side in any case" with scenarios {
-  with_tool(() => {
-    (one, other) = each(("Işık", "IŞIK"), ("İpek", "ipek"))
-    describe("a", "lab", one)
-    describe("b", "hall", other)
-    describe("c", "yard", "cy")
-    write_file("in/split-targets.json", `{"evaluation": 33}`)
-    expect run_command("build in out").stdout.starts_with("New\n  tuning: a, b\n  evaluation: c\n")
-  })
-}
-
-test "Turkish names in an older history match, and are shown with i" with scenarios {
-  with_tool(() => {
-    write_file(
-      "in/split-history.json",
-      `{"tuning": {"t1": [{"room": "lab"}, {"wearer": "işık"}, {"original": "t1"}],`
-        + `"t2": [{"room": "barn"}, {"wearer": "i\u0307pek"}, {"original": "t2"}]},`
-        + `"evaluation": ["e1", "e2"]}`,
-    )
-    write_file("in/split-targets.json", `{"evaluation": 70}`)
-    describe("t1", "lab", "Işık", "dim", "fast")
-    describe("e1", "hall", "IŞIK", "dim", "fast")
-    describe("e2", "yard", "cy", "dim", "fast")
-    describe("n", "dock", "ipek", "dim", "fast")
-    expect run_command("preview in") == success("""
-      New
-        tuning: n
-
-      Balance
-                        tuning        evaluation        target
-        all recordings       2   67%           1   33%     70%
-        lighting dim         2  100%           1  100%    100%
-        motion fast          2  100%           1  100%    100%
-
-      Held out
-        e1 is withdrawn from evaluation:
-          it shares wearer "işik" with t1, which is in tuning
-
-      4 recordings: 2 for tuning and 1 for evaluation in 3 groups, and 1 held out.
-      """)
-  })
-}
-
-test "a name with nothing visible in it is blank" with scenarios {
-  with_tool(() => {
-    describe("a", "lab", "ann")
-    describe("b", "hall", "\u{200b} \u{feff}")
-    expect run_command("preview in") == refusal(`in/b/recording.json: "wearer": can't be blank`)
-  })
-}
-
-test "a folder's name is plain as a take, and is otherwise kept as it is" with scenarios {
-  with_tool(() => {
-    odd = "Walk\u{a0} 1\u{200b}"
-    describe_crop(odd, "lab", "ann", "original")
-    describe_crop("crop", "yard", "cy", "walk 1")
-    describe("e1", "hall", "bob")
-    expect run_command("build in out").stdout.starts_with("New\n  tuning: {odd}, crop\n")
-    expect linked("tuning") == [odd, "crop"]
-    expect saved_history().tuning.keys() == [odd, "crop"]
   })
 }
 
@@ -1290,45 +1018,5 @@ test "the visited site that fits is evaluated, and each hold-out is explained" w
 
       """)
     expect linked("evaluation") == ["barn-1", "barn-2", "barn-3", "barn-4", "barn-bob", "e"]
-  })
-}
-
-test "a take may be inherited by way of 100 other recordings, and no more" with scenarios {
-  run_as_written()
-  with_tool(() => {
-    describe("other", "hall", "bob")
-    for number in 1..=101 {
-      describe_crop("rec-{number}", "lab", "ann", "rec-{number + 1}")
-    }
-
-    expect run_command("preview in").stdout.contains(`101 share take "rec-101"`)
-
-    describe_crop("rec-102", "lab", "ann", "rec-103")
-    disk = snapshot(".")
-    for command in ["preview in", "build in out", "build in out --untangle 1 --tuned other"] {
-      expect run_command(command) == long_chain_refusal("rec-1")
-    }
-
-    expect snapshot(".") == disk
-  })
-}
-
-test "a long renumbering is refused, until the names are put back" with scenarios {
-  run_as_written()
-  with_tool(() => {
-    for number in 1..=150 {
-      describe("rec-{number}", "room {number / 10}", "wearer {number}")
-    }
-
-    expect run_command("build in out").exit_code == 0
-
-    io.remove_tree("in/rec-1")
-    for number in 2..=150 { io.rename("in/rec-{number}", "in/rec-{number - 1}") }
-    disk = snapshot(".")
-    expect run_command("build in out") == long_chain_refusal("rec-1")
-    expect snapshot(".") == disk
-
-    for number in reverse 2..151 { io.rename("in/rec-{number - 1}", "in/rec-{number}") }
-    expect run_command("build in out").stdout.ends_with("and 0 held out.\n")
   })
 }
