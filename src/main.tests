@@ -36,7 +36,7 @@ fn describe_session(room: Str, wearer: Str, lightings: Str) {
 }
 
 // Describes fast recordings such as dock-1 and dock-2, in a room and by a wearer of their own.
-fn describe_site(site: Str, count: Int, lighting: Str = "dim") {
+pub fn describe_site(site: Str, count: Int, lighting: Str = "dim") {
   for number in 1..=count {
     describe("{site}-{number}", site, "{site}-host", lighting, "fast")
   }
@@ -62,7 +62,7 @@ pub fn build_founders() {
 }
 
 // Puts t1 in tuning, and e1 and e2 in evaluation.
-fn build_before_changes(source: Str = "t1") {
+pub fn build_before_changes(source: Str = "t1") {
   write_file("in/split-targets.json", `{"evaluation": 67}`)
   describe_crop("t1", "lab a", "ann", source)
   describe("e1", "hall", "bob", "dim", "fast")
@@ -124,170 +124,6 @@ pub fn snapshot_of_recordings() -> Map<Text, Trace> {
   var traces = snapshot("in")
   traces.retain((name, _) => not name.contains("split-history.json"))
   traces
-}
-
-test "a first split with an empty side is shown, and refused" with scenarios {
-  with_tool(() => {
-    describe("a", "lab", "ann")
-    describe("b", "lab", "bob")
-    result = run_command(each("preview in", "build in out"))
-    expect result.exit_code == 1 and result.stderr.contains("the recordings form one group")
-    expect result.stderr.contains("--untangle")
-    expect result.stdout.contains(`2 share room "lab"`)
-    expect read_file("in/split-history.json") is none and not io.exists("out")
-  })
-}
-
-test "a changed folder that would withdraw a recording is refused, and nothing changes"
-    with scenarios {
-  with_tool(() => {
-    build_before_changes()
-    (room, wearer, source, tie, withdrawn) = each(
-      ("hall", "di", "t1", `room "hall"`, "e1"),
-      ("attic", "Cy", "t1", `wearer "cy"`, "e2"),
-      ("lab a", "ann", "e2", `take "e2"`, "e2"),
-    )
-
-    describe_crop("t1", room, wearer, source)
-    disk = snapshot(".")
-    expect run_command(each("preview in", "build in out", "build in other"))
-      == blaming([("t1", tie, withdrawn)])
-    expect snapshot(".") == disk
-  })
-}
-
-test "a changed folder goes ahead once it's named with --tuned" with scenarios {
-  with_tool(() => {
-    build_before_changes()
-    describe("t1", "hall", "di", "dim", "fast")
-    expect run_command("build in out").exit_code == 1
-    expect run_command("build in out --tuned t1") == success("""
-      Balance
-                         tuning        evaluation        target
-        all recordings        1   50%           1   50%     20%
-        lighting bright       0    0%           1  100%     50%  missing from tuning
-        lighting dim          1  100%           0    0%     50%  missing from evaluation
-        motion fast           1  100%           1  100%    100%
-
-      Held out
-        e1 is withdrawn from evaluation:
-          it shares room "hall" with t1, which is in tuning
-
-      3 recordings: 1 for tuning and 1 for evaluation in 2 groups, and 1 held out.
-      """)
-    expect run_command("build in out").exit_code == 0
-  })
-}
-
-test "a changed folder is a newcomer once it's renamed" with scenarios {
-  with_tool(() => {
-    build_before_changes()
-    describe_crop("t1", "hall", "di", "another")
-    expect run_command("build in out").exit_code == 1
-    io.rename("in/t1", "in/new")
-    expect run_command("build in out").exit_code == 0
-    expect linked("tuning") == [] and linked("evaluation") == ["e1", "e2", "new"]
-  })
-}
-
-test "renumbering the folders to close a gap is refused" with scenarios {
-  with_tool(() => {
-    for at in 0..15 {
-      describe_crop("r{at}", "room {at / 3}", "wearer {at}", "take {at}")
-    }
-
-    expect run_command("build in out --tuned r0 --tuned r3 --tuned r9 --tuned r12").exit_code == 0
-    expect linked("evaluation") == ["r6", "r7", "r8"]
-
-    io.remove_tree("in/r0")
-    for at in 1..15 { io.rename("in/r{at}", "in/r{at - 1}") }
-    disk = snapshot(".")
-    expect run_command("build in out") == blaming([("r5", `room "room 2"`, "r6")])
-    expect snapshot(".") == disk
-  })
-}
-
-test "each changed folder that's to blame is named, and no other" with scenarios {
-  with_tool(() => {
-    for name in ["t2", "t3", "t4", "t5"] { describe(name, "lab a", "ann") }
-    build_before_changes()
-    describe_crop("middle", "attic", "di", "e2")
-    describe_crop("t1", "lab a", "ann", "middle")
-    describe("t2", "hall", "ann")
-    describe("t3", "lab a", "bob")
-    describe("t4", "cellar", "ann")
-    describe_crop("t5", "lab a", "ann", "t1")
-    expect run_command("preview in") == blaming([
-      ("t1", `take "middle"`, "e2"),
-      ("t2", `room "hall"`, "e1"),
-      ("t3", `wearer "bob"`, "e1"),
-    ])
-
-    // Once t2 is confirmed, e1 is withdrawn whatever t3 says.
-    expect run_command("preview in --tuned t2") == blaming([("t1", `take "middle"`, "e2")])
-    expect run_command("preview in --tuned t2 --tuned t1").exit_code == 0
-  })
-}
-
-test "a changed folder that withdraws nothing goes ahead" with scenarios {
-  with_tool(() => {
-    build_before_changes()
-    describe("t1", "attic", "di", "dim", "fast")
-    expect run_command("build in out") == success("""
-      Balance
-                         tuning        evaluation        target
-        all recordings        1   33%           2   67%     20%
-        lighting bright       0    0%           1   50%     33%  missing from tuning
-        lighting dim          1  100%           1   50%     67%
-        motion fast           1  100%           2  100%    100%
-
-      3 recordings: 1 for tuning and 2 for evaluation in 3 groups, and 0 held out.
-      """)
-  })
-}
-
-test "a changed folder goes ahead if the recording would leave evaluation anyway" with scenarios {
-  with_tool(() => {
-    build_before_changes()
-    describe("t1", "hall", "ann")
-    cause = each("edited", "deleted", "tuned on")
-    if cause == "edited" { describe("e1", "hall", "ann") }
-    if cause == "deleted" { io.remove_tree("in/e1") }
-    options = if cause == "tuned on" { " --tuned e1" } else { "" }
-    expect run_command("build in out" + options).exit_code == 0
-    expect linked("evaluation") == ["e2"]
-  })
-}
-
-test "a take that a tuning recording only inherits doesn't make it changed" with scenarios {
-  with_tool(() => {
-    build_before_changes(source: "mid")
-    describe_crop("t1", "lab a", "ann", "mid", "dim", "fast")
-    describe_crop("mid", "lab a", "ann", "e1", "dim", "fast")
-    expect run_command("build in out") == success("""
-      New
-        tuning: mid
-
-      Balance
-                         tuning        evaluation        target
-        all recordings        2   67%           1   33%     20%
-        lighting bright       0    0%           1  100%     33%  missing from tuning
-        lighting dim          2  100%           0    0%     67%  missing from evaluation
-        motion fast           2  100%           1  100%    100%
-
-      Oversized groups
-        mid and 1 more, in tuning. The smaller side has room for 1.
-          2 share room "lab a"
-          2 share wearer "ann"
-          2 share take "e1"
-
-      Held out
-        e1 is withdrawn from evaluation:
-          it shares take "e1" with t1, which is in tuning
-
-      4 recordings: 2 for tuning and 1 for evaluation in 2 groups, and 1 held out.
-      """)
-  })
 }
 
 // Bob's visit to the lab and its crop make these one group.
@@ -561,14 +397,6 @@ test "untangling holds out nothing if there's no need" with scenarios {
 
       5 recordings: 4 for tuning and 1 for evaluation in 2 groups, and 0 held out.
       """)
-  })
-}
-
-test "a changed folder is refused with --untangle too" with scenarios {
-  with_tool(() => {
-    build_before_changes()
-    describe("t1", "hall", "di")
-    expect run_command("build in out --untangle 3") == blaming([("t1", `room "hall"`, "e1")])
   })
 }
 
@@ -928,95 +756,5 @@ test "a changed folder is blamed for a take that leads through an excluded one" 
     exclude("middle")
     describe_crop("t1", "lab a", "ann", "middle")
     expect run_command("build in out") == blaming([("t1", `take "middle"`, "e2")])
-  })
-}
-
-test "a room is evaluated, though a stray recording alone would be a better balance"
-    with scenarios {
-  with_tool(() => {
-    for lighting in ["sun", "led", "tube", "dusk", "dark"] { describe_site(lighting, 20, lighting) }
-    describe("extra", "attic", "cy", "dark", "fast")
-    expect run_command("build in out").stdout.ends_with("""
-      Balance
-                        tuning        evaluation        target
-        all recordings      81   80%          20   20%     20%
-        lighting dark        1    1%          20  100%     21%
-        lighting dusk       20   25%           0    0%     20%  missing from evaluation
-        lighting led        20   25%           0    0%     20%  missing from evaluation
-        lighting sun        20   25%           0    0%     20%  missing from evaluation
-        lighting tube       20   25%           0    0%     20%  missing from evaluation
-        motion fast         81  100%          20  100%    100%
-
-      101 recordings: 81 for tuning and 20 for evaluation in 6 groups, and 0 held out.
-
-      """)
-    expect linked("evaluation").all(name => name.starts_with("dark-"))
-  })
-}
-
-test "evaluation gets its share when every recording has its own lighting" with scenarios {
-  run_as_written()
-  with_tool(() => {
-    for number in 1..=100 { describe_site("site{number}", 1, "{number} lux") }
-    expect run_command("build in out").exit_code == 0
-    expect 15 <= linked("evaluation").size <= 25
-  })
-}
-
-test "if no share is within 5 points, evaluation gets the nearest" with scenarios {
-  with_tool(() => {
-    describe_site("attic", 1)
-    describe_site("hall", 6, "bright")
-    describe_site("lab", 13)
-    expect run_command("build in out").stdout.contains("""
-      Balance
-                         tuning        evaluation        target
-        all recordings       14   70%           6   30%     20%
-        lighting bright       0    0%           6  100%     30%  missing from tuning
-        lighting dim         14  100%           0    0%     70%  missing from evaluation
-        motion fast          14  100%           6  100%    100%
-      """)
-  })
-}
-
-// Ann is in tuning and Bob is in evaluation, and each of them visits each of these new sites once.
-fn describe_visited_sites(sites: [(Str, Int)]) {
-  describe("t", "lab", "ann", "dim", "fast")
-  describe("e", "hall", "bob", "dim", "fast")
-  expect run_command("build in out --tuned t").exit_code == 0
-  for (site, count) in sites {
-    describe_site(site, count)
-    for visitor in ["ann", "bob"] { describe("{site}-{visitor}", site, visitor, "dim", "fast") }
-  }
-}
-
-test "new sites that both sides visit are divided between them" with scenarios {
-  with_tool(() => {
-    describe_visited_sites([("a", 20), ("b", 20), ("c", 20), ("d", 20), ("e", 20)])
-    expect run_command("build in out").stdout.ends_with(
-      "112 recordings: 85 for tuning and 22 for evaluation in 2 groups, and 5 held out.\n"
-    )
-  })
-}
-
-test "the visited site that fits is evaluated, and each hold-out is explained" with scenarios {
-  with_tool(() => {
-    describe_visited_sites([("barn", 4), ("dock", 8), ("yard", 9)])
-    expect run_command("build in out").stdout.ends_with("""
-      Held out
-        barn-ann would join the two sides:
-          it shares wearer "ann" with t, which is in tuning
-          it shares room "barn" with barn-bob, which shares wearer "bob" with e, which is in evaluation
-        dock-bob would join the two sides:
-          it shares room "dock" with dock-ann, which shares wearer "ann" with t, which is in tuning
-          it shares wearer "bob" with e, which is in evaluation
-        yard-bob would join the two sides:
-          it shares room "yard" with yard-ann, which shares wearer "ann" with t, which is in tuning
-          it shares wearer "bob" with e, which is in evaluation
-
-      29 recordings: 20 for tuning and 6 for evaluation in 2 groups, and 3 held out.
-
-      """)
-    expect linked("evaluation") == ["barn-1", "barn-2", "barn-3", "barn-4", "barn-bob", "e"]
   })
 }
