@@ -97,6 +97,18 @@ test "the user's own files in the output are left alone" with scenarios {
   })
 }
 
+test "a first build that finds the user's file on a side saves no history and makes no link"
+    with scenarios {
+  with_tool(() => {
+    describe_founders()
+    write_file("out/evaluation/scores.csv", "e,0.93\n")
+    expect run_command("build in out")
+      == refusal("out/evaluation/scores.csv isn't a link, so move it elsewhere")
+    expect read_file("in/split-history.json") is none
+    expect linked("tuning") == [] and linked("evaluation") == ["scores.csv"]
+  })
+}
+
 test "a link that the history doesn't have on that side is refused" with scenarios {
   with_tool(() => {
     build_founders()

@@ -2,7 +2,8 @@
 import io
 import server/scenarios { run_command }
 import ../main {
-  blaming, build_before_changes, describe, describe_crop, linked, snapshot, success, with_tool,
+  blaming, build_before_changes, describe, describe_crop, linked, long_chain_refusal, refusal,
+  snapshot, success, with_tool,
 }
 
 test "a changed folder that would withdraw a recording is refused, and nothing changes"
@@ -93,6 +94,23 @@ test "each changed folder that's to blame is named, and no other" with scenarios
     // Once t2 is confirmed, e1 is withdrawn whatever t3 says.
     expect run_command("preview in --tuned t2") == blaming([("t1", `take "middle"`, "e2")])
     expect run_command("preview in --tuned t2 --tuned t1").exit_code == 0
+  })
+}
+
+test "a long chain is refused first, then an unknown --tuned name, and then a changed folder"
+    with scenarios {
+  run_as_written()
+  with_tool(() => {
+    build_before_changes()
+    describe("t1", "hall", "di")
+    command = "preview in --tuned e2 --tuned y --tuned x"
+    expect run_command(command) == refusal("--tuned y: no recording has that name")
+
+    for number in 1..=102 {
+      describe_crop("rec-{number}", "dock", "eve", "rec-{number + 1}")
+    }
+
+    expect run_command(command) == long_chain_refusal("rec-1")
   })
 }
 

@@ -1,7 +1,7 @@
 // Which split is chosen without --untangle.
 import io
-import server/scenarios { read_file, run_command }
-import ../main { describe, describe_site, linked, with_tool }
+import server/scenarios { CommandResult, read_file, run_command, write_file }
+import ../main { describe, describe_site, linked, refusal, snapshot, success, with_tool }
 
 test "a first split with an empty side is shown, and refused" with scenarios {
   with_tool(() => {
@@ -12,6 +12,100 @@ test "a first split with an empty side is shown, and refused" with scenarios {
     expect result.stderr.contains("--untangle")
     expect result.stdout.contains(`2 share room "lab"`)
     expect read_file("in/split-history.json") is none and not io.exists("out")
+  })
+}
+
+test "recordings that one visit joins into one group are reported, and nothing is built"
+    with scenarios {
+  with_tool(() => {
+    describe("a", "lab", "ann", "dim", "fast")
+    describe("b", "hall", "bob", "dim", "fast")
+    describe("v", "lab", "bob", "dim", "fast")
+    disk = snapshot(".")
+    shown = success("""
+      New
+        tuning: a, b, v
+
+      Balance
+                        tuning        evaluation      target
+        all recordings       3  100%           0  0%     20%  missing from evaluation
+        lighting dim         3  100%           0   -    100%  missing from evaluation
+        motion fast          3  100%           0   -    100%  missing from evaluation
+
+      Oversized groups
+        a and 2 more, in tuning. The smaller side has room for 1.
+          2 share room "lab"
+          2 share wearer "bob"
+
+      3 recordings: 3 for tuning and 0 for evaluation in 1 group, and 0 held out.
+      """)
+
+    refused = refusal(
+      "the recordings form one group, so they can't be split. "
+        + "Add unrelated ones, move out those that join the rest, or try --untangle N"
+    )
+
+    expect run_command("build in out") == CommandResult { ..refused, stdout: shown.stdout }
+    expect snapshot(".") == disk
+  })
+}
+
+test "a recording with several rooms and wearers joins the groups of them all" with scenarios {
+  with_tool(() => {
+    describe("a", "lab", "ann", "dim", "fast")
+    describe("b", "yard", "cy", "dim", "fast")
+    describe("e", "hall", "bob", "dim", "fast")
+    write_file(
+      "in/walk/recording.json",
+      `{"room": ["lab", "attic"], "wearer": ["di", "cy"], "take": "walk",`
+        + `"lighting": "dim", "motion": "fast"}`,
+    )
+    write_file("in/split-targets.json", `{"evaluation": 25, "lighting": {"dark": 10}}`)
+    expect run_command("preview in") == success("""
+      New
+        tuning: a, b, walk
+        evaluation: e
+
+      Balance
+                        tuning        evaluation        target
+        all recordings       3   75%           1   25%     25%
+        lighting dark        0    0%           0    0%     10%  no recordings
+        lighting dim         3  100%           1  100%     90%
+        motion fast          3  100%           1  100%    100%
+
+      Oversized groups
+        a and 2 more, in tuning. The smaller side has room for 1.
+          2 share room "lab"
+          2 share wearer "cy"
+
+      4 recordings: 3 for tuning and 1 for evaluation in 2 groups, and 0 held out.
+      """)
+  })
+}
+
+test "of two shares that miss by as many points, the nearer wins, even with a worse balance"
+    with scenarios {
+  with_tool(() => {
+    describe("lab-1", "lab", "ann", "dim", "fast")
+    describe("lab-2", "lab", "ann", "bright", "fast")
+    for number in 1..=3 { describe("hall-{number}", "hall", "bob", "dim", "fast") }
+    for number in 1..=2 { describe("yard-{number}", "yard", "cy", "bright", "fast") }
+    write_file("in/split-targets.json", `{"evaluation": 36}`)
+    expect run_command("preview in") == success("""
+      New
+        tuning: lab-1, lab-2
+        tuning: yard-1, yard-2
+        evaluation: hall-1, hall-2, hall-3
+
+      Balance
+                         tuning        evaluation        target
+        all recordings        4   57%           3   43%     36%
+        lighting bright       3   75%           0    0%     43%  missing from evaluation
+        lighting dim          1   25%           3  100%     57%
+        motion fast           4  100%           3  100%    100%
+
+      7 recordings: 4 for tuning and 3 for evaluation in 3 groups, and 0 held out.
+      """)
   })
 }
 

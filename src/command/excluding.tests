@@ -308,6 +308,38 @@ test "a changed folder is blamed for a take that leads through an excluded one" 
   })
 }
 
+test "a crop is held out for the take of its excluded source" with scenarios {
+  with_tool(() => {
+    write_file(
+      "in/split-history.json",
+      `{"tuning": {"t": [{"room": "lab"}, {"wearer": "ann"}, {"original": "t"}]},`
+        + `"evaluation": ["e"], "sources": {"t": ["t"], "e": ["e"]}}`,
+    )
+    describe("t", "lab", "ann", "dim", "fast")
+    describe("e", "hall", "bob", "dim", "fast")
+    describe_crop("mid", "yard", "cy", "t", "dim", "fast")
+    exclude("mid")
+    describe_crop("crop", "hall", "bob", "mid", "dim", "fast")
+    expect run_command("build in out") == success("""
+      Excluded
+        mid
+
+      Balance
+                        tuning        evaluation        target
+        all recordings       1   50%           1   50%     20%
+        lighting dim         1  100%           1  100%    100%
+        motion fast          1  100%           1  100%    100%
+
+      Held out
+        crop would join the two sides:
+          it shares take "t" with t, which is in tuning
+          it shares room "hall" with e, which is in evaluation
+
+      3 recordings: 1 for tuning and 1 for evaluation in 2 groups, and 1 held out.
+      """)
+  })
+}
+
 test "a crop of an excluded crop of a tuning take isn't evaluated" with scenarios {
   with_tool(() => {
     build_founders()

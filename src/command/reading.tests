@@ -2,7 +2,7 @@
 import file_details
 import io
 import server/scenarios { run_command, write_file }
-import ../main { describe, describe_founders, linked, refusal, with_tool }
+import ../main { describe, describe_founders, linked, refusal, snapshot, with_tool }
 
 test "each subfolder that isn't hidden is a recording" with scenarios {
   with_tool(() => {
@@ -87,6 +87,19 @@ test "a preview follows the history, and refuses a damaged one" with scenarios {
     expect run_command("preview in") == refusal(
       `in/split-history.json is damaged, so restore it from a backup: "evaluation": is needed`
     )
+  })
+}
+
+test "a history that's cut short is refused, and nothing changes" with scenarios {
+  with_tool(() => {
+    describe_founders()
+    write_file("in/split-history.json", `{"tuning": {"t": [{"room": "la`)
+    disk = snapshot(".")
+    expect run_command("build in out") == refusal(
+      "in/split-history.json is damaged, so restore it from a backup: "
+        + "must be JSON, but ends too soon"
+    )
+    expect snapshot(".") == disk
   })
 }
 

@@ -1,7 +1,7 @@
 // What was tuned on stays in tuning, whether a build put it there or --tuned did.
 import io
 import server/scenarios { run_command, write_file }
-import ../main { build_founders, describe, describe_founders, linked, refusal, with_tool }
+import ../main { build_founders, describe, describe_founders, linked, refusal, snapshot, with_tool }
 
 test "tuning is remembered after a rename, with new targets and a new output folder"
     with scenarios {
@@ -34,5 +34,15 @@ test "tuning on an evaluation recording moves it, and withdraws its relatives" w
       == refusal("--tuned e3: no recording has that name")
     expect run_command("build in out --tuned e1").stdout.contains("e2 is withdrawn")
     expect linked("tuning") == ["e1", "t1", "t2"] and linked("evaluation") == []
+  })
+}
+
+test "an unknown name after --tuned is refused, and nothing changes" with scenarios {
+  with_tool(() => {
+    describe_founders()
+    disk = snapshot(".")
+    expect run_command("build in out --tuned walk-9")
+      == refusal("--tuned walk-9: no recording has that name")
+    expect snapshot(".") == disk
   })
 }

@@ -28,7 +28,8 @@ test "--untangle takes a whole number from 0 up" with scenarios {
   with_tool(() => {
     describe_one_visit()
     for wrong in ["", "=", " -1", " 1.5", " 1e3", " two"] {
-      expect run_command("preview in --untangle{wrong}").exit_code == 2
+      result = run_command("preview in --untangle{wrong}")
+      expect result.exit_code == 2 and result.stdout == "" and result.stderr.contains("--untangle")
     }
 
     huge = "9".repeat(30)
