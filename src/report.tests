@@ -1,3 +1,4 @@
+import ./balance_table { read_balance }
 import ./plan
 import ./recording { Recording }
 import ./samples { sample }
@@ -145,8 +146,7 @@ test "any targets are shown as they were written" (evaluation: Share, dim: Share
     motion: Map.of_pairs([("fast", fast)]),
   }
 
-  report = build(edit history, founders(), targets)
-  rows = report.lines().filter(line => line.contains("%"))
-  expect rows.map(row => Text(row.words().list()[6]))
-    == [evaluation, 100 - dim, dim, fast, 100 - fast].map(share => "{share}%")
+  shown = read_balance(build(edit history, founders(), targets))
+  expect shown.overall.target == evaluation
+  expect shown.mix.map(row => row.target) == [100 - dim, dim, fast, 100 - fast]
 }

@@ -1,4 +1,5 @@
 import random
+import ./balance_table { read_balance }
 import ./groups
 import ./history { History }
 import ./report
@@ -8,16 +9,6 @@ import ./split { Split }
 test "exactly 5 points is within, after rounding" {
   within = [144, 145, 254, 255].map(part => miss_of(part, 1000, 20, share_points) == 0)
   expect within == [false, true, true, false]
-}
-
-// For each row of the report's Balance table, the points between evaluation and its target.
-fn points_shown(split: Split, targets: Targets) -> List<Int> {
-  text = report.describe(split, History(), targets)
-  text.lines().filter(line => line.contains("%")).map(row => {
-    numbers = row.words().map(word => word.trim_suffix("%").to_int())
-    [some(share), some(target)] = numbers[5..7] else panic("evaluation isn't empty")
-    (share - target).abs()
-  })
 }
 
 fn cost_of(goal: targets.Goal, split: Split) -> i128 {
@@ -51,9 +42,10 @@ test "a tally agrees with the Balance table, and with the cost of its goals" (se
   expect tally.cost() == goals.sum(goal => cost_of(goal, split))
   expect tally.cost() == tally.gauges().sum(gauge => gauge.cost())
   if split.sides.has(:evaluation) {
-    points = points_shown(split, targets)
-    expect (tally.share_miss() == 0) == (points[0] <= 5 and split.sides.has(:tuning))
-    expect (tally.mix_miss() == 0) == points[1..].all(each => each <= 10)
+    shown = read_balance(report.describe(split, History(), targets))
+    expect shown.overall.share is not none and shown.mix.all(row => row.share is not none)
+    expect (tally.share_miss() == 0) == (shown.overall.is_within(5) and split.sides.has(:tuning))
+    expect (tally.mix_miss() == 0) == shown.mix.all(row => row.is_within(10))
   } else {
     expect tally.share_miss() > 0
   }

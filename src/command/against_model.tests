@@ -4,6 +4,7 @@ import io
 import json
 import random
 import server/scenarios { CommandResult, read_file, run_command, write_file }
+import ../balance_table { read_balance }
 import ../history { History }
 import ../main {
   blaming, exclude, linked, long_chain_refusal, saved_history, snapshot, snapshot_of_recordings,
@@ -118,16 +119,16 @@ fn check_blames(model: Model, named: [Text], stderr: Str) -> List<Text> {
   folders
 }
 
-// What a report shows: the number held out, evaluation's share, and whether that's an allowed one.
-fn overview_of(report: Str) -> (Int, Int?, Bool) {
-  row = report.lines().first_where(line => line.contains("all recordings")) else panic("no table")
-  numbers = row.words().map(word => word.trim_suffix("%").to_int())
-  is_near = numbers[5] is some(share) and numbers[6] is some(target) and (share - target).abs() <= 5
-  (
-    report.count("would join the two sides"),
-    numbers[5],
-    is_near and numbers[2] != 0 and numbers[4] != 0,
-  )
+// What a report shows. `share` is evaluation's, and `is_allowed` says whether --untangle allows it.
+data Overview { held: Int, share: Int?, is_allowed: Bool }
+
+fn overview_of(report: Str) -> Overview {
+  overall = read_balance(report).overall
+  Overview {
+    held: report.count("would join the two sides"),
+    share: overall.share,
+    is_allowed: overall.is_within(5) and overall.tuning != 0 and overall.evaluation != 0,
+  }
 }
 
 // Compares a command that has --untangle with the same one without it.
@@ -137,13 +138,14 @@ fn check_untangling(untangled: CommandResult, usual: CommandResult, allowance: I
     return
   }
 
-  (usual_held, usual_share, was_allowed) = overview_of(usual.stdout)
+  Overview { held: usual_held, share: usual_share, is_allowed: was_allowed } =
+    overview_of(usual.stdout)
   if untangled.exit_code != 0 {
     expect not was_allowed
     return
   }
 
-  (held, share, is_allowed) = overview_of(untangled.stdout)
+  Overview { held, share, is_allowed } = overview_of(untangled.stdout)
   expect is_allowed and usual_held <= held <= usual_held + allowance
   expect untangled.stdout.contains(
     "Held out {held - usual_held} more, of {allowance} allowed. "
@@ -172,7 +174,7 @@ fn check_build(edit model: Model, out: Str, named: [Text], allowance: Int? = non
     return check_blames(model, named, preview.stderr)
   }
 
-  // Whether there really is none is checked in untangling.tests.
+  // Whether there really is none is checked in ../untangling.tests.
   if allowance is not none and preview.stderr.contains("found no allowed split") {
     expect preview.exit_code == 1 and preview.stdout == "" and snapshot(".") == disk
     return []
