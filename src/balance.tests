@@ -3,17 +3,20 @@ import ./recording { Recording }
 import ./split { Split }
 import ./targets { Targets, nearest_percent }
 
-// A group's recordings, each as whether it's dim and whether it's fast, and any side it's tied to.
-data Sketch { takes: List<(Bool, Bool)>, side: Side? = none }
+// A recording, as its conditions alone.
+data Member { is_dim: Bool = false, is_fast: Bool = false }
+
+// A group's recordings, and any side that it's tied to.
+data Sketch { members: List<Member>, side: Side? = none }
 
 fn sides_for(sketches: [Sketch], targets: Targets = Targets {}) -> List<Side> {
   var recordings = List<Recording>(), firsts = List<Size>(), earlier = List<Side?>()
   for at, sketch in sketches {
     firsts.push(recordings.size)
-    earlier.grow_by(sketch.takes.size, sketch.side)
-    for (is_dim, is_fast) in sketch.takes {
-      (lighting, motion) =
-        (if is_dim { "dim" } else { "bright" }, if is_fast { "fast" } else { "slow" })
+    earlier.grow_by(sketch.members.size, sketch.side)
+    for member in sketch.members {
+      lighting = if member.is_dim { "dim" } else { "bright" }
+      motion = if member.is_fast { "fast" } else { "slow" }
       recordings.push(Recording { name: "a", ties: [:room("{at}")], lighting, motion })
     }
   }
@@ -29,24 +32,24 @@ fn sides_for(sketches: [Sketch], targets: Targets = Targets {}) -> List<Side> {
   })
 }
 
-fn evaluated(sketches: [Sketch], sides: [Side]) -> List<(Bool, Bool)> {
-  var takes = List<(Bool, Bool)>()
+fn evaluated(sketches: [Sketch], sides: [Side]) -> List<Member> {
+  var members = List<Member>()
   for at, sketch in sketches {
-    if sides[at] == :evaluation { takes.extend(sketch.takes) }
+    if sides[at] == :evaluation { members.extend(sketch.members) }
   }
 
-  takes
+  members
 }
 
-fn counts(takes: [(Bool, Bool)]) -> [Int; 5] {
-  (dim, fast) = (takes.count(each => each.0), takes.count(each => each.1))
-  [takes.size, dim, takes.size - dim, fast, takes.size - fast]
+fn counts(members: [Member]) -> [Int; 5] {
+  (dim, fast) = (members.count(each => each.is_dim), members.count(each => each.is_fast))
+  [members.size, dim, members.size - dim, fast, members.size - fast]
 }
 
 // A plain measure of how far evaluation is from having a fifth of everything.
 fn distance(sketches: [Sketch], sides: [Side]) -> F64 {
   if not sides.has(:tuning) or not sides.has(:evaluation) { return 1e9 }
-  totals = counts(sketches.flat_map(sketch => sketch.takes))
+  totals = counts(sketches.flat_map(sketch => sketch.members))
   var sum = 0.0
   for at, count in counts(evaluated(sketches, sides)) {
     if totals[at] > 0 {
@@ -59,14 +62,14 @@ fn distance(sketches: [Sketch], sides: [Side]) -> F64 {
 
 fn share_error_of(sketches: [Sketch], sides: [Side]) -> (Bool, (Int, Int)) {
   is_side_empty = not sides.has(:tuning) or not sides.has(:evaluation)
-  placed = sketches.sum(sketch => sketch.takes.size)
+  placed = sketches.sum(sketch => sketch.members.size)
   (is_side_empty, share_error(evaluated(sketches, sides).size, placed, 20))
 }
 
 type FewSketches = List<Sketch> where it.size <= 7
 
 test "with few groups, no other split is closer" (drawn: FewSketches) {
-  sketches = drawn.filter(sketch => not sketch.takes.is_empty())
+  sketches = drawn.filter(sketch => not sketch.members.is_empty())
   chosen = sides_for(sketches)
   for at, sketch in sketches { expect sketch.side is none or sketch.side == chosen[at] }
 
@@ -83,12 +86,12 @@ test "with few groups, no other split is closer" (drawn: FewSketches) {
 }
 
 test "both sides get a group, even if an empty one would be closer" {
-  sketches = [10, 9].map(size => Sketch { takes: List.filled(size, (false, false)) })
+  sketches = [10, 9].map(size => Sketch { members: List.filled(size, Member {}) })
   expect sides_for(sketches) == [:tuning, :evaluation]
 }
 
 test "a target changes the mix" {
-  sketches = List.filled_by(16, at => Sketch { takes: [(at < 8, false)] })
+  sketches = List.filled_by(16, at => Sketch { members: [Member { is_dim: at < 8 }] })
   sides = sides_for(sketches, Targets { evaluation: 25, lighting: Map.of_pairs([("dim", 75)]) })
   expect counts(evaluated(sketches, sides)) == [4, 3, 1, 0, 4]
 }
@@ -98,8 +101,12 @@ test "with many groups, the search gets within one recording of a perfect split"
 
   // Five copies of each group make a perfect split possible.
   for _ in 0..each(5, 40) {
-    takes = List.filled_by(rng.between(1, 30), _ => (rng.chance(0.2), rng.chance(0.5)))
-    sketches.grow_by(5, Sketch { takes })
+    members = List.filled_by(rng.between(1, 30), _ => Member {
+      is_dim: rng.chance(0.2),
+      is_fast: rng.chance(0.5),
+    })
+
+    sketches.grow_by(5, Sketch { members })
   }
 
   sketches[0].side = :evaluation
@@ -107,22 +114,22 @@ test "with many groups, the search gets within one recording of a perfect split"
   sides = sides_for(sketches)
   expect sides[..2] == [:evaluation, :tuning]
 
-  totals = counts(sketches.flat_map(sketch => sketch.takes))
+  totals = counts(sketches.flat_map(sketch => sketch.members))
   for at, count in counts(evaluated(sketches, sides)) { expect (count - totals[at] / 5).abs() <= 1 }
 }
 
 test "an oversized group doesn't crowd thousands of small ones out of evaluation" {
   run_as_written()
-  small = List.filled(21_000, Sketch { takes: [(false, false)] })
-  large = Sketch { takes: List.filled(15_750, (false, false)) }
+  small = List.filled(21_000, Sketch { members: [Member {}] })
+  large = Sketch { members: List.filled(15_750, Member {}) }
   sketches = [large, large] + small
   expect evaluated(sketches, sides_for(sketches)).size == 10_500
 }
 
-// Takes whose mix of conditions is their own.
-fn draw_takes(edit rng: random.Rng, size: Int) -> List<(Bool, Bool)> {
+// Members whose mix of conditions is their own.
+fn draw_members(edit rng: random.Rng, size: Int) -> List<Member> {
   (dim, fast) = (rng.float(), rng.float())
-  List.filled_by(size, _ => (rng.chance(dim), rng.chance(fast)))
+  List.filled_by(size, _ => Member { is_dim: rng.chance(dim), is_fast: rng.chance(fast) })
 }
 
 fn draw_side(edit rng: random.Rng, evaluated_share: F64) -> Side {
@@ -133,7 +140,7 @@ test "with large groups among thousands of small ones, the search meets goals th
   run_as_written()
   set_time_limit(120s)
   var rng = random.new(each(0..12))
-  var sketches = List.filled_by(20_000, _ => Sketch { takes: draw_takes(edit rng, 1) })
+  var sketches = List.filled_by(20_000, _ => Sketch { members: draw_members(edit rng, 1) })
 
   // The targets are those of a split that's drawn here, and the small groups can make up for their
   // rounding. So a perfect split exists.
@@ -141,11 +148,12 @@ test "with large groups among thousands of small ones, the search meets goals th
   var planted = sketches.map(_ => draw_side(edit rng, small_share))
   for _ in 0..rng.between(1, 8) {
     size = rng.between(1000, 20_000)
-    sketches.push(Sketch { takes: draw_takes(edit rng, size) })
+    sketches.push(Sketch { members: draw_members(edit rng, size) })
     planted.push(draw_side(edit rng, 0.3))
   }
 
-  (total, drawn) = (sketches.sum(sketch => sketch.takes.size), counts(evaluated(sketches, planted)))
+  (total, drawn) =
+    (sketches.sum(sketch => sketch.members.size), counts(evaluated(sketches, planted)))
   share = nearest_percent(drawn[0], total)
   (dim, fast) = (nearest_percent(drawn[1], drawn[0]), nearest_percent(drawn[3], drawn[0]))
   targets = Targets {

@@ -29,18 +29,16 @@ pub fn describe_crop(
   )
 }
 
-// Describes fast recordings such as lab-ann-1 and lab-ann-2, one for each word of `lightings`.
-pub fn describe_session(room: Str, wearer: Str, lightings: Str) {
-  for at, lighting in lightings.words().list() {
-    describe("{room}-{wearer}-{at + 1}", room, wearer, lighting, "fast")
+// Describes fast recordings named PREFIX-1, PREFIX-2 and so on, one for each of the lightings.
+pub fn describe_series(prefix: Str, room: Str, wearer: Str, lightings: [Str]) {
+  for at, lighting in lightings {
+    describe("{prefix}-{at + 1}", room, wearer, lighting, "fast")
   }
 }
 
-// Describes fast recordings such as dock-1 and dock-2, in a room and by a wearer of their own.
-pub fn describe_site(site: Str, count: Int, lighting: Str = "dim") {
-  for number in 1..=count {
-    describe("{site}-{number}", site, "{site}-host", lighting, "fast")
-  }
+// A series such as lab-ann-1 and lab-ann-2, with a recording for each word of `lightings`.
+pub fn describe_session(room: Str, wearer: Str, lightings: Str) {
+  describe_series("{room}-{wearer}", room, wearer, lightings.words().list())
 }
 
 // Gives a recording's description the field "exclude", which it mustn't have yet.

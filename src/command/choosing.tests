@@ -1,7 +1,7 @@
 // Which split is chosen without --untangle.
 import io
 import server/scenarios { CommandResult, read_file, run_command, write_file }
-import ../main { describe, describe_site, linked, refusal, snapshot, success, with_tool }
+import ../main { describe, describe_series, linked, refusal, snapshot, success, with_tool }
 
 test "a first split with an empty side is shown, and refused" with scenarios {
   with_tool(() => {
@@ -86,10 +86,9 @@ test "a recording with several rooms and wearers joins the groups of them all" w
 test "of two shares that miss by as many points, the nearer wins, even with a worse balance"
     with scenarios {
   with_tool(() => {
-    describe("lab-1", "lab", "ann", "dim", "fast")
-    describe("lab-2", "lab", "ann", "bright", "fast")
-    for number in 1..=3 { describe("hall-{number}", "hall", "bob", "dim", "fast") }
-    for number in 1..=2 { describe("yard-{number}", "yard", "cy", "bright", "fast") }
+    describe_series("lab", "lab", "ann", ["dim", "bright"])
+    describe_series("hall", "hall", "bob", ["dim", "dim", "dim"])
+    describe_series("yard", "yard", "cy", ["bright", "bright"])
     write_file("in/split-targets.json", `{"evaluation": 36}`)
     expect run_command("preview in") == success("""
       New
@@ -107,6 +106,11 @@ test "of two shares that miss by as many points, the nearer wins, even with a wo
       7 recordings: 4 for tuning and 3 for evaluation in 3 groups, and 0 held out.
       """)
   })
+}
+
+// A series such as dock-1 and dock-2, in a room and by a wearer of its own.
+fn describe_site(site: Str, count: Int, lighting: Str = "dim") {
+  describe_series(site, site, "{site}-host", List.filled(count, lighting))
 }
 
 test "a room is evaluated, though a stray recording alone would be a better balance"
