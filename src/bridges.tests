@@ -1,31 +1,23 @@
 import ./recording { Recording, Tie }
-import ./samples { sample }
-import ./split { Split, opposite }
-import ./targets { Targets }
+import ./samples { numbered_sample, sample, tangle_of }
+import ./split { opposite }
 
-// Room 0 and wearer 0 are in tuning, and room 1 and wearer 1 are in evaluation. Flags
-// those that are held out if every piece goes to the side that isn't `near`.
+// Flags the newcomers that are held out if every piece goes to the side that isn't `near`.
 fn bridges_among(newcomers: [Recording], near: Side) -> List<Bool> {
-  var split = Split(newcomers + [sample("t", "0", "0"), sample("e", "1", "1")], Set())
-  split.place(newcomers.size, :tuning)
-  split.place(newcomers.size + 1, :evaluation)
-  (tangled, bundle_of) =
-    tangle.of_newcomers(split, split.sides.map(side => side is none), Targets {})
+  (tangled, bundle_of) = tangle_of(newcomers)
   ways = find(tangled)
   sides = ways.sides_for(List.filled(ways.pieces.size, opposite(near)))
-  bundle_of[..newcomers.size].map(
-    bundle => bundle is none or bundle is some(at) and sides[at] is none
-  )
+  bundle_of.map(bundle => bundle is none or bundle is some(at) and sides[at] is none)
 }
 
 test "a new wearer's fewer recordings are held out, whichever side they touch" {
-  (many, few) = each(("0", "1"), ("1", "0"))
+  (many, few) = each(("lab", "hall"), ("hall", "lab"))
   newcomers = [sample("a", many, "cy"), sample("b", few, "cy"), sample("c", many, "cy")]
   expect bridges_among(newcomers, each(Side.all)) == [false, true, false]
 }
 
 test "given an equal choice, the recording that's nearest to the given side is held out" {
-  newcomers = [sample("a", "1", "cy"), sample("b", "0", "cy")]
+  newcomers = [sample("a", "hall", "cy"), sample("b", "lab", "cy")]
   expect bridges_among(newcomers, :tuning) == [false, true]
   expect bridges_among(newcomers, :evaluation) == [true, false]
 }
@@ -35,7 +27,7 @@ type FewPairs = List<(Label, Label)> where it.size <= 7
 
 // Spreads tuning through the newcomers that are kept, and sees whether it reaches evaluation.
 fn connects(newcomers: [Recording], is_held: [Bool]) -> Bool {
-  var reached = Set.of([Tie.room("0"), :wearer("0")])
+  var reached = Set.of([Tie.room("lab"), :wearer("ann")])
   for _ in newcomers {
     for at, newcomer in newcomers {
       if not is_held[at] and newcomer.ties.any(tie => reached.has(tie)) {
@@ -44,11 +36,11 @@ fn connects(newcomers: [Recording], is_held: [Bool]) -> Bool {
     }
   }
 
-  reached.has(:room("1")) or reached.has(:wearer("1"))
+  reached.has(:room("hall")) or reached.has(:wearer("bob"))
 }
 
 test "the bridges part the two sides, and no fewer would" (pairs: FewPairs, near: Side) {
-  newcomers = List.filled_by(pairs.size, at => sample("{at}", "{pairs[at].0}", "{pairs[at].1}"))
+  newcomers = List.filled_by(pairs.size, at => numbered_sample("{at}", pairs[at].0, pairs[at].1))
   held = bridges_among(newcomers, near)
   expect not connects(newcomers, held)
   for bits in 0..1 << newcomers.size {

@@ -1,17 +1,10 @@
 import random
-import ./recording { Recording }
-import ./samples { draw_batch, sample }
-import ./split { Split }
-import ./targets { Targets }
+import ./samples { draw_batch, founders, tangle_of }
 
 test "a move leaves a split that the rules allow, and can be undone" (seed: u64) {
-  var rng = random.new(seed)
-  var recordings: List<Recording> = [sample("t", "0", "0"), sample("e", "1", "1")]
+  var rng = random.new(seed), recordings = founders()
   draw_batch(edit rng, edit recordings, "new", 20)
-  var split = Split(recordings, Set())
-  split.place(0, :tuning)
-  split.place(1, :evaluation)
-  (newcomers, _) = tangle.of_newcomers(split, split.sides.map(side => side is none), Targets {})
+  (newcomers, _) = tangle_of(recordings[founders().size..])
 
   var layout = Layout(newcomers, List.filled(newcomers.holders.size, false))
   for _ in 0..2 * layout.sides.size {

@@ -1,6 +1,6 @@
 import random
 import ./choice_model { Question, share_error }
-import ./samples { draw_batch, draw_targets, sample }
+import ./samples { draw_batch, draw_targets, first_new_number, founded, founders, sample }
 
 // Returns the sides of these recordings, and records them as a build does.
 fn build(edit history: History, recordings: [Recording]) -> List<Side?> {
@@ -9,15 +9,10 @@ fn build(edit history: History, recordings: [Recording]) -> List<Side?> {
   split.sides
 }
 
-// The first two go to tuning, and the last to evaluation.
-fn founders() -> List<Recording> {
-  [sample("t1", "lab", "ann"), sample("t2", "lab", "amy"), sample("e1", "hall", "bob")]
-}
-
-fn founded() -> History {
+test "a first build places the founders as the other tests suppose" {
   var history = History()
   expect build(edit history, founders()) == [:tuning, :tuning, :evaluation]
-  history
+  expect history == founded()
 }
 
 test "a newcomer follows its relatives, and one with relatives on both sides is held out" {
@@ -210,7 +205,7 @@ test "with up to 12 newcomers, the split is the one that's preferred" (seed: u64
   total = founders().size + rng.between(4, 12)
   while recordings.size < total {
     match rng.below(6) {
-      0 => draw_batch(edit rng, edit recordings, "batch {recordings.size}-", 3)
+      0 => draw_batch(edit rng, edit recordings, "batch {recordings.size}-", 3, first_new_number)
       1 => draw_site(edit rng, edit recordings, "site {recordings.size}", rng.between(1, 3))
       else => draw_route(edit rng, edit recordings, rng.between(1, 4))
     }

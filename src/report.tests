@@ -11,7 +11,7 @@ fn build(edit history: History, recordings: [Recording], targets: Targets = Targ
   text
 }
 
-fn founders() -> List<Recording> {
+fn first_batch() -> List<Recording> {
   [
     sample("e1", "hall", "bob", "dim"),
     sample("t1", "lab", "ann"),
@@ -22,35 +22,36 @@ fn founders() -> List<Recording> {
 
 test "a first report has the newcomers, the balance and the oversized groups" {
   var history = History()
-  expect build(edit history, founders(), Targets { lighting: Map.of_pairs([("dark", 10)]) }) == """
-    New
-      tuning: t1, t2, t3
-      evaluation: e1
+  expect build(edit history, first_batch(), Targets { lighting: Map.of_pairs([("dark", 10)]) })
+    == """
+      New
+        tuning: t1, t2, t3
+        evaluation: e1
 
-    Balance
-                       tuning       evaluation        target
-      all recordings        3  75%           1   25%     20%
-      lighting bright       1  33%           0    0%     23%  missing from evaluation
-      lighting dark         0   0%           0    0%     10%  no recordings
-      lighting dim          2  67%           1  100%     68%
-      motion fast           1  33%           0    0%     25%  missing from evaluation
-      motion slow           2  67%           1  100%     75%
+      Balance
+                         tuning       evaluation        target
+        all recordings        3  75%           1   25%     20%
+        lighting bright       1  33%           0    0%     23%  missing from evaluation
+        lighting dark         0   0%           0    0%     10%  no recordings
+        lighting dim          2  67%           1  100%     68%
+        motion fast           1  33%           0    0%     25%  missing from evaluation
+        motion slow           2  67%           1  100%     75%
 
-    Oversized groups
-      t1 and 2 more, in tuning. The smaller side has room for 1.
-        3 share room "lab"
-        2 share wearer "amy"
+      Oversized groups
+        t1 and 2 more, in tuning. The smaller side has room for 1.
+          3 share room "lab"
+          2 share wearer "amy"
 
-    4 recordings: 3 for tuning and 1 for evaluation in 2 groups, and 0 held out.
+      4 recordings: 3 for tuning and 1 for evaluation in 2 groups, and 0 held out.
 
-    """
+      """
 }
 
 test "a held-out newcomer's connection to each side is spelled out" {
   var history = History()
-  _ = build(edit history, founders())
+  _ = build(edit history, first_batch())
   newcomers = [sample("a", "hall", "cy"), sample("b", "lab", "cy"), sample("c", "lab", "cy")]
-  expect build(edit history, founders() + newcomers).contains("""
+  expect build(edit history, first_batch() + newcomers).contains("""
     Held out
       a would join the two sides:
         it shares wearer "cy" with b, which shares room "lab" with t1, which is in tuning
@@ -62,17 +63,17 @@ test "a held-out newcomer's connection to each side is spelled out" {
 
 test "a connection through a take is named as one" {
   var history = History(), crop = sample("crop", "hall", "bob")
-  _ = build(edit history, founders())
+  _ = build(edit history, first_batch())
   crop.ties.push(:original("t1"))
-  expect build(edit history, founders() + [crop])
+  expect build(edit history, first_batch() + [crop])
     .contains(`it shares take "t1" with t1, which is in tuning`)
 }
 
 test "the balance leaves out what's held out, and notes a condition that tuning lacks" {
   var history = History()
-  _ = build(edit history, founders())
+  _ = build(edit history, first_batch())
   newcomers = [sample("e2", "hall", "bob", "dark"), sample("held", "lab", "bob", "strobe")]
-  expect build(edit history, founders() + newcomers).contains("""
+  expect build(edit history, first_batch() + newcomers).contains("""
     Balance
                        tuning       evaluation        target
       all recordings        3  60%           2   40%     20%
@@ -110,7 +111,7 @@ test "oversized groups come largest first, and are measured against the smaller 
 
 test "a withdrawal is explained, even if nothing is left on either side" {
   var history = History()
-  _ = build(edit history, founders())
+  _ = build(edit history, first_batch())
   expect build(edit history, [sample("e1", "hall", "ann")]).ends_with("""
     Held out
       e1 is withdrawn from evaluation:
@@ -130,7 +131,7 @@ test "a name can't add a line or move the cursor" {
 test "a target is shown as it was written, even for a few recordings" {
   var history = History()
   targets = Targets { evaluation: 10, lighting: Map.of_pairs([("dim", 34)]) }
-  expect build(edit history, founders(), targets).contains("""
+  expect build(edit history, first_batch(), targets).contains("""
       lighting bright       1  33%           0    0%     66%  missing from evaluation
       lighting dim          2  67%           1  100%     34%
     """)
@@ -146,7 +147,7 @@ test "any targets are shown as they were written" (evaluation: Share, dim: Share
     motion: Map.of_pairs([("fast", fast)]),
   }
 
-  shown = read_balance(build(edit history, founders(), targets))
+  shown = read_balance(build(edit history, first_batch(), targets))
   expect shown.overall.target == evaluation
   expect shown.mix.map(row => row.target) == [100 - dim, dim, fast, 100 - fast]
 }

@@ -1,14 +1,4 @@
-import ./recording { Recording }
-import ./samples { crop_of, sample }
-
-// The tangle of these newcomers, when the lab is in tuning and the hall is in evaluation.
-fn tangle_of(newcomers: [Recording]) -> (Tangle, List<Size?>) {
-  recordings = [sample("t", "lab", "ann"), sample("e", "hall", "bob")] + newcomers
-  var split = Split(recordings, Set())
-  split.place(0, :tuning)
-  split.place(1, :evaluation)
-  of_newcomers(split, split.sides.map(side => side is none), Targets {})
-}
+import ./samples { crop_of, sample, tangle_of }
 
 test "recordings of one wearer in one room are one bundle, with their crops" {
   source = sample("a", "yard", "cy")
@@ -19,7 +9,7 @@ test "recordings of one wearer in one room are one bundle, with their crops" {
     sample("d", "attic", "di"),
   ])
 
-  expect bundle_of == [none, none, 0, 0, 0, 1] and tangle.holders == [[0], [1]]
+  expect bundle_of == [0, 0, 0, 1] and tangle.holders == [[0], [1]]
   expect tangle.bundles[0].load == Load { size: 3, counts: [(0, 3), (1, 3)] }
 }
 
@@ -33,6 +23,6 @@ test "a take is kept if nothing else ties its crops" {
 test "a tie to one side is an anchor, and ties to both leave nothing to choose" {
   (tangle, bundle_of) =
     tangle_of([sample("a", "lab", "cy"), sample("b", "hall", "cy"), sample("c", "lab", "bob")])
-  expect bundle_of == [none, none, 0, 1, none] and tangle.holders == [[0, 1]]
+  expect bundle_of == [0, 1, none] and tangle.holders == [[0, 1]]
   expect tangle.bundles.map(bundle => bundle.anchor) == [:tuning, :evaluation]
 }
