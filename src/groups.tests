@@ -1,8 +1,8 @@
 import ./samples { sample }
 
 // The first and third share nothing, and the last is tied to each of them.
-fn chain() -> Split {
-  Split(
+fn groups_with(sides: [Side?]) -> List<Group> {
+  var split = Split(
     [
       sample("a", "lab", "ann"),
       sample("b", "yard", "cy"),
@@ -11,18 +11,22 @@ fn chain() -> Split {
     ],
     Set(),
   )
+
+  for side in Side.all { split.place_all(side, sides.map(each => each == side)) }
+  find(split)
 }
 
 test "recordings that are connected only through others form one group" {
-  expect find(chain(), _ => true).map(group => group.members) == [[0, 2, 3], [1]]
+  expect groups_with([:tuning, :tuning, :tuning, :tuning]).map(group => group.members)
+    == [[0, 2, 3], [1]]
 }
 
-test "a recording that's left out connects nothing" {
-  expect find(chain(), index => index != 3).map(group => group.members) == [[0], [1], [2]]
+test "a recording that's held out connects nothing" {
+  expect groups_with([:tuning, :tuning, :tuning, none]).map(group => group.members)
+    == [[0], [1], [2]]
 }
 
-test "a group takes the side of any member that's placed" {
-  var split = chain()
-  split.place(2, :evaluation)
-  expect find(split, _ => true).map(group => group.side) == [:evaluation, none]
+test "a group has its members' side" {
+  expect groups_with([:evaluation, :tuning, :evaluation, :evaluation]).map(group => group.side)
+    == [:evaluation, :tuning]
 }

@@ -21,10 +21,10 @@ pub fn describe(
   split: Split,
   history: History,
   targets: Targets,
-  untangled: Untangling? = none,
-  excluded: [Text] = [],
+  untangled: Untangling?,
+  excluded: [Text],
 ) -> Text uses nothing {
-  found = groups.find(split, index => split.sides[index] is not none)
+  found = groups.find(split)
   goals = targets.goals(split.recordings, found.flat_map(group => group.members))
   section("New", new_lines(split, history, found))
     + section("Excluded", excluded)
@@ -51,15 +51,13 @@ fn summary(split: Split, found: [Group]) -> Text {
     + "{found.size.with_noun("group", "groups")}, and {held} held out.\n"
 }
 
-fn side_of(group: Group) -> Side { group.side else panic("only placed recordings are grouped") }
-
 // Gives each group's newcomers a line.
 fn new_lines(split: Split, history: History, found: [Group]) -> List<Text> {
   var lines = List<Text>()
-  for group in found.sorted_by(group => Int(side_of(group))) {
+  for group in found.sorted_by(group => Int(group.side)) {
     names = group.members.map(index => copy split.recordings[index].name)
     newcomers = names.filter(name => history.is_newcomer(name))
-    if not newcomers.is_empty() { lines.push("{side_of(group).name}: {newcomers.join(", ")}") }
+    if not newcomers.is_empty() { lines.push("{group.side.name}: {newcomers.join(", ")}") }
   }
 
   lines
@@ -116,7 +114,7 @@ fn oversized_lines(split: Split, found: [Group], overall: Goal) -> List<Text> {
   var lines = List<Text>()
   for group in oversized.sorted_by(group => -group.members.size) {
     members = "{split.recordings[group.members[0]].name} and {group.members.size - 1} more"
-    lines.push("{members}, in {side_of(group).name}. The smaller side has room for {room}.")
+    lines.push("{members}, in {group.side.name}. The smaller side has room for {room}.")
     for (tie, count) in commonest_ties(split, group) {
       lines.push("  {count} share {tie_text(tie)}")
     }

@@ -6,7 +6,7 @@ import ./samples { sample }
 // Returns the report on these recordings, and records them as a build does.
 fn build(edit history: History, recordings: [Recording], targets: Targets = Targets {}) -> Text {
   split = plan.make(recordings, history, targets)
-  text = describe(split, history, targets)
+  text = describe(split, history, targets, untangled: none, excluded: [])
   history.record(split)
   text
 }

@@ -37,12 +37,12 @@ test "a tally agrees with the Balance table, and with the cost of its goals" (se
     if rng.chance(0.8) { split.place(index, side) } else { tally.remove(load, side) }
   }
 
-  found = groups.find(split, index => split.sides[index] is not none)
+  found = groups.find(split)
   goals = targets.goals(recordings, found.flat_map(group => group.members))
   expect tally.cost() == goals.sum(goal => cost_of(goal, split))
   expect tally.cost() == tally.gauges().sum(gauge => gauge.cost())
   if split.sides.has(:evaluation) {
-    shown = read_balance(report.describe(split, History(), targets))
+    shown = read_balance(report.describe(split, History(), targets, untangled: none, excluded: []))
     expect shown.overall.share is not none and shown.mix.all(row => row.share is not none)
     expect (tally.share_miss() == 0) == (shown.overall.is_within(5) and split.sides.has(:tuning))
     expect (tally.mix_miss() == 0) == shown.mix.all(row => row.is_within(10))
