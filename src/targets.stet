@@ -1,6 +1,7 @@
 // What evaluation should look like. Tuning gets the rest.
 import json { Json }
-import ./recording { Recording, name_of }
+import ./plain_names { name_of }
+import ./recording { Recording }
 
 type Percent = Int where 0 <= it <= 100
 type EvaluationPercent = Int where 1 <= it <= 99

@@ -1,6 +1,6 @@
 import random
-import ./samples { draw_batch, draw_targets }
 import ./choice_model { Question }
+import ./samples { draw_batch, draw_targets }
 
 // Half have had a build, since which a recording may have been tuned on, or deleted.
 fn draw_question(edit rng: random.Rng, newcomer_count: Int) -> Question {
