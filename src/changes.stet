@@ -1,8 +1,9 @@
 // A new description under a tuning recording's name may be a correction, or a different recording.
 // Only the user knows which, so they're asked before it costs an evaluation recording.
+import ./cuts { Sources, inherit }
 import ./history { History }
 import ./plan
-import ./recording { Recording, Sources, Tie, inherit }
+import ./recording { Recording, Tie }
 import ./split { Split }
 import ./tracing
 

@@ -1,9 +1,7 @@
 // What earlier builds have placed and seen. No placement is ever removed from it.
 import json { Json }
-import ./recording {
-  Recording, Sources, Tie, are_plain_sources, extend_sources, has_takes_of_sources, included_of,
-  inherit, is_extended, plain_sources, plain_tie,
-}
+import ./cuts { Sources, are_plain_sources, extend_sources, is_extended, plain_sources }
+import ./recording { Recording, Tie, included_of, plain_tie }
 import ./split { Side, Split }
 
 // `tuning` has every recording that was ever used for tuning, with every tie that it has had since.
@@ -207,25 +205,4 @@ proof fn heeds_all_included(history: History, described: [Recording], tuned: [Te
   if described.size > 0 {
     heeds_all_included(history, described[..described.size - 1], tuned)
   }
-}
-
-// Whether everything that was tuned on has the takes that it was cut from.
-pub spec fn History.is_tuning_traced(self) -> Bool {
-  every _, ties in @tuning { has_takes_of_sources(ties.keys(), @sources) }
-}
-
-// A source may only arrive after its crop was tuned on, and then deleted or described differently.
-pub fn History.trace_tuning(edit self) {
-  claim @is_tuning_traced()
-  claim @keeps(old self), @adds_tuned(old self, []), identical(@sources, old @sources)
-
-  for _, edit ties in @tuning { trace_ties(edit ties, @sources) }
-}
-
-fn trace_ties(edit ties: Set<Tie>, sources: Sources) {
-  claim has_takes_of_sources(ties.keys(), sources), ties.has_all(old ties)
-
-  var traced = ties.keys()
-  inherit(edit traced, sources)
-  ties = Set.of(traced)
 }

@@ -5,10 +5,11 @@ import io
 import system
 import ./changes
 import ./collection { Problems, problem }
+import ./cuts { are_traced, is_tuning_traced, is_updated }
 import ./history { History }
 import ./links
 import ./plan
-import ./recording { Recording, are_traced, excluded_of, included_of, is_updated }
+import ./recording { Recording, excluded_of, included_of }
 import ./report
 import ./split { Side, Split }
 import ./tracing
@@ -100,7 +101,7 @@ spec fn is_history_as_read(known: History) -> Bool {
 }
 
 // All that a tuned recording was cut from counts as tuned on, even if that recording is gone.
-claim before decide(_, history, _, _) { history.is_tuning_traced() }
+claim before decide(_, history, _, _) { is_tuning_traced(history.tuning, history.sources) }
 
 // The links go in the output that the command line names, and lead into the folder that was read.
 claim before links.update(out, source, _) {
@@ -207,16 +208,19 @@ spec fn has_no_losses() -> Bool {
 
 // Nothing is traced, printed or changed until the folders, as they were read, have been found to
 // have no chain of cuts that's too long.
-claim before recording.inherit(_, _) { has_no_long_chain() }
+claim before cuts.inherit(_, _) { has_no_long_chain() }
 claim before io.write_stdout(_) { has_no_long_chain() }
 claim before collection.save_history(_, _) { has_no_long_chain() }
 claim before links.prepare(_, _) { has_no_long_chain() }
 claim before links.update(_, _, _) { has_no_long_chain() }
 
 spec fn has_no_long_chain() -> Bool {
-  last tracing.find_long_chain(checked, known) returned none
+  last cli.read<Command> returned command
+    and last collection.read_history returned earlier
+    and last collection.read_recordings returned described
+    and last cuts.find_long_chain(checked, sources) returned none
     and are_heeded(checked)
-    and is_history_as_read(known)
+    and cuts.is_extended(sources, earlier.sources, earlier.unheeded_of(described, command.tuned()))
 }
 
 // With no allowed split, no folder is made. Saving, linking and printing have their own claims.
@@ -269,7 +273,7 @@ fn make_draft(folder: Path, options: Options) -> Draft {
   targets = collection.read_targets(folder)
   var history = collection.read_history(folder)
   history.set_aside(edit recordings, options.tuned)
-  if tracing.find_long_chain(recordings, history) is some(name) {
+  if cuts.find_long_chain(recordings, history.sources) is some(name) {
     fail problem(report.describe_long_chain(name))
   }
 

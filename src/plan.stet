@@ -1,8 +1,9 @@
 // Decides where every recording goes.
 import ./balance
 import ./bridges
+import ./cuts { are_traced, is_traced }
 import ./history { History }
-import ./recording { Recording, Tie, are_traced, included_of }
+import ./recording { Recording, Tie, included_of }
 import ./split { Side, Split }
 import ./tangle
 import ./targets { Targets }
@@ -143,7 +144,7 @@ pub proof fn heeds_descriptions(
   }
 
   prove every own in described {
-    own.is_excluded or any traced in recordings { traced.is_traced(own, history.sources) }
+    own.is_excluded or any traced in recordings { is_traced(traced, own, history.sources) }
   }
 }
 

@@ -4,13 +4,13 @@ import printf
 import unicode
 import ./changes { Loss }
 import ./connections { Connections, Hop }
+import ./cuts { max_recordings_between }
 import ./groups { Group }
 import ./history { History }
 import ./recording { Tie }
 import ./split { Side, Split }
 import ./tally { share_points }
 import ./targets { Condition, Goal, Targets, conditions_of, hundredths, nearest_percent }
-import ./tracing { max_recordings_between }
 import ./untangling { Untangling }
 
 // The number of ties that are blamed for an oversized group.

@@ -1,6 +1,7 @@
 // The only code that puts a recording on a side. It refuses any placement that would leak, so the
 // code that chooses the sides doesn't have to be trusted.
-import ./recording { Recording, Sources, Tie, are_traced, crops_have_every_take, is_chain_of_cuts }
+import ./cuts { Sources, are_traced, crops_have_every_take, is_chain_of_cuts }
+import ./recording { Recording, Tie }
 
 pub type Side = tuning | evaluation
 

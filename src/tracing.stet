@@ -1,20 +1,10 @@
 // Brings the recordings and the history up to date with each other, so that they can be planned.
 import ./collection { problem }
+import ./cuts {
+  are_traced, inherit_takes, is_tuning_traced, is_updated, trace_tuning, update_sources,
+}
 import ./history { History }
-import ./recording {
-  Recording, are_traced, included_of, inherit_takes, inherits_too_far, is_updated, update_sources,
-}
-
-// Nobody crops a crop more often than this. But after a renumbering, each folder may seem to be cut
-// from the next, and tracing them all would take quadratic time and space.
-pub const max_recordings_between = 100
-
-// Returns the name of a recording whose chain of cuts is too long to trace, if there is one.
-pub fn find_long_chain(described: [Recording], earlier: History) -> Text? {
-  var sources = copy earlier.sources
-  update_sources(edit sources, described)
-  described.first_where(own => inherits_too_far(own.ties, sources, max_recordings_between))?.name
-}
+import ./recording { Recording, included_of }
 
 // Follows every take to its sources, and marks the recordings that were named with --tuned. The
 // excluded ones are taken out, once the history has what they say of tuning.
@@ -24,14 +14,14 @@ pub fn trace(edit recordings: List<Recording>, edit history: History, tuned: [Te
       and are_traced(recordings, included_of(old recordings), history.sources)
       and history.keeps(old history)
       and history.adds_tuned(old history, tuned)
-      and history.is_tuning_traced()
+      and is_tuning_traced(history.tuning, history.sources)
       and has_excluded_ties(history, old recordings)
   }
 
   update_sources(edit history.sources, recordings)
   mark_named(edit history, recordings, tuned)
   mark_excluded(edit history, recordings)
-  history.trace_tuning()
+  trace_tuning(edit history.tuning, history.sources)
   recordings.retain(each => not each.is_excluded)
   inherit_takes(edit recordings, history.sources)
 }
