@@ -10,6 +10,7 @@ import ./history { History }
 import ./links
 import ./plan
 import ./recording { Recording, excluded_of, included_of }
+import ./refusals
 import ./report
 import ./split { Side, Split }
 import ./tracing
@@ -274,11 +275,11 @@ fn make_draft(folder: Path, options: Options) -> Draft {
   var history = collection.read_history(folder)
   history.set_aside(edit recordings, options.tuned)
   if cuts.find_long_chain(recordings, history.sources) is some(name) {
-    fail problem(report.describe_long_chain(name))
+    fail refusals.long_chain(name)
   }
 
   losses = changes.find_losses(recordings, history, options.tuned)
-  if not losses.is_empty() { fail Problems { messages: losses.map(report.describe_loss) } }
+  if not losses.is_empty() { fail refusals.changed_folders(losses) }
 
   tracing.trace(edit recordings, edit history, options.tuned)
 
@@ -290,7 +291,7 @@ fn make_draft(folder: Path, options: Options) -> Draft {
   }
 
   Decision { split, untangling: untangled } = decide(recordings, history, targets, options.untangle)
-    else fail problem(report.describe_no_split(targets))
+    else fail refusals.no_allowed_split(targets)
 
   proof plan.heeds_descriptions(split, recordings, history, described)
   description = report.describe(split, history, targets, untangled, excluded)
@@ -298,8 +299,7 @@ fn make_draft(folder: Path, options: Options) -> Draft {
   // Going ahead would tie the whole collection to one side for good.
   if history.has_no_placements() and not Side.all.all(side => split.sides.has(side)) {
     io.write_stdout(description)
-    remedy = "Add unrelated ones, move out those that join the rest, or try --untangle N"
-    fail problem("the recordings form one group, so they can't be split. {remedy}")
+    fail refusals.one_group()
   }
 
   Draft { split, history, report: description }

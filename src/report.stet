@@ -2,14 +2,11 @@
 // view.
 import printf
 import unicode
-import ./changes { Loss }
 import ./connections { Connections, Hop }
-import ./cuts { max_recordings_between }
 import ./groups { Group }
 import ./history { History }
 import ./recording { Tie }
 import ./split { Side, Split }
-import ./tally { share_points }
 import ./targets { Condition, Goal, Targets, conditions_of, hundredths, nearest_percent }
 import ./untangling { Untangling }
 
@@ -173,28 +170,7 @@ fn untangling_lines(untangled: Untangling?) -> List<Text> {
   ["Held out {extra} more, of {allowance} allowed. {change}"]
 }
 
-// Says that untangling has failed, and how to go on.
-pub fn describe_no_split(targets: Targets) -> Text {
-  "found no allowed split with recordings on both sides and evaluation within {share_points} "
-    + "points of {targets.evaluation}%. Give a larger --untangle, set another target in "
-    + "split-targets.json, or leave the option out"
-}
-
-// Says that a recording's chain of cuts is too long, and how to go on.
-pub fn describe_long_chain(name: Str) -> Text {
-  "{name} inherits a take only by way of more than {max_recordings_between} other recordings, so "
-    + "the folders may have been renumbered. "
-    + "Put their names back, or give the original take in its description"
-}
-
-// Says why a changed folder stops the command, and how to go on.
-pub fn describe_loss(loss: Loss) -> Text {
-  "{loss.folder} is in tuning, and its new {tie_text(loss.tie)} would withdraw {loss.withdrawn} "
-    + "from evaluation. If it's a different recording, rename the folder. "
-    + "If it's the one that was tuned on, give --tuned {loss.folder}"
-}
-
-table tie_text(tie: Tie) -> Text {
+pub table tie_text(tie: Tie) -> Text {
   :room(name)     => "room \"{name}\""
   :wearer(name)   => "wearer \"{name}\""
   :original(name) => "take \"{name}\""

@@ -1,10 +1,10 @@
 // Brings the recordings and the history up to date with each other, so that they can be planned.
-import ./collection { problem }
 import ./cuts {
   are_traced, inherit_takes, is_tuning_traced, is_updated, trace_tuning, update_sources,
 }
 import ./history { History }
 import ./recording { Recording, included_of }
+import ./refusals
 
 // Follows every take to its sources, and marks the recordings that were named with --tuned. The
 // excluded ones are taken out, once the history has what they say of tuning.
@@ -59,7 +59,7 @@ fn mark_named(edit history: History, recordings: [Recording], names: [Text]) {
 
   for name in names {
     recording = recordings.first_where(recording => recording.name == name)
-      else fail problem("--tuned {name}: no recording has that name")
+      else fail refusals.unknown_name(name)
     history.mark_tuned(recording)
   }
 }
