@@ -3,9 +3,8 @@
 import ./cuts { Sources, inherit }
 import ./history { History }
 import ./plan
-import ./recording { Recording, Tie }
+import ./recording { Recording, Tie, has_all_named }
 import ./split { Split }
-import ./tracing
 
 // A changed folder, one of its new ties, and an evaluation recording that this would withdraw.
 pub data Loss { folder: Text, tie: Tie, withdrawn: Text }
@@ -26,12 +25,15 @@ fn new_ties(own: Recording, earlier: History, tuned: [Text]) -> List<Tie> {
 }
 
 // Returns a loss for each changed folder that would withdraw a recording that would otherwise stay
-// in evaluation. It takes the recordings and the history as they were read, before any tracing.
-pub fn find_losses(described: [Recording], earlier: History, tuned: [Text]) -> List<Loss> {
+// in evaluation. `to_check` has the recordings whose descriptions count in full, with no inherited
+// takes. `earlier` has the placements that were read, and sources that are up to date.
+pub fn find_losses(to_check: [Recording], earlier: History, tuned: [Text]) -> List<Loss> {
+  proved require has_all_named(to_check, tuned)
+
   // A folder is only blamed for what's new in its own description.
   claim if succeeds {
     every loss in result {
-      any own in described {
+      any own in to_check {
         own.name == loss.folder and new_ties(own, earlier, tuned).has(loss.tie)
       }
     }
@@ -39,7 +41,7 @@ pub fn find_losses(described: [Recording], earlier: History, tuned: [Text]) -> L
 
   // It's always blamed if it shares that with a recording that would otherwise stay.
   claim if succeeds {
-    every own in described {
+    every own in to_check {
       every tie in new_ties(own, earlier, tuned) {
         last plan.place_earlier returned otherwise
           and if otherwise.has_tie(:evaluation, tie) {
@@ -49,18 +51,21 @@ pub fn find_losses(described: [Recording], earlier: History, tuned: [Text]) -> L
     }
   }
 
-  if described.all(own => new_ties(own, earlier, tuned).is_empty()) { return [] }
+  if to_check.all(own => new_ties(own, earlier, tuned).is_empty()) { return [] }
 
   // This is how things would stand if no folder had changed.
   var history = copy earlier
-  var recordings = described.map(own => {
+  var unchanged = to_check.map(own => {
     added = new_ties(own, earlier, tuned)
     Recording { ..own, ties: own.ties.filter(tie => not added.has(tie)) }
   })
 
-  tracing.trace(edit recordings, edit history, tuned)
-  staying = evaluated_by_tie(plan.place_earlier(recordings, history))
-  described.filter_map(own => {
+  history.mark_named(unchanged, tuned)
+  cuts.update_sources(edit history.sources, unchanged)
+  cuts.trace_tuning(edit history.tuning, history.sources)
+  cuts.inherit_takes(edit unchanged, history.sources)
+  staying = evaluated_by_tie(plan.place_earlier(unchanged, history))
+  to_check.filter_map(own => {
     first_loss(own.name, new_ties(own, earlier, tuned), history.sources, staying)
   })
 }

@@ -47,7 +47,7 @@ pub fn plain_sources(written: Sources) -> Sources {
 
 // Whether `sources` has what's described for the recordings that are present, and for every other
 // name, just what it had earlier.
-pub spec fn is_updated(sources: Sources, earlier: Sources, recordings: [Recording]) -> Bool {
+spec fn is_updated(sources: Sources, earlier: Sources, recordings: [Recording]) -> Bool {
   every name: Text {
     every original: Text {
       is_cut_from(name, original, sources)
@@ -86,7 +86,7 @@ pub fn update_sources(edit sources: Sources, recordings: [Recording]) {
 }
 
 // Whether `sources` has all that it had earlier, what's described, and nothing else.
-pub spec fn is_extended(sources: Sources, earlier: Sources, recordings: [Recording]) -> Bool {
+spec fn is_extended(sources: Sources, earlier: Sources, recordings: [Recording]) -> Bool {
   every name: Text {
     every original: Text {
       is_cut_from(name, original, sources)
@@ -96,7 +96,7 @@ pub spec fn is_extended(sources: Sources, earlier: Sources, recordings: [Recordi
 }
 
 // Adds each description's takes to what was known of its recording, and removes none.
-pub fn extend_sources(edit sources: Sources, recordings: [Recording]) {
+fn extend_sources(edit sources: Sources, recordings: [Recording]) {
   claim is_extended(sources, old sources, recordings)
 
   for at, recording in recordings {
@@ -105,6 +105,35 @@ pub fn extend_sources(edit sources: Sources, recordings: [Recording]) {
     edit takes = sources.get_or_insert(name_of(recording.name), [])
     takes.append(takes_in(recording.ties).filter(original => not takes.has(original)))
   }
+}
+
+// Whether `sources` is the earlier ones, extended by `adding` and then updated by `replacing`.
+pub spec fn is_noted(
+  sources: Sources,
+  earlier: Sources,
+  replacing: [Recording],
+  adding: [Recording],
+) -> Bool {
+  opaque
+  every name: Text {
+    every original: Text {
+      is_cut_from(name, original, sources)
+        == if is_present(name, replacing) {
+          is_described(name, original, replacing)
+        } else {
+          is_cut_from(name, original, earlier) or is_described(name, original, adding)
+        }
+    }
+  }
+}
+
+// Brings the sources up to date. One kind of description can correct a wrong take, and the other
+// can only add to those that are known.
+pub fn note_sources(edit sources: Sources, replacing: [Recording], adding: [Recording]) {
+  claim is_noted(sources, old sources, replacing, adding)
+
+  extend_sources(edit sources, adding)
+  update_sources(edit sources, replacing)
 }
 
 fn sources_of(recordings: [Recording]) -> Sources {
@@ -220,6 +249,7 @@ type Tuning = Map<Text, Set<Tie>>
 
 // Whether everything that was tuned on has the takes that it was cut from.
 pub spec fn is_tuning_traced(tuning: Tuning, sources: Sources) -> Bool {
+  opaque
   every _, ties in tuning { has_takes_of_sources(ties.keys(), sources) }
 }
 
@@ -247,9 +277,7 @@ fn trace_ties(edit ties: Set<Tie>, sources: Sources) {
 pub const max_recordings_between = 100
 
 // Returns the name of a recording whose chain of cuts is too long to trace, if there is one.
-pub fn find_long_chain(recordings: [Recording], earlier: Sources) -> Text? {
-  var sources = copy earlier
-  update_sources(edit sources, recordings)
+pub fn find_long_chain(recordings: [Recording], sources: Sources) -> Text? {
   recordings.first_where(own => inherits_too_far(own.ties, sources))?.name
 }
 

@@ -1,7 +1,7 @@
 // What earlier builds have placed and seen. No placement is ever removed from it.
 import json { Json }
-import ./cuts { Sources, are_plain_sources, extend_sources, is_extended, plain_sources }
-import ./recording { Recording, Tie, included_of, plain_tie }
+import ./cuts { Sources, are_plain_sources, plain_sources }
+import ./recording { Recording, Tie, has_all_named, plain_tie }
 import ./split { Side, Split }
 
 // `tuning` has every recording that was ever used for tuning, with every tie that it has had since.
@@ -159,50 +159,12 @@ pub fn History.mark_tuned(edit self, recording: Recording) {
   @tuning.get_or_insert(recording.name, Set()).extend(recording.ties)
 }
 
-// Whether a recording's description counts in full. Excluding one doesn't hide what was tuned on.
-pub fn History.heeds(self, recording: Recording, tuned: [Text]) -> Bool {
-  not recording.is_excluded or @tuning.has(recording.name) or tuned.has(recording.name)
-}
+// Marks the recordings that have these names.
+pub fn History.mark_named(edit self, recordings: [Recording], names: [Text]) {
+  proved require has_all_named(recordings, names)
+  claim @keeps(old self), @adds_tuned(old self, names), identical(@sources, old @sources)
 
-pub spec fn History.heeded_of(self, described: [Recording], tuned: [Text]) -> [Recording] {
-  opaque
-  described.filter(each => @heeds(each, tuned))
-}
-
-pub spec fn History.unheeded_of(self, described: [Recording], tuned: [Text]) -> [Recording] {
-  opaque
-  described.filter(each => not @heeds(each, tuned))
-}
-
-// Whether this is an earlier history with the takes of these recordings added.
-pub spec fn History.notes_takes(self, earlier: History, unheeded: [Recording]) -> Bool {
-  identical(@tuning, earlier.tuning)
-    and identical(@evaluation, earlier.evaluation)
-    and is_extended(@sources, earlier.sources, unheeded)
-}
-
-// Takes out the recordings that it doesn't heed. It keeps their takes, since a crop of an excluded
-// recording is still cut from those.
-pub fn History.set_aside(edit self, edit recordings: List<Recording>, tuned: [Text]) {
-  claim @notes_takes(old self, (old self).unheeded_of(old recordings, tuned))
-  claim recordings == (old self).heeded_of(old recordings, tuned)
-  claim included_of(recordings) == included_of(old recordings)
-  claim every own in old recordings {
-    if @tuning.has(own.name) or tuned.has(own.name) { recordings.has(own) }
-  }
-
-  claim every own in recordings { (old recordings).has(own) }
-
-  unheeded = recordings.filter(each => not @heeds(each, tuned))
-  proof heeds_all_included(self, recordings, tuned)
-  recordings.retain(each => @heeds(each, tuned))
-  extend_sources(edit @sources, unheeded)
-}
-
-proof fn heeds_all_included(history: History, described: [Recording], tuned: [Text]) {
-  claim included_of(history.heeded_of(described, tuned)) == included_of(described)
-
-  if described.size > 0 {
-    heeds_all_included(history, described[..described.size - 1], tuned)
+  for name in names {
+    @mark_tuned(recordings.first_where(own => own.name == name) else never)
   }
 }

@@ -5,15 +5,16 @@ import io
 import system
 import ./changes
 import ./collection { Problems, problem }
-import ./cuts { are_traced, is_tuning_traced, is_updated }
+import ./cuts { Sources, are_traced, is_noted, is_tuning_traced }
+import ./exclusion { excluded_of, included_of, to_check_of, unused_of }
 import ./history { History }
+import ./intake { Intake }
 import ./links
 import ./plan
-import ./recording { Recording, excluded_of, included_of }
+import ./recording { Recording }
 import ./refusals
 import ./report
 import ./split { Side, Split }
-import ./tracing
 import ./untangling { Decision, decide }
 
 // Divides headset recordings into tuning and evaluation, keeping related ones on the same side.
@@ -74,31 +75,36 @@ claim before decide(_, _, _, allowance) {
 }
 
 // What a recording was cut from is still known after it's been deleted, renamed or excluded.
-claim before decide(_, history, _, _) { has_every_source(history) }
-claim before collection.save_history(_, saved) { has_every_source(saved) }
+claim before decide(_, history, _, _) { has_every_source(history.sources) }
+claim before collection.save_history(_, saved) { has_every_source(saved.sources) }
 
-spec fn has_every_source(history: History) -> Bool {
-  any changes.find_losses(heeded, known, _) returned _ {
-    are_heeded(heeded)
-      and is_history_as_read(known)
-      and is_updated(history.sources, known.sources, heeded)
-  }
+// Whether these are the sources that were read, with what every description says of its takes.
+spec fn has_every_source(sources: Sources) -> Bool {
+  last cli.read<Command> returned command
+    and last collection.read_history returned earlier
+    and last collection.read_recordings returned described
+    and is_noted(
+      sources,
+      earlier.sources,
+      replacing: to_check_of(described, earlier, command.tuned()),
+      adding: unused_of(described, earlier, command.tuned()),
+    )
 }
 
 // Whether these are the recordings that were read, less the excluded ones that weren't tuned on.
-spec fn are_heeded(recordings: [Recording]) -> Bool {
+spec fn are_all_to_check(recordings: [Recording]) -> Bool {
   last cli.read<Command> returned command
     and last collection.read_history returned earlier
     and last collection.read_recordings returned described
-    and recordings == earlier.heeded_of(described, command.tuned())
+    and recordings == to_check_of(described, earlier, command.tuned())
 }
 
-// Whether this is the history that was read, with the other recordings' takes added.
+// Whether this has the placements that were read, and every source.
 spec fn is_history_as_read(known: History) -> Bool {
-  last cli.read<Command> returned command
-    and last collection.read_history returned earlier
-    and last collection.read_recordings returned described
-    and known.notes_takes(earlier, earlier.unheeded_of(described, command.tuned()))
+  last collection.read_history returned earlier
+    and identical(known.tuning, earlier.tuning)
+    and identical(known.evaluation, earlier.evaluation)
+    and has_every_source(known.sources)
 }
 
 // All that a tuned recording was cut from counts as tuned on, even if that recording is gone.
@@ -203,7 +209,7 @@ claim before links.update(_, _, _) { has_no_losses() }
 spec fn has_no_losses() -> Bool {
   last cli.read<Command> returned command
     and any changes.find_losses(checked, known, tuned) returned [] {
-      are_heeded(checked) and is_history_as_read(known) and tuned == command.tuned()
+      are_all_to_check(checked) and is_history_as_read(known) and tuned == command.tuned()
     }
 }
 
@@ -216,12 +222,9 @@ claim before links.prepare(_, _) { has_no_long_chain() }
 claim before links.update(_, _, _) { has_no_long_chain() }
 
 spec fn has_no_long_chain() -> Bool {
-  last cli.read<Command> returned command
-    and last collection.read_history returned earlier
-    and last collection.read_recordings returned described
-    and last cuts.find_long_chain(checked, sources) returned none
-    and are_heeded(checked)
-    and cuts.is_extended(sources, earlier.sources, earlier.unheeded_of(described, command.tuned()))
+  last cuts.find_long_chain(checked, sources) returned none
+    and are_all_to_check(checked)
+    and has_every_source(sources)
 }
 
 // With no allowed split, no folder is made. Saving, linking and printing have their own claims.
@@ -268,33 +271,14 @@ claim never uses files except [
 data Draft { split: Split, history: History, report: Text }
 
 fn make_draft(folder: Path, options: Options) -> Draft {
-  var recordings = collection.read_recordings(folder)
-  spec described = recordings
-  excluded = recordings.filter(each => each.is_excluded).map(each => each.name)
+  described = collection.read_recordings(folder)
   targets = collection.read_targets(folder)
-  var history = collection.read_history(folder)
-  history.set_aside(edit recordings, options.tuned)
-  if cuts.find_long_chain(recordings, history.sources) is some(name) {
-    fail refusals.long_chain(name)
-  }
-
-  losses = changes.find_losses(recordings, history, options.tuned)
-  if not losses.is_empty() { fail refusals.changed_folders(losses) }
-
-  tracing.trace(edit recordings, edit history, options.tuned)
-
-  // Each name that's given with --tuned is a folder's, and the history has what an excluded one
-  // says.
-  prove tracing.has_excluded_ties(history, described)
-  prove every name in options.tuned {
-    history.tuning.has(name) and any own in described { own.name == name }
-  }
-
+  earlier = collection.read_history(folder)
+  Intake { recordings, history, excluded_names } = intake.take_in(described, earlier, options.tuned)
   Decision { split, untangling: untangled } = decide(recordings, history, targets, options.untangle)
     else fail refusals.no_allowed_split(targets)
 
-  proof plan.heeds_descriptions(split, recordings, history, described)
-  description = report.describe(split, history, targets, untangled, excluded)
+  description = report.describe(split, history, targets, untangled, excluded_names)
 
   // Going ahead would tie the whole collection to one side for good.
   if history.has_no_placements() and not Side.all.all(side => split.sides.has(side)) {

@@ -1,13 +1,12 @@
 // Decides where every recording goes.
 import ./balance
 import ./bridges
-import ./cuts { are_traced, is_traced }
+import ./cuts { is_traced }
 import ./history { History }
-import ./recording { Recording, Tie, included_of }
+import ./recording { Recording, Tie }
 import ./split { Side, Split }
 import ./tangle
 import ./targets { Targets }
-import ./tracing
 
 // Whether the recording shares a tie with one that was used for tuning, as it was described then or
 // as it's described now.
@@ -126,26 +125,31 @@ pub proof fn tuning_is_forever(
   prove recordings[index].name == name or is_tainted(recordings[index], recordings, later)
 }
 
-// A tuning recording is in tuning unless it's excluded, and either way, evaluation has nothing that
-// its description gives.
-pub proof fn heeds_descriptions(
-  split: Split,
-  recordings: [Recording],
-  history: History,
-  described: [Recording],
-) {
-  require keeps_rules(split, recordings, history), tracing.has_excluded_ties(history, described)
-  require are_traced(recordings, included_of(described), history.sources)
-  claim every own in described {
-    if history.tuning.has(own.name) {
+// Whether a plan is given all the ties of a tuning recording's description: among its recordings,
+// or in its history if that one is excluded.
+pub spec fn is_accounted_for(own: Recording, recordings: [Recording], history: History) -> Bool {
+  opaque
+  if own.is_excluded {
+    history.has_placement(own, :tuning)
+  } else {
+    any traced in recordings { is_traced(traced, own, history.sources) }
+  }
+}
+
+// Whether each such recording is in tuning unless it's excluded, and either way, evaluation has
+// nothing that its description gives.
+pub spec fn respects_descriptions(split: Split, recordings: [Recording], history: History) -> Bool {
+  every own: Recording {
+    if history.tuning.has(own.name) and is_accounted_for(own, recordings, history) {
       not split.is_tied_to(:evaluation, own)
         and (own.is_excluded or split.has_named(:tuning, own.name))
     }
   }
+}
 
-  prove every own in described {
-    own.is_excluded or any traced in recordings { is_traced(traced, own, history.sources) }
-  }
+pub proof fn plans_respect_descriptions(split: Split, recordings: [Recording], history: History) {
+  require keeps_rules(split, recordings, history)
+  claim respects_descriptions(split, recordings, history)
 }
 
 // Once a build has saved a plan, any plan of the same recordings leaves each one where it is. So

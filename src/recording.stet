@@ -13,12 +13,11 @@ pub data Recording {
   is_excluded: Bool = false,
 }
 
-pub spec fn included_of(described: [Recording]) -> [Recording] {
-  described.filter(each => not each.is_excluded)
-}
-
-pub spec fn excluded_of(described: [Recording]) -> [Recording] {
-  described.filter(each => each.is_excluded)
+// Whether each of these names is a recording's.
+pub spec fn has_all_named(recordings: [Recording], names: [Text]) -> Bool {
+  every name in names {
+    any own in recordings { own.name == name }
+  }
 }
 
 pub table plain_tie(tie: Tie) -> Tie {

@@ -37,6 +37,14 @@ pub fn decide(
   allowance: Nat?,
 ) -> Decision? uses nothing {
   claim if result is some(decision) { plan.keeps_rules(decision.split, recordings, history) }
+  claim if result is some(decision) {
+    plan.respects_descriptions(decision.split, recordings, history)
+  } by {
+    if result is some(decision) {
+      plan.plans_respect_descriptions(decision.split, recordings, history)
+    }
+  }
+
   claim if allowance is none {
     result is some(decision)
       and decision.untangling is none

@@ -1,0 +1,75 @@
+// What excluding a recording means. The recordings are sorted here, once, and each later stage is
+// given just the list that it needs, so none of them looks at the mark.
+import ./history { History }
+import ./recording { Recording }
+
+// How much of a recording's description counts.
+pub type Role =
+  // It isn't excluded, so it's split, counted and linked.
+  | included
+  // It's excluded, but that doesn't hide what was tuned on. All of its ties count.
+  | excluded_tuned
+  // Only its takes count, since a crop of it is still cut from those.
+  | excluded_unused
+
+// `tuned` has the names that were given with --tuned.
+pub fn role_of(own: Recording, earlier: History, tuned: [Text]) -> Role {
+  if not own.is_excluded { return :included }
+  is_tuned = earlier.tuning.has(own.name) or tuned.has(own.name)
+  if is_tuned { :excluded_tuned } else { :excluded_unused }
+}
+
+// A list for each role, in order of name.
+pub data Roster {
+  included: List<Recording>,
+  excluded_tuned: List<Recording>,
+  excluded_unused: List<Recording>,
+  // The first two lists together. These descriptions count in full, so they're checked for
+  // mistakes.
+  to_check: List<Recording>,
+  // Those of the second and third, for the report.
+  excluded_names: List<Text>,
+}
+
+pub spec fn included_of(described: [Recording]) -> [Recording] {
+  described.filter(own => not own.is_excluded)
+}
+
+pub spec fn excluded_of(described: [Recording]) -> [Recording] {
+  described.filter(own => own.is_excluded)
+}
+
+pub spec fn unused_of(described: [Recording], earlier: History, tuned: [Text]) -> [Recording] {
+  opaque
+  described.filter(own => role_of(own, earlier, tuned) == :excluded_unused)
+}
+
+pub spec fn to_check_of(described: [Recording], earlier: History, tuned: [Text]) -> [Recording] {
+  opaque
+  described.filter(own => role_of(own, earlier, tuned) != :excluded_unused)
+}
+
+// `described` is every recording, as it was read.
+pub fn sort_out(take described: List<Recording>, earlier: History, tuned: [Text]) -> Roster {
+  claim result.included == included_of(old described)
+  claim result.excluded_names == excluded_of(old described).map(own => own.name)
+  claim result.excluded_unused == unused_of(old described, earlier, tuned)
+  claim result.to_check == to_check_of(old described, earlier, tuned)
+  claim every own in result.to_check { (old described).has(own) }
+
+  // No recording that was tuned on is left out, and no other is taken for one.
+  claim every own in old described {
+    if earlier.tuning.has(own.name) or tuned.has(own.name) {
+      result.to_check.has(own) and if own.is_excluded { result.excluded_tuned.has(own) }
+    }
+  }
+
+  claim every own in result.excluded_tuned { earlier.tuning.has(own.name) or tuned.has(own.name) }
+
+  included = described.filter(own => not own.is_excluded)
+  excluded_names = described.filter(own => own.is_excluded).map(own => own.name)
+  excluded_tuned = described.filter(own => role_of(own, earlier, tuned) == :excluded_tuned)
+  excluded_unused = described.filter(own => role_of(own, earlier, tuned) == :excluded_unused)
+  described.retain(own => role_of(own, earlier, tuned) != :excluded_unused)
+  Roster { included, excluded_tuned, excluded_unused, to_check: described, excluded_names }
+}
