@@ -19,15 +19,14 @@ pub fn role_of(own: Recording, earlier: History, tuned: [Text]) -> Role {
   if is_tuned { :excluded_tuned } else { :excluded_unused }
 }
 
-// A list for each role, in order of name.
+// A list for each role, and two that span roles. Each is in order of name.
 pub data Roster {
   included: List<Recording>,
   excluded_tuned: List<Recording>,
   excluded_unused: List<Recording>,
-  // The first two lists together. These descriptions count in full, so they're checked for
-  // mistakes.
+  // All but the unused. Their descriptions count in full, so they're checked for mistakes.
   to_check: List<Recording>,
-  // Those of the second and third, for the report.
+  // The name of every excluded recording, for the report.
   excluded_names: List<Text>,
 }
 

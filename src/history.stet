@@ -134,6 +134,9 @@ pub spec fn History.is_record_of(self, split: Split, earlier: History) -> Bool {
 pub fn History.record(edit self, split: Split) {
   claim @is_record_of(split, old self)
   claim identical(@sources, old @sources)
+  claim every earlier: History {
+    if (old self).keeps(earlier) { @keeps(earlier) }
+  }
 
   for index, recording in split.recordings {
     invariant every i in 0..index { @has_placement(split.recordings[i], split.sides[i]) }

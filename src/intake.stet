@@ -26,6 +26,8 @@ pub fn take_in(take described: List<Recording>, take history: History, tuned: [T
   }
 
   claim if succeeds { has_all_named(old described, tuned) }
+
+  // Excluding a tuning recording hides none of its description from the plan.
   claim if succeeds {
     every own in old described {
       if result.history.tuning.has(own.name) {
@@ -35,11 +37,7 @@ pub fn take_in(take described: List<Recording>, take history: History, tuned: [T
   }
 
   roster = exclusion.sort_out(described, history, tuned)
-  cuts.note_sources(
-    edit history.sources,
-    replacing: roster.to_check,
-    adding: roster.excluded_unused,
-  )
+  cuts.note_sources(edit history.sources, roster.to_check, adding: roster.excluded_unused)
   refuse_mistakes(roster.to_check, history, tuned)
   note_tuning(edit history, roster, tuned)
   var recordings = take roster.included
