@@ -1,5 +1,5 @@
-// A split of a tangle's bundles that's being tried. Between calls, no node is on both sides, and
-// each bundle that's held out is tied to both.
+// The untangling search's state: a side for each bundle, or none. Between calls, no node is on both
+// sides, and each bundle that's held out is tied to both.
 import ./split { Side, opposite }
 import ./tally { Tally }
 import ./tangle { Tangle }

@@ -1,5 +1,4 @@
 // Decides where every recording goes.
-import ./balance
 import ./bridges
 import ./cuts { is_traced }
 import ./history { History }
@@ -7,6 +6,7 @@ import ./recording { Recording, Tie }
 import ./split { Side, Split }
 import ./tangle
 import ./targets { Targets }
+import ./usual_search
 
 // Whether the recording shares a tie with one that was used for tuning, as it was described then or
 // as it's described now.
@@ -67,7 +67,11 @@ spec fn holds_out_only_bridges(split: Split, history: History) -> Bool {
 pub fn make(recordings: [Recording], history: History, targets: Targets) -> Split uses nothing {
   claim keeps_rules(result, recordings, history)
 
-  make_by(recordings, history, (earlier, is_newcomer) => propose(earlier, is_newcomer, targets))
+  make_by(
+    recordings,
+    history,
+    (earlier, is_newcomer) => propose_usual(earlier, is_newcomer, targets),
+  )
 }
 
 // Places the newcomers where `choose` says, as far as the rules allow. It's given the earlier
@@ -187,9 +191,9 @@ pub proof fn placements_last(
 
 // Returns a side for each newcomer, or none to hold it out. Nothing that's claimed of `make`
 // depends on the answer.
-fn propose(split: Split, is_newcomer: [Bool], targets: Targets) -> List<Side?> {
+fn propose_usual(split: Split, is_newcomer: [Bool], targets: Targets) -> List<Side?> {
   (newcomers, bundle_of) = tangle.of_newcomers(split, is_newcomer, targets)
   ways = bridges.find(newcomers)
-  sides = ways.sides_for(balance.choose_sides(newcomers, ways))
+  sides = ways.sides_for(usual_search.choose_sides(newcomers, ways))
   bundle_of.map(bundle => sides[try bundle])
 }

@@ -1,11 +1,29 @@
 // The newcomers and what ties them together, made as small as it can be without losing any split.
+// Both searches start from here, in these terms:
+// - A *node* is a room, wearer or take that neither side has yet. No node may end up on both.
+// - A *bundle* is the newcomers that have the same nodes and are tied to the same side, if any. It
+//   goes to a side or is held out as one. A `Tangle` is all the bundles, and which have each node.
+//
+// There are two searches, because they rank the same things in opposite orders.
+//
+// The usual one (usual_search.stet) must hold out the fewest, and only then looks at the targets.
+// bridges.stet finds every way to hold out the fewest, exactly. What those leave open is a side for
+// each *piece*, which is some bundles that change sides together. A `Trial` (trial.stet) gives each
+// piece a side, and the search moves pieces. No move changes how many are held out.
+//
+// The one for --untangle (untangle_search.stet) must get near the targets, and only then holds out
+// as few as it can. Pieces can't express that, so a `Layout` (layout.stet) gives each bundle a side
+// or holds it out, and the search moves bundles. It starts from the usual split, and moves whole
+// sites at first, by merging their nodes (clusters.stet).
+//
+// Both measure a split with a `Tally` (tally.stet). Neither is trusted: each only proposes sides,
+// which `plan.make_by` follows as far as the rules allow.
 import ./recording { Tie }
 import ./split { Side, Split }
 import ./tally { Load, Tally }
 import ./targets { Targets }
 
-// Newcomers with the same ties, which therefore always go the same way. A node is a tie that
-// neither side has yet. `anchor` is the side that they're tied to already, if any.
+// `anchor` is the side that these newcomers are tied to already, if any.
 pub data Bundle { nodes: List<Size>, anchor: Side?, load: Load }
 
 pub fn Bundle.can_be_held(self) -> Bool {

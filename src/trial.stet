@@ -1,4 +1,4 @@
-// A side for each piece, scored quickly as the pieces move.
+// The usual search's state: a side for each piece, scored quickly as the pieces move.
 import ./bridges { Piece, Ways }
 import ./split { Side, opposite }
 import ./tally { Gauge, Load, Tally, share_distance }

@@ -5,11 +5,11 @@ import ./history { History }
 import ./layout { Layout }
 import ./plan
 import ./recording { Recording }
-import ./search
 import ./split { Side, Split }
 import ./tally { miss_of, share_points }
 import ./tangle
 import ./targets { Targets, nearest_percent }
+import ./untangle_search
 
 // How a split compares with the usual one. The percentages are evaluation's shares.
 pub data Untangling { extra: Int, allowance: Nat, usual_percent: Int, percent: Int }
@@ -59,7 +59,7 @@ pub fn decide(
   usual = plan.make(recordings, history, targets)
   most = allowance else return Decision { split: usual, untangling: none }
   split = plan.make_by(recordings, history, (earlier, is_newcomer) => {
-    propose(earlier, is_newcomer, usual, targets, most)
+    propose_untangled(earlier, is_newcomer, usual, targets, most)
   })
 
   // The search isn't trusted, so this goes by the split itself.
@@ -93,8 +93,8 @@ fn allows(allowance: Nat, extra: Int) -> Bool {
 }
 
 // The best allowed split is the best with a good mix, unless that holds out too many. Then it's the
-// best with any mix. So neither search has to know the allowance.
-fn propose(
+// best with any mix. So the search for each aim doesn't have to know the allowance.
+fn propose_untangled(
   earlier: Split,
   is_newcomer: [Bool],
   usual: Split,
@@ -109,7 +109,8 @@ fn propose(
     }
   }
 
-  found = parallel.map(search.Aim.all, aim => search.find_best(newcomers, start, aim))
+  found =
+    parallel.map(untangle_search.Aim.all, aim => untangle_search.find_best(newcomers, start, aim))
   layouts = found.map(nodes => Layout(newcomers, nodes))
   usual_held = Layout(newcomers, start).held
   best = layouts.min_by(layout => {

@@ -1,4 +1,5 @@
-// Looks for the split of a tangle that's near its targets and holds out the fewest.
+// The search that only --untangle makes. Of the splits that are near their targets, it looks for
+// the one that holds out the fewest. tangle.stet says how it fits with the other.
 import random { Rng }
 import ./clusters
 import ./layout { Layout }
@@ -55,13 +56,13 @@ fn Best.consider(edit self, layout: Layout) {
 // Returns the evaluated nodes of the best split that it finds, which is no worse than `start`. Each
 // attempt divides the largest clusters first, and refines that among smaller and smaller ones.
 pub fn find_best(tangle: Tangle, start: [Bool], aim: Aim) -> List<Bool> {
-  if is_small(tangle) { return try_every_split(tangle, start, aim) }
+  if is_small(tangle) { return try_every_layout(tangle, start, aim) }
 
   var rng = random.new(1), overall = Best(Layout(tangle, start), aim)
   for _ in 0..min(max_attempts, attempt_bundles.ceil_div(tangle.bundles.size)) {
     var best = Best(Layout(tangle, start), aim)
     for level in reverse clusters.levels_of(tangle, start, edit rng) {
-      found = improve(level.tangle, level.to_clusters(best.nodes), aim, edit rng)
+      found = search_level(level.tangle, level.to_clusters(best.nodes), aim, edit rng)
       layout = Layout(tangle, level.to_nodes(found))
       best.consider(layout)
       overall.consider(layout)
@@ -71,8 +72,9 @@ pub fn find_best(tangle: Tangle, start: [Bool], aim: Aim) -> List<Bool> {
   overall.nodes
 }
 
-fn improve(tangle: Tangle, start: [Bool], aim: Aim, edit rng: Rng) -> List<Bool> {
-  if is_small(tangle) { return try_every_split(tangle, start, aim) }
+// Like `find_best`, for one level of clusters.
+fn search_level(tangle: Tangle, start: [Bool], aim: Aim, edit rng: Rng) -> List<Bool> {
+  if is_small(tangle) { return try_every_layout(tangle, start, aim) }
 
   // About this many recordings are held out if one node changes sides.
   joining = tangle.bundles.sum(bundle => if bundle.can_be_held() { bundle.load.size } else { 0 })
@@ -93,7 +95,7 @@ fn is_small(tangle: Tangle) -> Bool {
 
 // A split follows from the bundles that it evaluates, or from the nodes, so this goes through the
 // sets of whichever are fewer.
-fn try_every_split(tangle: Tangle, start: [Bool], aim: Aim) -> List<Bool> {
+fn try_every_layout(tangle: Tangle, start: [Bool], aim: Aim) -> List<Bool> {
   choices: List<List<Size>> = if tangle.bundles.size < tangle.holders.size {
     tangle.bundles.map(bundle => copy bundle.nodes)
   } else {

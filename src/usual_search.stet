@@ -1,4 +1,5 @@
-// Chooses a side for each piece, to bring evaluation close to its goals.
+// The search that every command makes. Of the splits that hold out the fewest, it looks for the one
+// with the best share, and then the best balance. tangle.stet says how it fits with the other.
 import random
 import ./bridges { Ways }
 import ./split { Side }
@@ -29,15 +30,15 @@ pub fn choose_sides(tangle: Tangle, ways: Ways) -> List<Side> {
   pieces = List<Size>.filled_by(ways.pieces.size, piece => piece)
   contested_count = pieces.count(piece => board.is_contested(piece))
   if pieces.size <= max_exhaustive_pieces and contested_count <= max_exhaustive_contested {
-    try_every_split(Trial(board), pieces)
+    try_every_trial(Trial(board), pieces)
   } else {
-    search(Trial(board), pieces)
+    search_with_restarts(Trial(board), pieces)
   }
 }
 
 // Visits the splits in Gray code order, in which each differs from the last by one move. The
 // contested pieces come last, where they move least often.
-fn try_every_split(take trial: Trial, take pieces: List<Size>) -> List<Side> {
+fn try_every_trial(take trial: Trial, take pieces: List<Size>) -> List<Side> {
   pieces.sort_by(piece => trial.board.is_contested(piece))
   var best = copy trial.sides, best_score = trial.score()
   for step in 1..1 << pieces.size {
@@ -53,7 +54,7 @@ fn try_every_split(take trial: Trial, take pieces: List<Size>) -> List<Side> {
   best
 }
 
-fn search(take trial: Trial, take pieces: List<Size>) -> List<Side> {
+fn search_with_restarts(take trial: Trial, take pieces: List<Size>) -> List<Side> {
   var best = copy trial, rng = random.new(1)
   for attempt in 0..search_effort.ceil_div(pieces.size) {
     rng.shuffle(edit pieces)
@@ -62,18 +63,18 @@ fn search(take trial: Trial, take pieces: List<Size>) -> List<Side> {
     }
 
     trial.yield_to(Side.all[attempt % 2])
-    improve(edit trial, pieces)
+    move_until_stuck(edit trial, pieces)
     if trial.score() < best.score() { best = copy trial }
   }
 
   best = try_heavy_splits(best, pieces)
   trial = copy best
-  improve(edit trial, pieces)
+  move_until_stuck(edit trial, pieces)
   if trial.score() < best.score() { trial.sides } else { best.sides }
 }
 
-// Moving a heavy piece may only help once many light ones have made up for it, which `improve`
-// never finds. The lightest go first, or a heavier one would take their place.
+// Moving a heavy piece may only help once many light ones have made up for it, which
+// `move_until_stuck` never finds. The lightest go first, or a heavier one would take their place.
 fn try_heavy_splits(take trial: Trial, pieces: [Size]) -> Trial {
   var heavy_count = max_heavy_pieces
   while heavy_count > 1 and (pieces.size << heavy_count) > heavy_effort { heavy_count -= 1 }
@@ -94,7 +95,7 @@ fn try_heavy_splits(take trial: Trial, pieces: [Size]) -> Trial {
 }
 
 // Makes the single moves that help, or if there are none, the pairs, until neither does.
-fn improve(edit trial: Trial, pieces: [Size]) {
+fn move_until_stuck(edit trial: Trial, pieces: [Size]) {
   singles = trial.board.with_sweeps(pieces)
   while move_singly(edit trial, singles) or move_in_pairs(edit trial, pieces) {}
   trial.update_goals()
