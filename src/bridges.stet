@@ -8,8 +8,8 @@ import ./tangle { Tangle }
 // Newcomers that change sides together. For each side, `bundles` lists those that are placed if the
 // piece goes there. A group that's tied to neither side has the same ones for both. A site that
 // both sides visit has itself and that side's visit, since the other visit is then held out.
-// If one piece can only be evaluated along with another, that other one has a lower `rank`.
-pub data Piece { bundles: [List<Size>; 2], rank: Int }
+// If one piece can only be evaluated along with another, that other one has a lower `position`.
+pub data Piece { bundles: [List<Size>; 2], position: Int }
 
 // `settled` has the side of each bundle that's placed the same way in every such split. To get one,
 // give each piece a side, so that no node is on both.
@@ -28,9 +28,10 @@ pub fn Ways.sides_for(self, chosen: [Side]) -> List<Side?> {
 const source = 0
 const sink = 1
 
-// Each bundle is an edge from its entry to its exit. The tangle's nodes come after all of those.
-fn entry_node(index: Size) -> Int { 2 + 2 * index }
-fn exit_node(index: Size) -> Int { 3 + 2 * index }
+// In the flow network, each bundle is an edge from its entry vertex to its exit vertex. After all
+// of those, there's a vertex for each of the tangle's nodes.
+fn entry_vertex(index: Size) -> Int { 2 + 2 * index }
+fn exit_vertex(index: Size) -> Int { 3 + 2 * index }
 
 // The fewest newcomers that part the sides are a minimum cut in a network where only a bundle's own
 // edge can be cut. Tuning is the source's side, so a bundle is in tuning if its exit is, and in
@@ -38,16 +39,19 @@ fn exit_node(index: Size) -> Int { 3 + 2 * index }
 // room on leads out of tuning. So the pieces are the strongly connected components of those edges.
 pub fn find(tangle: Tangle) -> Ways {
   room_left = residual_graph(tangle)
-  is_tuning = room_left.descendants(List.filled_by(room_left.node_count, node => node == source))
-  is_evaluation = room_left.ancestors(List.filled_by(room_left.node_count, node => node == sink))
+  vertex_count = room_left.node_count
+  is_tuning = room_left.descendants(List.filled_by(vertex_count, vertex => vertex == source))
+  is_evaluation = room_left.ancestors(List.filled_by(vertex_count, vertex => vertex == sink))
   components = room_left.strongly_connected_components()
   var settled = List<Side?>.filled(tangle.bundles.size, none), pieces = Map<Int, Piece>()
   for index in 0..tangle.bundles.size {
-    for (side, node) in [(Side.tuning, exit_node(index)), (Side.evaluation, entry_node(index))] {
-      if not is_tuning[node] and not is_evaluation[node] {
-        rank = Int(components.labels[node])
-        pieces.get_or_insert(rank, Piece { bundles: [[], []], rank }).bundles[Int(side)].push(index)
-      } else if is_tuning[node] == (side == :tuning) {
+    for side in Side.all {
+      vertex = if side == :tuning { exit_vertex(index) } else { entry_vertex(index) }
+      if not is_tuning[vertex] and not is_evaluation[vertex] {
+        position = Int(components.labels[vertex])
+        pieces.get_or_insert(position, Piece { bundles: [[], []], position }).bundles[Int(side)]
+          .push(index)
+      } else if is_tuning[vertex] == (side == :tuning) {
         settled[index] = side
       }
     }
@@ -58,24 +62,24 @@ pub fn find(tangle: Tangle) -> Ways {
 
 // The edges along which more could be sent, or some sent back, after a maximum flow.
 fn residual_graph(tangle: Tangle) -> graph.Graph {
-  first_tie_node = entry_node(tangle.bundles.size)
+  first_node_vertex = entry_vertex(tangle.bundles.size)
   var edges = List<(Int, Int)>(), capacities = List<u32>()
   for index, bundle in tangle.bundles {
-    edges.push((entry_node(index), exit_node(index)))
+    edges.push((entry_vertex(index), exit_vertex(index)))
     capacities.push(u32(bundle.load.size))
-    var nodes = bundle.nodes.map(node => first_tie_node + node)
+    var neighbors = bundle.nodes.map(node => first_node_vertex + node)
     if bundle.anchor is some(side) {
-      nodes.push(if side == :tuning { source } else { sink })
+      neighbors.push(if side == :tuning { source } else { sink })
     }
 
-    for node in nodes {
-      edges.extend([(node, entry_node(index)), (exit_node(index), node)])
+    for vertex in neighbors {
+      edges.extend([(vertex, entry_vertex(index)), (exit_vertex(index), vertex)])
       capacities.grow_by(2, u32.max_value())
     }
   }
 
-  node_count = first_tie_node + tangle.holders.size
-  network = graph.Network.from_edges(node_count, edges) else panic(too_large)
+  vertex_count = first_node_vertex + tangle.holders.size
+  network = graph.Network.from_edges(vertex_count, edges) else panic(too_large)
   var open = List<(Int, Int)>()
   for at, flow in network.max_flow(source, sink, capacities).edge_flows {
     (from, to) = edges[at]
@@ -83,7 +87,7 @@ fn residual_graph(tangle: Tangle) -> graph.Graph {
     if flow > 0 { open.push((to, from)) }
   }
 
-  graph.Graph.from_edges(node_count, open) else panic(too_large)
+  graph.Graph.from_edges(vertex_count, open) else panic(too_large)
 }
 
 const too_large = "a collection that fits in memory has fewer than 2^30 ties"

@@ -24,11 +24,21 @@ pub fn miss_of(part: Int, whole: Int, target: Int, points: Int) -> Int {
 }
 
 // How far evaluation's share is from its target: first in the Balance table's points, and then
-// exactly, in hundredths of a recording. Every share that's near enough is as good as another.
-pub fn share_distance(evaluated: Int, placed: Int, target: Int) -> (Int, Int) {
-  if placed == 0 or miss_of(evaluated, placed, target, share_points) == 0 { return (0, 0) }
-  points = nearest_percent(evaluated, placed) - target
-  (points.abs(), (evaluated * hundredths - placed * target).abs())
+// exactly, in hundredths of a recording.
+pub data ShareDistance { points: Int, exact: Int }
+
+ShareDistance is Ordered
+
+// Every share that's near enough is as good as another.
+pub fn share_distance(evaluated: Int, placed: Int, target: Int) -> ShareDistance {
+  if placed == 0 or miss_of(evaluated, placed, target, share_points) == 0 {
+    return ShareDistance { points: 0, exact: 0 }
+  }
+
+  ShareDistance {
+    points: (nearest_percent(evaluated, placed) - target).abs(),
+    exact: (evaluated * hundredths - placed * target).abs(),
+  }
 }
 
 // Some recordings, with how many of them count toward each row that any of them does.

@@ -1,7 +1,7 @@
 // The usual search's state: a side for each piece, scored quickly as the pieces move.
 import ./bridges { Piece, Ways }
 import ./split { Side, opposite }
-import ./tally { Gauge, Load, Tally, share_distance }
+import ./tally { Gauge, Load, ShareDistance, Tally, share_distance }
 import ./tangle { Tangle }
 import ./targets { hundredths }
 
@@ -10,7 +10,7 @@ import ./targets { hundredths }
 data Effect { loads: [Load; 2], nodes: [List<Size>; 2], is_contested: Bool }
 
 // What no move changes. `settled` counts the recordings that are in no piece, and `linked` lists
-// the pieces that share a node with another, by rank.
+// the pieces that share a node with another, by position.
 pub type Board {
   effects: List<Effect>,
   settled: Tally,
@@ -32,7 +32,7 @@ pub fn Board.new(tangle: Tangle, ways: Ways) -> Board {
     if effect.nodes.any(nodes => not nodes.is_empty()) { linked.push(index) }
   }
 
-  linked.sort_by_int(index => ways.pieces[index].rank)
+  linked.sort_by_int(index => ways.pieces[index].position)
   Board {
     effects,
     settled,
@@ -76,8 +76,8 @@ fn effect_of(piece: Piece, tangle: Tangle, is_shared: [Bool]) -> Effect {
 
 pub fn Board.is_contested(self, piece: Size) -> Bool { @effects[piece].is_contested }
 
-// These pieces, and then those of them that are linked, by rank and back again. Moves in that order
-// can take a whole chain of pieces to either side in one pass.
+// These pieces, and then those of them that are linked, by position and back again. Moves in that
+// order can take a whole chain of pieces to either side in one pass.
 pub fn Board.with_sweeps(self, pieces: [Size]) -> List<Size> {
   var is_given = List.filled(@effects.size, false)
   for piece in pieces { is_given[piece] = true }
@@ -85,9 +85,10 @@ pub fn Board.with_sweeps(self, pieces: [Size]) -> List<Size> {
   pieces + sweep + sweep.reversed()
 }
 
-// The clashes, whether a side is empty, how far off evaluation's share is, and then the cost. Lower
-// is better.
-pub type Score = (Int, Bool, (Int, Int), i128)
+// Lower is better, and the first field that differs decides. `cost` measures the balance.
+pub data TrialScore { clashes: Int, is_side_empty: Bool, share: ShareDistance, cost: i128 }
+
+TrialScore is Ordered
 
 // For each shared node, `users` counts the bundles that have it on each side. A clash is two of
 // them on different sides, which the rules forbid. `evaluated` and `placed` count recordings, and
@@ -131,9 +132,13 @@ fn Trial.recount(edit self) {
   @cost = tally.cost()
 }
 
-pub fn Trial.score(self) -> Score {
-  is_side_empty = @evaluated == 0 or @evaluated == @placed
-  (@clashes, is_side_empty, share_distance(@evaluated, @placed, @board.settled.target), @cost)
+pub fn Trial.score(self) -> TrialScore {
+  TrialScore {
+    clashes: @clashes,
+    is_side_empty: @evaluated == 0 or @evaluated == @placed,
+    share: share_distance(@evaluated, @placed, @board.settled.target),
+    cost: @cost,
+  }
 }
 
 // How far moving this piece would upset a perfect split.
@@ -171,7 +176,7 @@ fn Trial.shift(edit self, gauge: Size, count: Int) {
   @cost += @gauges[gauge].cost()
 }
 
-pub fn Trial.move_if_below(edit self, piece: Size, limit: Score) -> Bool {
+pub fn Trial.move_if_below(edit self, piece: Size, limit: TrialScore) -> Bool {
   @move(piece)
   if @score() < limit { return true }
   @move(piece)

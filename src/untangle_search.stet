@@ -31,26 +31,33 @@ const attempt_bundles = 200_000
 // What has to be near its targets.
 pub type Aim = share | share_and_mix
 
-// The share's miss, the mix's and the number held out, and then the balance. Lower is better.
-type Standing = (Int, Int, Int)
-type Rank = (Standing, i128)
+// How far a layout misses its share and its mix, and how many it holds out. Lower is better.
+data Shortfall { share_miss: Int, mix_miss: Int, held: Int }
 
-fn standing_of(layout: Layout, aim: Aim) -> Standing {
+// `cost` measures the balance. Lower is better here too, and the first field that differs decides.
+data LayoutScore { shortfall: Shortfall, cost: i128 }
+
+Shortfall is Ordered
+LayoutScore is Ordered
+
+fn shortfall_of(layout: Layout, aim: Aim) -> Shortfall {
   mix_miss = if aim == :share { 0 } else { layout.tally.mix_miss() }
-  (layout.tally.share_miss(), mix_miss, layout.held)
+  Shortfall { share_miss: layout.tally.share_miss(), mix_miss, held: layout.held }
 }
 
-fn rank_of(layout: Layout, aim: Aim) -> Rank { (standing_of(layout, aim), layout.tally.cost()) }
+fn score_of(layout: Layout, aim: Aim) -> LayoutScore {
+  LayoutScore { shortfall: shortfall_of(layout, aim), cost: layout.tally.cost() }
+}
 
 // The best split so far, by the nodes that it evaluates.
-data Best { aim: Aim, rank: Rank, nodes: List<Bool> }
+data Best { aim: Aim, score: LayoutScore, nodes: List<Bool> }
 
 fn Best.new(layout: Layout, aim: Aim) -> Best {
-  Best { aim, rank: rank_of(layout, aim), nodes: layout.evaluated_nodes() }
+  Best { aim, score: score_of(layout, aim), nodes: layout.evaluated_nodes() }
 }
 
 fn Best.consider(edit self, layout: Layout) {
-  if rank_of(layout, @aim) < @rank { self = Best(layout, @aim) }
+  if score_of(layout, @aim) < @score { self = Best(layout, @aim) }
 }
 
 // Returns the evaluated nodes of the best split that it finds, which is no worse than `start`. Each
@@ -121,27 +128,26 @@ fn try_every_layout(tangle: Tangle, start: [Bool], aim: Aim) -> List<Bool> {
 // ends at the best split that it met. A miss has a price in held-out recordings, which rises while
 // there is one and otherwise falls. So it can cross from one allowed split to another.
 fn anneal(edit layout: Layout, aim: Aim, heat: F64, edit rng: Rng) {
-  var best = rank_of(layout, aim), prices = [0.01, 0.01]
+  var best = score_of(layout, aim), prices = Prices {}
   for stage in reverse 0..stage_count {
     temperature = final_temperature * heat.pow(F64(stage) / F64(stage_count))
-    var standing = standing_of(layout, aim)
+    var shortfall = shortfall_of(layout, aim)
     deadline = layout.work + stage_work
     for _ in 0..layout.sides.size {
       if layout.work > deadline { break }
       mark = layout.mark()
       move_at_random(edit layout, edit rng)
-      next = standing_of(layout, aim)
-      rise = energy(next, prices) - energy(standing, prices)
+      next = shortfall_of(layout, aim)
+      rise = energy(next, prices) - energy(shortfall, prices)
       if keep_if_best(edit layout, next, edit best) or rng.float() < (-rise / temperature).exp() {
-        standing = next
+        shortfall = next
       } else {
         layout.undo(mark)
       }
     }
 
-    for at, miss in [standing.0, standing.1] {
-      prices[at] *= if miss > 0 { price_step } else { 1.0 / price_step }
-    }
+    prices.share *= price_factor(shortfall.share_miss)
+    prices.mix *= price_factor(shortfall.mix_miss)
   }
 
   layout.undo(0)
@@ -152,24 +158,32 @@ fn move_at_random(edit layout: Layout, edit rng: Rng) {
   layout.move(index, opposite(layout.sides[index] else Side.all[rng.below(2)]))
 }
 
-fn energy(standing: Standing, prices: [F64; 2]) -> F64 {
-  (share_miss, mix_miss, held) = standing
-  F64(held) + (prices[0] * F64(share_miss) + prices[1] * F64(mix_miss)) / F64(miss_per_recording)
+// What missing by one recording is worth, in held-out recordings.
+data Prices { share: F64 = 0.01, mix: F64 = 0.01 }
+
+fn price_factor(miss: Int) -> F64 {
+  if miss > 0 { price_step } else { 1.0 / price_step }
 }
 
-// The balance is slow to work out, and only matters between equal standings.
-fn keep_if_best(edit layout: Layout, standing: Standing, edit best: Rank) -> Bool {
-  if standing > best.0 { return false }
-  rank = (standing, layout.tally.cost())
-  if rank >= best { return false }
-  best = rank
+fn energy(shortfall: Shortfall, prices: Prices) -> F64 {
+  Shortfall { share_miss, mix_miss, held } = shortfall
+  misses = prices.share * F64(share_miss) + prices.mix * F64(mix_miss)
+  F64(held) + misses / F64(miss_per_recording)
+}
+
+// The balance is slow to work out, and only matters between equal shortfalls.
+fn keep_if_best(edit layout: Layout, shortfall: Shortfall, edit best: LayoutScore) -> Bool {
+  if shortfall > best.shortfall { return false }
+  score = LayoutScore { shortfall, cost: layout.tally.cost() }
+  if score >= best { return false }
+  best = score
   layout.keep()
   true
 }
 
 // Makes the single moves that help. That's mainly for the balance, which annealing doesn't aim for.
 fn descend(edit layout: Layout, aim: Aim) {
-  var best = rank_of(layout, aim)
+  var best = score_of(layout, aim)
   deadline = layout.work + stage_count * stage_work
   loop {
     before = best
@@ -177,7 +191,7 @@ fn descend(edit layout: Layout, aim: Aim) {
       if layout.work > deadline { return }
       for side in Side.all {
         layout.move(index, side)
-        if not keep_if_best(edit layout, standing_of(layout, aim), edit best) { layout.undo(0) }
+        if not keep_if_best(edit layout, shortfall_of(layout, aim), edit best) { layout.undo(0) }
       }
     }
 
