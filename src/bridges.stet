@@ -5,11 +5,15 @@ import graph
 import ./split { Side }
 import ./tangle { Tangle }
 
-// Newcomers that change sides together. For each side, `bundles` lists those that are placed if the
-// piece goes there. A group that's tied to neither side has the same ones for both. A site that
-// both sides visit has itself and that side's visit, since the other visit is then held out.
+// Bundles that change sides together. It lists those that are placed if it goes to each side. A
+// group that's tied to neither side has the same ones for both. A site that both sides visit has
+// itself and that side's visit, since the other visit is then held out.
 // If one piece can only be evaluated along with another, that other one has a lower `position`.
-pub data Piece { bundles: [List<Size>; 2], position: Int }
+pub data Piece { for_tuning: List<Size> = [], for_evaluation: List<Size> = [], position: Int }
+
+pub fn Piece.bundles_for(self, side: Side) -> edit List<Size> {
+  if side == :tuning { @for_tuning } else { @for_evaluation }
+}
 
 // `settled` has the side of each bundle that's placed the same way in every such split. To get one,
 // give each piece a side, so that no node is on both.
@@ -19,7 +23,7 @@ pub data Ways { settled: List<Side?>, pieces: List<Piece> }
 pub fn Ways.sides_for(self, chosen: [Side]) -> List<Side?> {
   var sides = copy @settled
   for at, side in chosen {
-    for bundle in @pieces[at].bundles[Int(side)] { sides[bundle] = side }
+    for bundle in @pieces[at].bundles_for(side) { sides[bundle] = side }
   }
 
   sides
@@ -49,8 +53,7 @@ pub fn find(tangle: Tangle) -> Ways {
       vertex = if side == :tuning { exit_vertex(index) } else { entry_vertex(index) }
       if not is_tuning[vertex] and not is_evaluation[vertex] {
         position = Int(components.labels[vertex])
-        pieces.get_or_insert(position, Piece { bundles: [[], []], position }).bundles[Int(side)]
-          .push(index)
+        pieces.get_or_insert(position, Piece { position }).bundles_for(side).push(index)
       } else if is_tuning[vertex] == (side == :tuning) {
         settled[index] = side
       }

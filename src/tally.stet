@@ -2,7 +2,7 @@
 // The goals move too, since what's held out doesn't count toward them.
 import ./recording { Recording }
 import ./split { Side }
-import ./targets { Condition, Targets, conditions_of, hundredths, nearest_percent, share_of }
+import ./targets { Condition, Targets, hundredths, nearest_percent, share_of }
 
 // How far evaluation's share, and each condition in its mix, may be from the target.
 pub const share_points = 5
@@ -56,8 +56,11 @@ pub fn Load.compact(edit self) {
   @counts = totals.map((row, count) => (row, count))
 }
 
-// A lighting or a motion. `field` says which, and `percent` is its target if one was named.
-data Row { field: Size, percent: Int?, placed: Int = 0, evaluated: Int = 0 }
+// The field of a description that a condition comes from.
+type Field = lighting | motion
+
+// A lighting or a motion. `percent` is its target if one was named.
+data Row { field: Field, percent: Int?, placed: Int = 0, evaluated: Int = 0 }
 
 // What the lightings, or the motions, with no target of their own have between them.
 data Unnamed { percent: Int, placed: Int = 0 }
@@ -66,7 +69,7 @@ pub type Tally {
   pub readonly target: Int,
   row_of: Map<Condition, Size>,
   rows: List<Row>,
-  unnamed: [Unnamed; 2],
+  unnamed: [Unnamed; 2],  // by Field
   pub readonly placed: Int = 0,
   pub readonly evaluated: Int = 0,
 }
@@ -75,12 +78,12 @@ pub type Tally {
 pub fn Tally.new(recordings: [Recording], targets: Targets) -> Tally {
   percents = targets.named_percents()
   var conditions = Set.of(percents.keys())
-  for recording in recordings { conditions.extend(conditions_of(recording)[1..]) }
+  for recording in recordings { conditions.extend(lighting_and_motion(recording)) }
 
   var row_of = Map<Condition, Size>(), rows = List<Row>()
   for condition in conditions {
     row_of[condition] = rows.size
-    field = if condition is :lighting(_) { 0 } else { 1 }
+    field: Field = if condition is :lighting(_) { :lighting } else { :motion }
     rows.push(Row { field, percent: percents.get(condition) })
   }
 
@@ -93,7 +96,12 @@ pub fn Tally.new(recordings: [Recording], targets: Targets) -> Tally {
 }
 
 pub fn Tally.load_of(self, recording: Recording) -> Load {
-  Load { size: 1, counts: conditions_of(recording)[1..].map(condition => (@row_of[condition], 1)) }
+  Load { size: 1, counts: lighting_and_motion(recording).map(condition => (@row_of[condition], 1)) }
+}
+
+// The conditions that have rows. The overall counts are kept apart from those.
+fn lighting_and_motion(recording: Recording) -> [Condition; 2] {
+  [:lighting(recording.lighting), :motion(recording.motion)]
 }
 
 pub fn Tally.row_count(self) -> Size { @rows.size }
@@ -109,7 +117,7 @@ fn Tally.change(edit self, load: Load, side: Side, sign: Int) {
     edit row = @rows[index]
     row.placed += sign * count
     row.evaluated += evaluated_sign * count
-    if row.percent is none { @unnamed[row.field].placed += sign * count }
+    if row.percent is none { @unnamed[Int(row.field)].placed += sign * count }
   }
 }
 
@@ -145,10 +153,10 @@ pub fn Tally.cost(self) -> i128 {
   @overall_gauge().cost() + @rows.sum(row => @gauge_of(row).cost())
 }
 
-// One for each row, and last the one for all the recordings.
-pub fn Tally.gauges(self) -> List<Gauge> { @rows.map(row => @gauge_of(row)) + [@overall_gauge()] }
+pub fn Tally.row_gauges(self) -> List<Gauge> { @rows.map(row => @gauge_of(row)) }
 
-fn Tally.overall_gauge(self) -> Gauge {
+// The gauge for all the recordings.
+pub fn Tally.overall_gauge(self) -> Gauge {
   Gauge(@evaluated * hundredths - @placed * @target, @placed)
 }
 
@@ -159,5 +167,6 @@ fn Tally.gauge_of(self, row: Row) -> Gauge {
 }
 
 fn Tally.share_for(self, row: Row) -> (Int, Int) {
-  share_of(row.percent, row.placed, @unnamed[row.field].percent, @unnamed[row.field].placed)
+  unnamed = @unnamed[Int(row.field)]
+  share_of(row.percent, row.placed, unnamed.percent, unnamed.placed)
 }

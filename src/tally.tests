@@ -5,6 +5,7 @@ import ./history { History }
 import ./report
 import ./samples { draw_targets, sample }
 import ./split { Split }
+import ./targets { conditions_of }
 
 test "exactly 5 points is within, after rounding" {
   within = [144, 145, 254, 255].map(part => miss_of(part, 1000, 20, share_points) == 0)
@@ -40,7 +41,8 @@ test "a tally agrees with the Balance table, and with the cost of its goals" (se
   found = groups.find(split)
   goals = targets.goals(recordings, found.flat_map(group => group.members))
   expect tally.cost() == goals.sum(goal => cost_of(goal, split))
-  expect tally.cost() == tally.gauges().sum(gauge => gauge.cost())
+  expect tally.cost()
+    == tally.overall_gauge().cost() + tally.row_gauges().sum(gauge => gauge.cost())
   if split.sides.has(:evaluation) {
     shown = read_balance(report.describe(split, History(), targets, untangled: none, excluded: []))
     expect shown.overall.share is not none and shown.mix.all(row => row.share is not none)

@@ -5,9 +5,13 @@ import ./tally { Gauge, Load, ShareDistance, Tally, share_distance }
 import ./tangle { Tangle }
 import ./targets { hundredths }
 
-// For each side, what a piece adds to it, and which of the nodes that it brings there another piece
-// has too. It's contested if it has such nodes, or if its side decides what's held out.
-data Effect { loads: [Load; 2], nodes: [List<Size>; 2], is_contested: Bool }
+// What a piece adds to a side, and which of the nodes that it brings there another piece has too.
+data Addition { load: Load, shared_nodes: List<Size> }
+
+// A piece is contested if it has shared nodes, or if its side decides what's held out.
+data Effect { additions: [Addition; 2], is_contested: Bool }
+
+fn Effect.on(self, side: Side) -> read Addition { @additions[Int(side)] }
 
 // What no move changes. `settled` counts the recordings that are in no piece, and `linked` lists
 // the pieces that share a node with another, by position.
@@ -25,11 +29,11 @@ pub fn Board.new(tangle: Tangle, ways: Ways) -> Board {
     if side is some(placed) { settled.add(tangle.bundles[index].load, placed) }
   }
 
-  is_shared = shared_nodes(tangle, ways.pieces)
+  is_shared = find_shared_nodes(tangle, ways.pieces)
   effects = ways.pieces.map(piece => effect_of(piece, tangle, is_shared))
   var linked = List<Size>()
   for index, effect in effects {
-    if effect.nodes.any(nodes => not nodes.is_empty()) { linked.push(index) }
+    if effect.additions.any(addition => not addition.shared_nodes.is_empty()) { linked.push(index) }
   }
 
   linked.sort_by_int(index => ways.pieces[index].position)
@@ -43,11 +47,11 @@ pub fn Board.new(tangle: Tangle, ways: Ways) -> Board {
 }
 
 // Flags the nodes that more than one piece has.
-fn shared_nodes(tangle: Tangle, pieces: [Piece]) -> List<Bool> {
+fn find_shared_nodes(tangle: Tangle, pieces: [Piece]) -> List<Bool> {
   var is_shared = List.filled(tangle.holders.size, false)
   var last_with = List<Size?>.filled(tangle.holders.size, none)
   for index, piece in pieces {
-    for bundle in piece.bundles[0] + piece.bundles[1] {
+    for bundle in piece.for_tuning + piece.for_evaluation {
       for node in tangle.bundles[bundle].nodes {
         if last_with[node] is some(other) and other != index { is_shared[node] = true }
         last_with[node] = index
@@ -59,19 +63,21 @@ fn shared_nodes(tangle: Tangle, pieces: [Piece]) -> List<Bool> {
 }
 
 fn effect_of(piece: Piece, tangle: Tangle, is_shared: [Bool]) -> Effect {
-  var loads = [Load { size: 0, counts: [] }, Load { size: 0, counts: [] }]
-  var nodes = [List<Size>(), List<Size>()]
-  for side, bundles in piece.bundles {
-    for index in bundles {
-      loads[side].add(tangle.bundles[index].load)
-      nodes[side].extend(tangle.bundles[index].nodes.filter(node => is_shared[node]))
-    }
+  to_tuning = addition_of(piece.for_tuning, tangle, is_shared)
+  to_evaluation = addition_of(piece.for_evaluation, tangle, is_shared)
+  is_contested = piece.for_tuning != piece.for_evaluation or not to_tuning.shared_nodes.is_empty()
+  Effect { additions: [to_tuning, to_evaluation], is_contested }
+}
 
-    if bundles.size > 1 { loads[side].compact() }
+fn addition_of(bundles: [Size], tangle: Tangle, is_shared: [Bool]) -> Addition {
+  var load = Load { size: 0, counts: [] }, shared_nodes = List<Size>()
+  for index in bundles {
+    load.add(tangle.bundles[index].load)
+    shared_nodes.extend(tangle.bundles[index].nodes.filter(node => is_shared[node]))
   }
 
-  is_contested = piece.bundles[0] != piece.bundles[1] or not nodes[0].is_empty()
-  Effect { loads, nodes, is_contested }
+  if bundles.size > 1 { load.compact() }
+  Addition { load, shared_nodes }
 }
 
 pub fn Board.is_contested(self, piece: Size) -> Bool { @effects[piece].is_contested }
@@ -100,7 +106,8 @@ pub type Trial {
   clashes: Int = 0,
   evaluated: Int = 0,
   placed: Int = 0,
-  gauges: List<Gauge> = [],
+  overall_gauge: Gauge = Gauge { excess: 0, weight: 0 },
+  row_gauges: List<Gauge> = [],
   cost: i128 = 0,
 }
 
@@ -109,7 +116,7 @@ pub fn Trial.new(board: Board) -> Trial {
   var sides = List<Side>(), users = List.filled(board.node_count, [0, 0])
   for effect in board.effects {
     sides.push(if effect.is_contested { :evaluation } else { :tuning })
-    for node in effect.nodes[Int(Side.evaluation)] { users[node][Int(Side.evaluation)] += 1 }
+    for node in effect.on(:evaluation).shared_nodes { users[node][Int(Side.evaluation)] += 1 }
   }
 
   var trial = Trial { board, sides, users }
@@ -125,10 +132,11 @@ pub fn Trial.update_goals(edit self) {
 
 fn Trial.recount(edit self) {
   var tally = copy @board.settled
-  for index, side in @sides { tally.add(@board.effects[index].loads[Int(side)], side) }
+  for index, side in @sides { tally.add(@board.effects[index].on(side).load, side) }
   @evaluated = tally.evaluated
   @placed = tally.placed
-  @gauges = tally.gauges()
+  @overall_gauge = tally.overall_gauge()
+  @row_gauges = tally.row_gauges()
   @cost = tally.cost()
 }
 
@@ -143,37 +151,38 @@ pub fn Trial.score(self) -> TrialScore {
 
 // How far moving this piece would upset a perfect split.
 pub fn Trial.weight_of(self, piece: Size) -> i128 {
-  load = @board.effects[piece].loads[Int(Side.evaluation)]
-  Gauge { ..@gauges[@gauges.size - 1], excess: load.size }.cost()
-    + load.counts.sum(((row, count)) => Gauge { ..@gauges[row], excess: count }.cost())
+  load = @board.effects[piece].on(:evaluation).load
+  Gauge { ..@overall_gauge, excess: load.size }.cost()
+    + load.counts.sum(((row, count)) => Gauge { ..@row_gauges[row], excess: count }.cost())
 }
 
 // Moves a piece to the other side.
 pub fn Trial.move(edit self, piece: Size) {
   effect = @board.effects[piece]
-  (from, to) = (Int(@sides[piece]), Int(opposite(@sides[piece])))
-  @sides[piece] = opposite(@sides[piece])
-  for node in effect.nodes[from] {
-    @users[node][from] -= 1
-    @clashes -= @users[node][to]
+  (from, to) = (@sides[piece], opposite(@sides[piece]))
+  @sides[piece] = to
+  for node in effect.on(from).shared_nodes {
+    @users[node][Int(from)] -= 1
+    @clashes -= @users[node][Int(to)]
   }
 
-  for node in effect.nodes[to] {
-    @users[node][to] += 1
-    @clashes += @users[node][from]
+  for node in effect.on(to).shared_nodes {
+    @users[node][Int(to)] += 1
+    @clashes += @users[node][Int(from)]
   }
 
-  load = effect.loads[Int(Side.evaluation)]
+  load = effect.on(:evaluation).load
   direction = if @sides[piece] == :evaluation { 1 } else { -1 }
   @evaluated += direction * load.size
-  @shift(@gauges.size - 1, direction * load.size)
-  for (row, count) in load.counts { @shift(row, direction * count) }
+  shift(edit @overall_gauge, edit @cost, direction * load.size)
+  for (row, count) in load.counts { shift(edit @row_gauges[row], edit @cost, direction * count) }
 }
 
-fn Trial.shift(edit self, gauge: Size, count: Int) {
-  @cost -= @gauges[gauge].cost()
-  @gauges[gauge].excess += count * hundredths
-  @cost += @gauges[gauge].cost()
+// Evaluates `count` more of a gauge's recordings, and keeps the total cost in step.
+fn shift(edit gauge: Gauge, edit cost: i128, count: Int) {
+  cost -= gauge.cost()
+  gauge.excess += count * hundredths
+  cost += gauge.cost()
 }
 
 pub fn Trial.move_if_below(edit self, piece: Size, limit: TrialScore) -> Bool {
@@ -186,7 +195,7 @@ pub fn Trial.move_if_below(edit self, piece: Size, limit: TrialScore) -> Bool {
 // Ends every clash, by moving pieces to this side.
 pub fn Trial.yield_to(edit self, side: Side) {
   for piece in if side == :evaluation { copy @board.linked } else { @board.linked.reversed() } {
-    nodes = @board.effects[piece].nodes[Int(opposite(side))]
+    nodes = @board.effects[piece].on(opposite(side)).shared_nodes
     if @sides[piece] != side and nodes.any(node => @users[node][Int(side)] > 0) { @move(piece) }
   }
 }
