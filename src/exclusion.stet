@@ -1,5 +1,5 @@
-// What excluding a recording means. The recordings are sorted here, once, and each later stage is
-// given just the list that it needs, so none of them looks at the mark.
+// What excluding a recording means. Each later stage is given just the list that it needs from a
+// Roster, so none of them looks at the mark.
 import ./history { History }
 import ./recording { Recording }
 
@@ -19,15 +19,23 @@ pub fn role_of(own: Recording, earlier: History, tuned: [Text]) -> Role {
   if is_tuned { :excluded_tuned } else { :excluded_unused }
 }
 
-// A list for each role, and two that span roles. Each is in order of name.
+// The recordings by role. Each list is in order of name.
 pub data Roster {
-  included: List<Recording>,
-  excluded_tuned: List<Recording>,
-  excluded_unused: List<Recording>,
   // All but the unused. Their descriptions count in full, so they're checked for mistakes.
   to_check: List<Recording>,
+  excluded_tuned: List<Recording>,
+  excluded_unused: List<Recording>,
   // The name of every excluded recording, for the report.
   excluded_names: List<Text>,
+}
+
+// The recordings to split. They're taken out once the checks are over, which saves copying them.
+pub fn Roster.into_included(take self) -> List<Recording> {
+  claim result == included_of(old @to_check)
+
+  var included = take @to_check
+  included.retain(own => not own.is_excluded)
+  included
 }
 
 pub spec fn included_of(described: [Recording]) -> [Recording] {
@@ -50,7 +58,7 @@ pub spec fn to_check_of(described: [Recording], earlier: History, tuned: [Text])
 
 // `described` is every recording, as it was read.
 pub fn sort_out(take described: List<Recording>, earlier: History, tuned: [Text]) -> Roster {
-  claim result.included == included_of(old described)
+  claim included_of(result.to_check) == included_of(old described)
   claim result.excluded_names == excluded_of(old described).map(own => own.name)
   claim result.excluded_unused == unused_of(old described, earlier, tuned)
   claim result.to_check == to_check_of(old described, earlier, tuned)
@@ -65,10 +73,18 @@ pub fn sort_out(take described: List<Recording>, earlier: History, tuned: [Text]
 
   claim every own in result.excluded_tuned { earlier.tuning.has(own.name) or tuned.has(own.name) }
 
-  included = described.filter(own => not own.is_excluded)
+  proof checks_all_included(described, earlier, tuned)
   excluded_names = described.filter(own => own.is_excluded).map(own => own.name)
   excluded_tuned = described.filter(own => role_of(own, earlier, tuned) == :excluded_tuned)
   excluded_unused = described.filter(own => role_of(own, earlier, tuned) == :excluded_unused)
   described.retain(own => role_of(own, earlier, tuned) != :excluded_unused)
-  Roster { included, excluded_tuned, excluded_unused, to_check: described, excluded_names }
+  Roster { to_check: described, excluded_tuned, excluded_unused, excluded_names }
+}
+
+proof fn checks_all_included(described: [Recording], earlier: History, tuned: [Text]) {
+  claim included_of(to_check_of(described, earlier, tuned)) == included_of(described)
+
+  if described.size > 0 {
+    checks_all_included(described[..described.size - 1], earlier, tuned)
+  }
 }

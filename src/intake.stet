@@ -40,9 +40,10 @@ pub fn take_in(take described: List<Recording>, take history: History, tuned: [T
   cuts.note_sources(edit history.sources, roster.to_check, adding: roster.excluded_unused)
   refuse_mistakes(roster.to_check, history, tuned)
   note_tuning(edit history, roster, tuned)
-  var recordings = take roster.included
+  excluded_names = copy roster.excluded_names
+  var recordings = roster.into_included()
   cuts.inherit_takes(edit recordings, history.sources)
-  Intake { recordings, history, excluded_names: roster.excluded_names }
+  Intake { recordings, history, excluded_names }
 }
 
 // The chains come first, since finding the losses traces them.
