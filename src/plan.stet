@@ -67,11 +67,9 @@ spec fn holds_out_only_bridges(split: Split, history: History) -> Bool {
 pub fn make(recordings: [Recording], history: History, targets: Targets) -> Split uses nothing {
   claim keeps_rules(result, recordings, history)
 
-  make_by(
-    recordings,
-    history,
-    (earlier, is_newcomer) => propose_usual(earlier, is_newcomer, targets),
-  )
+  make_by(recordings, history, (earlier, is_newcomer) => {
+    propose_usual(earlier, is_newcomer, targets)
+  })
 }
 
 // Places the newcomers where `choose` says, as far as the rules allow. It's given the earlier
@@ -190,7 +188,7 @@ pub proof fn placements_last(
 }
 
 // Returns a side for each newcomer, or none to hold it out. Nothing that's claimed of `make`
-// depends on the answer.
+// depends on the answer. tangle.stet explains these steps.
 fn propose_usual(split: Split, is_newcomer: [Bool], targets: Targets) -> List<Side?> {
   (newcomers, bundle_of) = tangle.of_newcomers(split, is_newcomer, targets)
   ways = bridges.find(newcomers)

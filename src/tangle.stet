@@ -4,7 +4,7 @@
 // - A *bundle* is the newcomers that have the same nodes and are tied to the same side, if any. It
 //   goes to a side or is held out as one. A `Tangle` is all the bundles, and which have each node.
 //
-// There are two searches, because they rank the same things in opposite orders.
+// There are two searches, because they put the same two wishes in opposite orders.
 //
 // The usual one (usual_search.stet) must hold out the fewest, and only then looks at the targets.
 // bridges.stet finds every way to hold out the fewest, exactly. What those leave open is a side for

@@ -8,7 +8,8 @@ import ./targets { hundredths }
 // What a piece adds to a side, and which of the nodes that it brings there another piece has too.
 data Addition { load: Load, shared_nodes: List<Size> }
 
-// A piece is contested if it has shared nodes, or if its side decides what's held out.
+// `additions` has one for each side. A piece is contested if it has shared nodes, or if its side
+// decides what's held out.
 data Effect { additions: [Addition; 2], is_contested: Bool }
 
 fn Effect.on(self, side: Side) -> read Addition { @additions[Int(side)] }
