@@ -3,7 +3,8 @@
 ## Rules that must always hold
 1. No room, wearer or original take is on both sides, so related recordings never straddle the
    split, even when they're connected only through others. Names that differ only in case, spacing
-   or invisible characters are one name, even in an older history. I, i, İ and ı differ only in case.
+   or invisible characters are one name, even in an older history. I, i, İ and ı differ only in
+   case.
 2. A recording once used for tuning never enters evaluation. Nor does one that shares a room, wearer
    or take that its description gives or once gave, even after it's been excluded, deleted, renamed
    or described differently.
